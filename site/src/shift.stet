@@ -1,0 +1,152 @@
+// One day at the bathhouse, a beat at a time.
+import ./guests { Feeling, Guest }
+import ./pipe { Draw, Pipe, Slot }
+import ./routine { Beat, Routine }
+import ./tub
+import ./water { Heat, Temperature, degree }
+
+// The pipe's last slot drains into the fern.
+pub const drain: Slot = pipe.length - 1
+
+pub type TapSlot = Int where 0 <= it < drain
+
+// A guest's place in the row, and when they use the tap there.
+pub data Booking { guest: Guest, slot: TapSlot, routine: Routine }
+
+// `history` has the temperature of the tub at the end of each beat so far.
+pub data Bather { booking: Booking, tub: Temperature, history: List<Temperature> = [] }
+
+pub fn Bather.feeling(self) -> Feeling { @booking.guest.feeling(@tub) }
+
+pub type Shift {
+  pub readonly pipe: Pipe,
+  pub readonly bathers: List<Bather>,
+  pub readonly beat: Beat,
+}
+  claim every far in 0..@bathers.size {
+    every near in 0..far { @bathers[near].booking.slot < @bathers[far].booking.slot }
+  }
+
+// Whether each booking is further along the pipe than those before it.
+pub fn is_in_order(bookings: [Booking]) -> Bool {
+  claim result == (every far in 0..bookings.size {
+    every near in 0..far { bookings[near].slot < bookings[far].slot }
+  })
+
+  for far in 0..bookings.size {
+    for near in 0..far {
+      if bookings[near].slot >= bookings[far].slot { return false }
+    }
+  }
+
+  true
+}
+
+// Each tub starts just as its guest likes it.
+pub fn Shift.new(bookings: [Booking]) -> Shift {
+  require is_in_order(bookings)
+
+  bathers = bookings.map(booking => Bather { booking, tub: booking.guest.favorite * degree })
+  Shift { pipe: Pipe(), bathers, beat: 0 }
+}
+
+pub fn Shift.open_taps(self) -> Int {
+  @bathers.count(bather => bather.booking.routine.is_open(@beat))
+}
+
+// While every tap is shut, the drain keeps the water creeping at half of one tap's speed.
+pub fn Shift.is_draining(self) -> Bool { @open_taps() == 0 and @beat % 2 == 0 }
+
+// Plays one beat, in which all the water that enters is of the kind `feed`.
+pub fn Shift.step(edit self, feed: Heat) {
+  claim @beat == old @beat + 1
+  claim @bathers.size == old @bathers.size
+
+  // An open tap draws what was beside it as the beat began, whatever the other taps do, and each
+  // tub gets only what its own tap drew.
+  claim every i in 0..@bathers.size {
+    is_a_beat_later(@bathers[i], old @bathers[i], old @pipe, old @beat)
+  }
+
+  // No water leaves but by an open tap, or by the drain while they're all shut.
+  claim @pipe.draws
+    == old @pipe.draws
+      + (if old @is_draining() {
+        [beside(old @pipe, drain)]
+      } else {
+        tapped(old @bathers, old @pipe, old @beat)
+      })
+
+  // One measure enters for each open tap, and all that enters is what the player chose.
+  claim @pipe.entered - old @pipe.entered == (if old @is_draining() { 1 } else { old @open_taps() })
+  claim every slot in 0..pipe.length {
+    @pipe.measures[slot].serial < old @pipe.entered or @pipe.measures[slot].heat == feed
+  }
+
+  is_draining = @is_draining()
+  serve(edit @bathers, edit @pipe, @beat, feed)
+  if is_draining { _ = @pipe.draw(drain, feed) }
+  @beat += 1
+}
+
+// A draw moves only the water behind it. So if the nearest tap goes first, each of the others still
+// finds the measure that was beside it.
+fn serve(edit bathers: List<Bather>, edit water: Pipe, beat: Beat, feed: Heat) {
+  proved require every far in 0..bathers.size {
+    every near in 0..far { bathers[near].booking.slot < bathers[far].booking.slot }
+  }
+
+  claim bathers.size == (old bathers).size
+  claim every i in 0..bathers.size {
+    is_a_beat_later(bathers[i], (old bathers)[i], old water, beat)
+  }
+
+  claim water.draws == (old water).draws + tapped(old bathers, old water, beat)
+  claim water.measures[drain] == (old water).measures[drain]
+  claim every slot in 0..pipe.length {
+    water.measures[slot].serial < (old water).entered or water.measures[slot].heat == feed
+  }
+
+  for at in 0..bathers.size {
+    invariant bathers.size == (old bathers).size
+    invariant every i in 0..at {
+      is_a_beat_later(bathers[i], (old bathers)[i], old water, beat)
+    }
+
+    invariant every i in at..bathers.size { bathers[i] == (old bathers)[i] }
+    invariant water.draws == (old water).draws + tapped((old bathers)[..at], old water, beat)
+    invariant every slot in 0..pipe.length {
+      if at == 0 or slot > (old bathers)[at - 1].booking.slot {
+        water.measures[slot] == (old water).measures[slot]
+      }
+    }
+
+    invariant every slot in 0..pipe.length {
+      water.measures[slot].serial < (old water).entered or water.measures[slot].heat == feed
+    }
+
+    bathers[at].soak(edit water, beat, feed)
+  }
+}
+
+fn Bather.soak(edit self, edit water: Pipe, beat: Beat, feed: Heat) {
+  if @booking.routine.is_open(beat) { @tub = tub.mixed(@tub, water.draw(@booking.slot, feed).heat) }
+  @tub = tub.settled(@tub)
+  @history.push(@tub)
+}
+
+spec fn beside(water: Pipe, slot: Slot) -> Draw { Draw { measure: water.measures[slot], slot } }
+
+spec fn tapped(bathers: [Bather], water: Pipe, beat: Beat) -> [Draw] {
+  bathers
+    .filter(bather => bather.booking.routine.is_open(beat))
+    .map(bather => beside(water, bather.booking.slot))
+}
+
+spec fn is_a_beat_later(now: Bather, was: Bather, water: Pipe, beat: Beat) -> Bool {
+  heat = water.measures[was.booking.slot].heat
+  mixed = if was.booking.routine.is_open(beat) { tub.mixed(was.tub, heat) } else { was.tub }
+  now.booking == was.booking
+    and now.tub == tub.settled(mixed)
+    and now.history == was.history + [now.tub]
+}
