@@ -1,0 +1,43 @@
+// Looking ahead. The routines never change, so where each measure will end up is settled before the
+// day begins, and only its heat is the player's choice.
+import ./shift { Shift }
+import ./water { Temperature }
+import ./week { Day }
+
+// For each measure of a day, by its serial, the position in the row of the bather who gets it.
+pub type Route { takers: Map<Int, Int> }
+
+pub fn Route.new(day: Day) -> Route {
+  var rehearsal = day.shift(), takers = Map<Int, Int>()
+  while rehearsal.beat < day.beats() { rehearsal.step(:cold) }
+  for draw in rehearsal.pipe.draws {
+    taker = rehearsal.bathers.find_where(bather => bather.booking.slot == draw.slot) else continue
+    takers[draw.measure.serial] = taker
+  }
+
+  Route { takers }
+}
+
+// It's none if the measure goes to the fern, or is still in the pipe at closing time.
+pub fn Route.taker(self, serial: Int) -> Int? { @takers.get(serial) }
+
+// Where each tub is heading: its temperature once it has had all that's already in the pipe for it,
+// just before any new water arrives, or else at closing time.
+pub fn outlook(now: Shift, closing: Int) -> List<Temperature> {
+  var future = copy now
+  var heading = now.bathers.map(bather => bather.tub)
+  var is_settled = List.filled(now.bathers.size, false)
+  while future.beat < closing and is_settled.has(false) {
+    for i, bather in future.bathers {
+      is_new = future.pipe.measures[bather.booking.slot].serial >= now.pipe.entered
+      if is_new and bather.booking.routine.is_open(future.beat) { is_settled[i] = true }
+    }
+
+    future.step(:cold)
+    for i, bather in future.bathers {
+      if not is_settled[i] { heading[i] = bather.tub }
+    }
+  }
+
+  heading
+}
