@@ -1,0 +1,31 @@
+// The attendant plays the game by the chalk marks, as a person could. She keeps the baths going
+// behind the title, and the tests use her to show that every day can be won.
+import ./forecast { Route }
+import ./shift { Shift }
+import ./tub
+import ./water { Heat, degree }
+
+// She leaves the button as it is until changing it is worth this much, so she pours in stretches.
+const reluctance = 3 * degree * degree
+
+pub fn choose(now: Shift, route: Route, closing: Int, last_feed: Heat) -> Heat {
+  other: Heat = if last_feed == :hot { :cold } else { :hot }
+  is_better = upset(now, route, closing, other) + reluctance < upset(now, route, closing, last_feed)
+  if is_better { other } else { last_feed }
+}
+
+// How far from their favorites the tubs would be heading, if this beat's water were `feed`.
+fn upset(now: Shift, route: Route, closing: Int, feed: Heat) -> Int {
+  var heading = forecast.outlook(now, closing)
+  for serial in now.pipe.entered..now.pipe.entered + max(now.open_taps(), 1) {
+    taker = route.taker(serial) else continue
+    heading[taker] = tub.mixed(heading[taker], feed)
+  }
+
+  var total = 0
+  for i, bather in now.bathers {
+    total += (heading[i] - bather.booking.guest.favorite * degree).pow(2)
+  }
+
+  total
+}
