@@ -1,0 +1,29 @@
+// The one button. Several things can hold it at once, and it's down until they've all let go.
+import ./water { Heat }
+
+pub type Holder = keyboard(Text) | pointer(Int)
+
+pub type Button { holders: List<Holder>, has_unused_press: Bool }
+
+pub fn Button.new() -> Button { Button { holders: [], has_unused_press: false } }
+
+pub fn Button.is_down(self) -> Bool { not @holders.is_empty() }
+
+pub fn Button.press(edit self, holder: Holder) {
+  claim @is_down()
+
+  if not @holders.has(holder) { @holders.push(holder) }
+  @has_unused_press = true
+}
+
+pub fn Button.release(edit self, holder: Holder) { @holders.retain(other => other != holder) }
+
+// The water to let in now. A press that came and went since the last time still counts, once.
+pub fn Button.take_feed(edit self) -> Heat {
+  claim (result == :hot) == (old @is_down() or old @has_unused_press)
+  claim not @has_unused_press and @holders == old @holders
+
+  is_hot = @is_down() or @has_unused_press
+  @has_unused_press = false
+  if is_hot { :hot } else { :cold }
+}

@@ -1,0 +1,65 @@
+// A day played against the clock. The shift jumps a whole beat at a time, and this works out where
+// to draw the water in between.
+import ./button { Button }
+import ./forecast { Route }
+import ./pipe { Draw, Pipe }
+import ./routine { Beat, beats_per_second }
+import ./shift { Shift }
+import ./water { Heat, Measure }
+import ./week { Day }
+
+pub type Game {
+  pub readonly day: Day,
+  pub readonly route: Route,
+  pub readonly shift: Shift,
+  // The pipe as it was before the water last moved, and the beat in which it did.
+  earlier: Pipe,
+  moved_in: Beat,
+}
+
+// A measure on its way from one slot to another. Slots below 0 are before the pipe's mouth.
+pub data Move { key serial: Int, from: Int, to: Int }
+
+pub fn Move.place(self, glide: F64) -> F64 { F64(@from) + F64(@to - @from) * glide }
+
+pub fn Game.new(day: Day) -> Game {
+  Game { day, route: Route(day), shift: day.shift(), earlier: Pipe(), moved_in: 0 }
+}
+
+pub fn Game.is_over(self) -> Bool { @shift.beat >= @day.beats() }
+
+pub fn Game.seconds_left(self) -> Int { (@day.beats() - @shift.beat).ceil_div(beats_per_second) }
+
+pub fn Game.step(edit self, edit button: Button) {
+  if @is_over() { return }
+
+  // A press isn't used up by a beat in which no water enters.
+  var feed = Heat.cold
+  if @shift.open_taps() > 0 or @shift.is_draining() {
+    @earlier = copy @shift.pipe
+    @moved_in = @shift.beat
+    feed = button.take_feed()
+  }
+
+  @shift.step(feed)
+}
+
+// The measures that left the pipe when the water last moved.
+pub fn Game.leaving(self) -> List<Draw> { @shift.pipe.draws[@earlier.draws.size..] }
+
+// How far through that move the picture should be, from 0 to 1, at a `time` that's counted in
+// beats. The drain takes two beats over each measure.
+pub fn Game.glide(self, time: F64) -> F64 {
+  beats = if @leaving().any(draw => draw.slot == shift.drain) { 2.0 } else { 1.0 }
+  ((time - F64(@moved_in)) / beats).clamp(0.0, 1.0)
+}
+
+// The last move of a measure that's in the pipe, or is still to be poured.
+pub fn Game.move(self, serial: Int) -> Move {
+  Move { serial, from: slot_of(serial, @earlier), to: slot_of(serial, @shift.pipe) }
+}
+
+fn slot_of(serial: Int, water: Pipe) -> Int {
+  if serial >= water.entered { return water.entered - 1 - serial }
+  water.measures.find_where(measure => measure.serial == serial) else panic("it has been drawn")
+}
