@@ -1,0 +1,53 @@
+.controls {
+  display: grid;
+  grid-template-columns: 1fr minmax(15rem, 21rem) 1fr;
+  align-items: center;
+  gap: 2rem;
+  min-height: 6.5rem;
+  color: var(--paper);
+}
+
+h2 { margin: 0 0 0.15rem; font-size: 1.4rem; color: inherit }
+p { margin: 0 }
+.note p { color: var(--faded); line-height: 1.35 }
+
+.clock {
+  font: 600 2.2rem/1 var(--font-heading);
+  font-variant-numeric: lining-nums tabular-nums;
+  justify-self: end;
+}
+
+.big {
+  display: grid;
+  place-content: center;
+  gap: 0.1rem;
+  width: 100%;
+  height: 5rem;
+  border: 0;
+  border-radius: 2.5rem;
+  background: var(--brass);
+  box-shadow: 0 6px 0 #946c1c;
+  color: var(--ink);
+  font-size: 1.4rem;
+  font-weight: 700;
+  line-height: 1.15;
+}
+
+.big:focus-visible { outline: 2px solid #fff8e988; outline-offset: 7px }
+.big small { color: inherit; font-size: 0.85rem; font-weight: 400 }
+
+.pour {
+  background: #2477bd;
+  box-shadow: 0 6px 0 #17507f;
+  color: #fff;
+  touch-action: none;
+  user-select: none;
+  -webkit-user-select: none;
+  transition: translate 60ms, box-shadow 60ms, background 60ms;
+}
+
+.pour[aria-pressed="true"] {
+  translate: 0 5px;
+  background: #d2421f;
+  box-shadow: 0 1px 0 #8a2811, 0 0 2.5rem #ee5a3688;
+}

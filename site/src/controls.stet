@@ -1,0 +1,42 @@
+// What's under the picture: the day's note, the button and the clock.
+import ./play
+
+pub view Controls() {
+  <section class="controls">
+    <div class="note">
+      <h2>{play.game.day.title}</h2>
+      <p>{play.game.day.note}</p>
+    </div>
+    if play.phase == :closed {
+      <button class="big" on.click={play.choose_day(play.game.day)}>"Play again"</button>
+    } else {
+      <PourButton/>
+    }
+    <p class="clock" role="timer" aria-label="Time to closing">{clock(play.game.seconds_left())}</p>
+  </section>
+}
+
+fn clock(seconds: Int) -> Text { "{seconds / 60}:{(seconds % 60).zero_pad(2)}" }
+
+view PourButton() {
+  <button
+    id="pour"
+    class="big pour"
+    aria-label="Hot water"
+    aria-pressed={play.is_pouring_hot}
+    autofocus
+    on.pointerdown={if event.button == 0 { play.press(:pointer(event.id)) }}
+    // With a handler for moves, the button still hears a pointer that has slid off it.
+    on.pointermove={}
+    on.pointerup={play.release(:pointer(event.id))}
+    on.pointercancel={play.release(:pointer(event.id))}
+    on.contextmenu.prevent={}
+  >
+    <strong>
+      if play.is_pouring_hot { "Pouring hot" } else { "Hold for hot" }
+    </strong>
+    <small>
+      if play.phase == :ready { "Your first press starts the day" } else { "Let go for cold" }
+    </small>
+  </button>
+}

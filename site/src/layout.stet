@@ -1,0 +1,26 @@
+// Where things are in the picture.
+
+// The length of one measure of water.
+pub const slot_size = 24.0
+
+pub data Point { x: F64, y: F64 }
+
+pub data Layout {
+  width: F64,
+  height: F64,
+  // Where the pipe begins, and how far the spurs reach from it to the taps.
+  mouth: Point,
+  spur: F64,
+}
+
+pub const wide = Layout {
+  width: 1200.0,
+  height: 520.0,
+  mouth: Point { x: 216.0, y: 76.0 },
+  spur: 112.0,
+}
+
+// How far along the pipe the middle of a slot is.
+pub fn along(slot: F64) -> F64 { (slot + 0.5) * slot_size }
+
+pub fn Point.translation(self) -> Text { "translate({@x} {@y})" }

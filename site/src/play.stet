@@ -1,0 +1,59 @@
+// The day that's being played, its clock and its button.
+import ./button { Button, Holder }
+import ./game { Game }
+import ./routine { beats_per_second }
+import ./week { Day }
+
+pub type Phase = ready | playing | closed
+
+const beat_ms = 1000.0 / F64(beats_per_second)
+
+pub var phase = Phase.ready
+pub var game = Game(:monday)
+var button = Button()
+
+// The time that the picture shows, in beats. Each beat is played as this reaches its start.
+pub var time = 0.0
+
+pub live is_pouring_hot = @button.is_down()
+pub live glide = @game.glide(@time)
+
+pub fn choose_day(day: Day) {
+  @game = Game(day)
+  @time = 0.0
+  @button = Button()
+  @phase = :ready
+}
+
+pub fn press(holder: Holder) {
+  if @phase == :closed { return }
+  @phase = :playing
+  @button.press(holder)
+}
+
+pub fn release(holder: Holder) { @button.release(holder) }
+
+task keep_time {
+  run while @phase == :playing
+
+  var last_frame = await Window.next_frame()
+  loop {
+    now = await Window.next_frame()
+
+    // However long a frame takes, the player doesn't miss a beat.
+    advance(min((now - last_frame) / beat_ms, 1.0))
+    last_frame = now
+  }
+}
+
+fn advance(beats: F64) {
+  @time += beats
+  if @time < F64(@game.shift.beat) { return }
+  if @game.is_over() { close() } else { @game.step(edit @button) }
+}
+
+fn close() {
+  @time = F64(@game.shift.beat)
+  @button = Button()
+  @phase = :closed
+}
