@@ -30,6 +30,9 @@ pub fn Game.is_over(self) -> Bool { @shift.beat >= @day.beats() }
 
 pub fn Game.seconds_left(self) -> Int { (@day.beats() - @shift.beat).ceil_div(beats_per_second) }
 
+// The beat that the picture is showing, which is the last that was played.
+pub fn Game.shown_beat(self) -> Beat { max(@shift.beat - 1, 0) }
+
 pub fn Game.step(edit self, edit button: Button) {
   if @is_over() { return }
 

@@ -11,7 +11,7 @@ pub fn open_game() -> BrowserTab {
 // of a quarter of a second plays exactly one more.
 pub fn start(tab: BrowserTab) {
   tab.key_down("space")
-  wait(400ms)
+  wait(125ms)
 }
 
 pub fn hot_measures(tab: BrowserTab) -> Int { tab.count(css(".water .measure.hot")) }

@@ -23,4 +23,9 @@ pub const wide = Layout {
 // How far along the pipe the middle of a slot is.
 pub fn along(slot: F64) -> F64 { (slot + 0.5) * slot_size }
 
+// The middle of the wheel of the tap at this slot.
+pub fn Layout.tap(self, slot: Int) -> Point {
+  Point { x: @mouth.x + along(F64(slot)), y: @mouth.y + @spur }
+}
+
 pub fn Point.translation(self) -> Text { "translate({@x} {@y})" }
