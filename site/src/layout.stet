@@ -11,6 +11,13 @@ pub data Layout {
   // Where the pipe begins, and how far the spurs reach from it to the taps.
   mouth: Point,
   spur: F64,
+  // These are SVG transforms. A card's is from its tap.
+  card: Text,
+  boiler: Text,
+  fern: Text,
+  // These are SVG paths, which end at the valve.
+  cold_supply: Text,
+  hot_supply: Text,
 }
 
 pub const wide = Layout {
@@ -18,6 +25,11 @@ pub const wide = Layout {
   height: 520.0,
   mouth: Point { x: 216.0, y: 76.0 },
   spur: 112.0,
+  card: "translate(-150 194)",
+  boiler: "translate(96 492) scale(1.2)",
+  fern: "translate(1164 118)",
+  cold_supply: "M0 76H198",
+  hot_supply: "M96 340V300H186V112L198 96V76",
 }
 
 // How far along the pipe the middle of a slot is.

@@ -1,0 +1,36 @@
+import test_tabs { BrowserTab, css, wait }
+import ./helpers { open_game, start }
+
+with test_tabs
+
+// The left edge and the width of a bar in the timetable, where a second is 9.5 wide.
+fn bar(tab: BrowserTab, number: Int) -> (Text, Text) {
+  target = css(".timetable rect:nth-of-type({number + 1})")
+  (tab.attribute(target, "x") else "", tab.attribute(target, "width") else "")
+}
+
+test "the card counts down to each opening, and the timetable shows it coming" {
+  tab = open_game()
+  expect tab.texts(css(".tub-card text"))
+    == ["Yuzu", "Likes 37–45°", "100%", "happy", "Tap opens in 8 s"]
+  expect tab.count(css(".opening")) == 1 and bar(tab, 1) == ("76", "38")
+  start(tab)
+  wait(3875ms)
+  expect bar(tab, 1) == ("38", "38") and bar(tab, 2) == ("114", "38")
+  wait(6s)
+  expect tab.texts(css(".status")) == ["Tap open"] and bar(tab, 1) == ("0", "19")
+  wait(3125ms)
+  expect tab.texts(css(".status")) == ["Tap opens in 3 s"]
+  wait(31s)
+  expect tab.texts(css(".status")) == ["Done for today"] and tab.count(css(".opening")) == 0
+}
+
+test "the card gives the share of the day so far that was pleasant" {
+  tab = open_game()
+  start(tab)
+  tab.key_up("space")
+
+  // The third cold measure, in the 35th beat, is too much for him. So 34 beats of 68 were pleasant.
+  wait(16750ms)
+  expect tab.texts(css(".comfort")) == ["50%"]
+}
