@@ -1,4 +1,5 @@
 // The Long Bathhouse Pipe: the frame of the page, and its keys.
+import widgets/tooltips
 import ./controls { Controls }
 import ./layout
 import ./play
@@ -21,5 +22,6 @@ view Page() {
     <h1>"The Long Bathhouse Pipe"</h1>
     <div class="stage"><Scene plan={layout.wide}/></div>
     <Controls/>
+    <tooltips.Tooltips/>
   </main>
 }

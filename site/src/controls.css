@@ -14,8 +14,9 @@ p { margin: 0 }
 .clock {
   font: 600 2.2rem/1 var(--font-heading);
   font-variant-numeric: lining-nums tabular-nums;
-  justify-self: end;
 }
+
+.side { display: flex; align-items: center; justify-content: space-between; gap: 1rem }
 
 .big {
   display: grid;

@@ -1,5 +1,6 @@
 // What's under the picture: the day's note, the button and the clock.
 import ./play
+import ./toolbar { Toolbar }
 
 pub view Controls() {
   <section class="controls">
@@ -12,7 +13,12 @@ pub view Controls() {
     } else {
       <PourButton/>
     }
-    <p class="clock" role="timer" aria-label="Time to closing">{clock(play.game.seconds_left())}</p>
+    <div class="side">
+      <p class="clock" role="timer" aria-label="Time to closing">
+        {clock(play.game.seconds_left())}
+      </p>
+      <Toolbar/>
+    </div>
   </section>
 }
 

@@ -21,6 +21,17 @@ pub fn Route.new(day: Day) -> Route {
 // It's none if the measure goes to the fern, or is still in the pipe at closing time.
 pub fn Route.taker(self, serial: Int) -> Int? { @takers.get(serial) }
 
+// Whether this measure, or any later one, goes to the bather.
+pub fn Route.has_more_for(self, bather: Int, from: Int) -> Bool {
+  @takers.any((serial, taker) => taker == bather and serial >= from)
+}
+
+// The bathers who get the measures that enter next.
+pub fn Route.next_takers(self, now: Shift) -> List<Int> {
+  entering = List.filled_by(max(now.open_taps(), 1), i => now.pipe.entered + i)
+  entering.filter_map(serial => @taker(serial))
+}
+
 // Where each tub is heading: its temperature once it has had all that's already in the pipe for it,
 // just before any new water arrives, or else at closing time.
 pub fn outlook(now: Shift, closing: Int) -> List<Temperature> {

@@ -2,6 +2,7 @@
 // to draw the water in between.
 import ./button { Button }
 import ./forecast { Route }
+import ./guests { Guest }
 import ./pipe { Draw, Pipe }
 import ./routine { Beat, beats_per_second }
 import ./shift { Shift }
@@ -45,6 +46,11 @@ pub fn Game.step(edit self, edit button: Button) {
   }
 
   @shift.step(feed)
+}
+
+// Who will get a measure, if anyone will.
+pub fn Game.guest_for(self, serial: Int) -> Guest? {
+  @route.taker(serial).map(taker => @shift.bathers[taker].booking.guest)
 }
 
 // The measures that left the pipe when the water last moved.

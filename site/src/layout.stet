@@ -13,6 +13,7 @@ pub data Layout {
   spur: F64,
   // These are SVG transforms. A card's is from its tap.
   card: Text,
+  slate: Text,
   boiler: Text,
   fern: Text,
   // These are SVG paths, which end at the valve.
@@ -26,6 +27,7 @@ pub const wide = Layout {
   mouth: Point { x: 216.0, y: 76.0 },
   spur: 112.0,
   card: "translate(-150 194)",
+  slate: "translate(8 94)",
   boiler: "translate(96 492) scale(1.2)",
   fern: "translate(1164 118)",
   cold_supply: "M0 76H198",

@@ -7,14 +7,11 @@ pub view Room(plan: Layout) {
     <pattern id="tiles" width="32" height="32" patternUnits="userSpaceOnUse">
       <path d="M0 0.5h32M0.5 0v32" stroke="#fff" stroke-opacity="0.4"/>
     </pattern>
-    <clipPath id="walls"><rect width={plan.width} height={plan.height} rx="16"/></clipPath>
   </defs>
-  <g clip-path="url(#walls)">
-    <rect width={plan.width} height={plan.height} fill="#bfdfdc"/>
-    <Mural/>
-    <rect width={plan.width} height={plan.height} fill="url(#tiles)"/>
-    <Floor width={plan.width}/>
-  </g>
+  <rect width={plan.width} height={plan.height} fill="#bfdfdc"/>
+  <Mural/>
+  <rect width={plan.width} height={plan.height} fill="url(#tiles)"/>
+  <Floor width={plan.width}/>
 }
 
 // Every old bathhouse has a mountain on its wall.

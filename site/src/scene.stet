@@ -1,23 +1,32 @@
 // The whole picture.
 import ./card { Card }
+import ./chalk { Rail, Slate }
 import ./layout { Layout }
 import ./play
 import ./plumbing { Plumbing }
 import ./room { Boiler, Fern, Room }
+import ./settings
 import ./station { Station, VacantStation }
 import ./week
 
 pub view Scene(plan: Layout) {
   <svg viewBox="0 0 {plan.width} {plan.height}" role="group" aria-label="The bathhouse">
-    <Room plan={plan}/>
-    <path class="supply cold" d={plan.cold_supply}/>
-    <path class="supply hot" d={plan.hot_supply}/>
-    <g transform={plan.boiler}><Boiler/></g>
-    <g transform={plan.fern}><Fern/></g>
-    <g transform={plan.mouth.translation()}><Plumbing spur={plan.spur}/></g>
-    for slot in week.taps {
-      <g transform={plan.tap(slot).translation()}><Bay plan={plan} slot={slot}/></g>
-    }
+    <clipPath id="walls"><rect width={plan.width} height={plan.height} rx="16"/></clipPath>
+    <g clip-path="url(#walls)">
+      <Room plan={plan}/>
+      <path class="supply cold" d={plan.cold_supply}/>
+      <path class="supply hot" d={plan.hot_supply}/>
+      <g transform={plan.boiler}><Boiler/></g>
+      <g transform={plan.fern}><Fern/></g>
+      <g transform={plan.mouth.translation()}>
+        if settings.shows_chalk { <Rail/> }
+        <Plumbing spur={plan.spur}/>
+      </g>
+      if settings.shows_chalk { <g transform={plan.slate}><Slate/></g> }
+      for slot in week.taps {
+        <g transform={plan.tap(slot).translation()}><Bay plan={plan} slot={slot}/></g>
+      }
+    </g>
   </svg>
 }
 

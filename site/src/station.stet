@@ -15,6 +15,7 @@ pub view Station(bather: Bather) {
   <g class="station {@feeling.name}" data-guest={@guest.name}>
     <BackOfTub/>
     <Surface degrees={guests.reading(bather.tub)}/>
+    <Steam tub={bather.tub}/>
     <g class="body">
       <path
         class="outlined"
@@ -34,7 +35,6 @@ pub view Station(bather: Bather) {
       <circle r="24"/>
       <text x="2" y="7">"{guests.reading(bather.tub)}°"</text>
     </g>
-    <Steam tub={bather.tub}/>
     if @feeling != :pleasant { <Outcry feeling={@feeling}/> }
   </g>
 }

@@ -1,0 +1,97 @@
+// The attendant's chalk marks: who will get each measure, and where each tub is heading.
+import ./forecast
+import ./guests { Guest }
+import ./layout { Layout, along }
+import ./pipe
+import ./play
+import ./portraits { Portrait }
+import ./water { Temperature, degree }
+
+// The rail also has this many measures that haven't been poured yet.
+const lead_in = 9
+
+// It runs beside the pipe, and has the same origin.
+pub view Rail() {
+  live game = play.game
+  live poured = @game.shift.pipe.measures.map(measure => measure.serial)
+  live coming = List.filled_by(lead_in, i => @game.shift.pipe.entered + i)
+  live moves = (@coming.reversed() + @poured).map(serial => @game.move(serial))
+
+  <g class="rail" transform="translate(0 -44)">
+    <rect
+      class="board"
+      x="-240"
+      y="-19"
+      width={along(F64(pipe.length)) + 236.0}
+      height="38"
+      rx="8"
+    />
+    for move in @moves {
+      <g class="tag" transform="translate({along(move.place(play.glide))} 0)">
+        <Tag guest={@game.guest_for(move.serial)}/>
+      </g>
+    }
+    <path class="gate" d="M-33 19V-17h30V19"/>
+  </g>
+}
+
+view Tag(guest: Guest?) {
+  if guest is some(taker) {
+    <g class="face" data-guest={taker.name} transform="translate(0 2) scale(0.34)">
+      <Portrait guest={taker}/>
+    </g>
+  } else {
+    <circle class="nobody" r="2"/>
+  }
+}
+
+// The slate is 166 wide, and has a row for each bather.
+pub view Slate() {
+  live game = play.game
+  live heading = forecast.outlook(@game.shift, @game.day.beats())
+  live next_takers = @game.route.next_takers(@game.shift)
+
+  <g class="slate">
+    <rect class="board" width="166" height={36 + 31 * @heading.size} rx="8"/>
+    <text class="title" x="83" y="21">"Heading for"</text>
+    for i, bather in @game.shift.bathers key bather.booking.guest {
+      guest = bather.booking.guest
+      <g
+        class="gauge"
+        class.is-next={@next_takers.has(i)}
+        class.is-served={not @game.route.has_more_for(i, @game.shift.pipe.entered)}
+        data-guest={guest.name}
+        transform="translate(0 {45 + 31 * i})"
+      >
+        <Gauge guest={guest} heading={@heading[i]}/>
+      </g>
+    }
+  </g>
+}
+
+// Every gauge has its guest's favorite in the middle, so the aim is the same on all of them.
+view Gauge(guest: Guest, heading: Temperature) {
+  per_degree = 4.0
+  band = (F64(guest.leeway) + 0.5) * per_degree
+  offset = (F64(heading) / F64(degree) - F64(guest.favorite)).clamp(-10.5, 10.5) * per_degree
+
+  <rect class="highlight" x="5" y="-15" width="156" height="30" rx="6"/>
+  <g transform="translate(21 2) scale(0.31)">
+    <Portrait guest={guest} feeling={guest.feeling(heading)}/>
+  </g>
+  <g transform="translate(82 0)">
+    <rect class="too-cold" x="-43" y="-4" width="43" height="8" rx="4"/>
+    <rect class="too-hot" y="-4" width="43" height="8" rx="4"/>
+    <rect class="band" x={-band} y="-6" width={2.0 * band} height="12" rx="2"/>
+    <rect
+      class="needle"
+      x="-2.5"
+      y="-11"
+      width="5"
+      height="22"
+      rx="2.5"
+      style.translate="{offset}px 0"
+    />
+  </g>
+  <text class="degrees" x="158" y="5.5">"{guests.reading(heading)}°"</text>
+}

@@ -1,0 +1,57 @@
+import test_tabs { BrowserTab, css, wait }
+import ./helpers { open_game, start }
+
+with test_tabs
+
+// How many marks there are for Mr. Yuzu at a slot, where -1 is the next measure to be poured.
+fn marks_at(tab: BrowserTab, slot: Int) -> Int {
+  tab.count(css(`.tag[transform="translate(` + "{slot * 24 + 12}" + ` 0)"] [data-guest=capybara]`))
+}
+
+test "the rail shows Mr. Yuzu's stretch coming, and follows it down the pipe" {
+  tab = open_game()
+  expect [-4, -3, -2, -1, 0].map(slot => marks_at(tab, slot)) == [1, 1, 0, 0, 0]
+  expect tab.count(css(".gauge.is-next")) == 0
+  start(tab)
+  wait(3875ms)
+  expect [-1, 0, 5, 6].map(slot => marks_at(tab, slot)) == [1, 1, 1, 0]
+  expect tab.count(css(".gauge.is-next")) == 1
+}
+
+test "the slate shows where the tub is heading, before the water gets there" {
+  tab = open_game()
+  expect tab.texts(css(".degrees")) == ["40°"]
+  start(tab)
+
+  // Eleven of his measures are in the pipe by now, all hot, and he has had none of them.
+  wait(6s)
+  expect tab.texts(css(".degrees")) == ["47°"] and tab.texts(css(".dial")) == ["40°"]
+  tab.key_up("space")
+  wait(4500ms)
+  expect tab.texts(css(".dial")) == ["47°"]
+}
+
+test "a gauge fades once the last of its water has been poured" {
+  tab = open_game()
+  start(tab)
+  wait(39s)
+  expect tab.count(css(".gauge.is-served")) == 0
+  wait(2s)
+  expect tab.count(css(".gauge.is-served")) == 1
+}
+
+test "the chalk can be wiped off, and stays off" {
+  tab = open_game()
+  expect tab.count(css(".rail, .slate")) == 2
+  tab.click("Chalk marks")
+  tab.reload()
+  expect tab.count(css(".rail, .slate")) == 0
+}
+
+test "Space still pours after a click on another button" {
+  tab = open_game()
+  tab.click("Chalk marks")
+  tab.press("space")
+  wait(1s)
+  expect helpers.hot_measures(tab) == 1 and tab.count(css(".rail")) == 0
+}
