@@ -1,0 +1,87 @@
+// The guest book: a page for each day that's been played to its end, and the ducks that were
+// earned.
+import json { Json }
+import ./guests
+import ./opinion { Ducks, Opinion }
+import ./pipe
+import ./routine { beats_per_second }
+import ./shift { Bather, Shift }
+import ./week { Day }
+
+// Older pages are dropped, since a browser has only so much room.
+pub const max_pages = 50
+
+// `readings` has what the tub's thermometer showed at the end of each second.
+pub data Entry { opinion: Opinion, readings: List<Int> }
+
+// The measures that the player poured, and those that came out.
+pub data Ledger { hot: Int, cold: Int, to_tubs: Int, to_fern: Int }
+
+// A day is played by eye if the chalk marks never showed once it had begun.
+pub data Sheet { day: Day, is_by_eye: Bool, entries: List<Entry>, ledger: Ledger }
+
+pub data Award { day: Day, ducks: Ducks, is_by_eye: Bool }
+
+pub data Book { sheets: List<Sheet> = [], torn_out: Size = 0, awards: List<Award> = [] }
+
+pub Book is Json
+
+pub fn Sheet.of(day: Day, finished: Shift, is_by_eye: Bool) -> Sheet {
+  Sheet { day, is_by_eye, entries: finished.bathers.map(entry_for), ledger: ledger_for(finished) }
+}
+
+fn entry_for(bather: Bather) -> Entry {
+  var readings = List<Int>()
+  for end in beats_per_second..=bather.history.size by beats_per_second {
+    readings.push(guests.reading(bather.history[end - 1]))
+  }
+
+  Entry { opinion: Opinion.of(bather), readings }
+}
+
+fn ledger_for(finished: Shift) -> Ledger {
+  draws = finished.pipe.draws
+  everything = finished.pipe.measures + draws.map(draw => draw.measure)
+  poured = everything.filter(measure => measure.serial >= pipe.length)
+  Ledger {
+    hot: poured.count(measure => measure.heat == :hot),
+    cold: poured.count(measure => measure.heat == :cold),
+    to_tubs: draws.count(draw => draw.slot != shift.drain),
+    to_fern: draws.count(draw => draw.slot == shift.drain),
+  }
+}
+
+pub fn Sheet.ducks(self) -> Ducks { opinion.ducks(@entries.map(entry => entry.opinion)) }
+
+pub fn Book.add(edit self, sheet: Sheet) {
+  spec earned = Award { day: sheet.day, ducks: sheet.ducks(), is_by_eye: sheet.is_by_eye }
+  claim @sheets.last() == sheet
+
+  // No later day, however bad, takes away an award, and none is given that wasn't earned.
+  claim every award: Award {
+    @awards.has(award) == (old @awards.has(award) or award == earned)
+  }
+
+  award = Award { day: sheet.day, ducks: sheet.ducks(), is_by_eye: sheet.is_by_eye }
+  if not @awards.has(award) { @awards.push(award) }
+  if @sheets.size >= max_pages {
+    _ = @sheets.remove(0)
+    @torn_out += 1
+  }
+
+  @sheets.push(sheet)
+}
+
+// The most ducks that a day has earned. It's none if the day has never been finished.
+pub fn Book.best(self, day: Day) -> Ducks? {
+  @awards.filter(award => award.day == day).map(award => award.ducks).max()
+}
+
+pub fn Book.is_mastered(self, day: Day) -> Bool {
+  @awards.has(Award { day, ducks: 3, is_by_eye: true })
+}
+
+// The first day that has yet to earn a duck, or else the last.
+pub fn Book.day_to_play(self) -> Day {
+  Day.all.first_where(day => (@best(day) else 0) == 0) else Day.sunday
+}
