@@ -1,4 +1,5 @@
 // What's under the picture: the day's note, the button and the clock.
+import ./commands
 import ./play
 import ./toolbar { Toolbar }
 
@@ -9,7 +10,7 @@ pub view Controls() {
       <p>{play.game.day.note}</p>
     </div>
     if play.phase == :closed {
-      <button class="big" on.click={play.choose_day(play.game.day)}>"Play again"</button>
+      <button class="big" on.click={play.restart()}>"Play again"</button>
     } else {
       <PourButton/>
     }
@@ -36,13 +37,18 @@ view PourButton() {
     on.pointermove={}
     on.pointerup={play.release(:pointer(event.id))}
     on.pointercancel={play.release(:pointer(event.id))}
+    on.keydown.enter={commands.hold(event)}
     on.contextmenu.prevent={}
   >
     <strong>
       if play.is_pouring_hot { "Pouring hot" } else { "Hold for hot" }
     </strong>
     <small>
-      if play.phase == :ready { "Your first press starts the day" } else { "Let go for cold" }
+      match play.phase {
+        :ready => "Your first press starts the day"
+        :paused => "Paused. Press to carry on"
+        else => "Let go for cold"
+      }
     </small>
   </button>
 }

@@ -4,7 +4,7 @@ import ./game { Game }
 import ./routine { beats_per_second }
 import ./week { Day }
 
-pub type Phase = ready | playing | closed
+pub type Phase = ready | playing | paused | closed
 
 const beat_ms = 1000.0 / F64(beats_per_second)
 
@@ -25,6 +25,9 @@ pub fn choose_day(day: Day) {
   @phase = :ready
 }
 
+pub fn restart() { choose_day(@game.day) }
+
+// A press also starts the day, or carries on with it.
 pub fn press(holder: Holder) {
   if @phase == :closed { return }
   @phase = :playing
@@ -32,6 +35,24 @@ pub fn press(holder: Holder) {
 }
 
 pub fn release(holder: Holder) { @button.release(holder) }
+
+pub fn pause() {
+  @button = Button()
+  if @phase == :playing { @phase = :paused }
+}
+
+pub fn toggle_pause() {
+  if @phase == :paused { @phase = :playing } else { pause() }
+}
+
+// Nobody should come back to a scalded penguin. Besides, a key that's let go in another window is
+// never reported.
+task pause_when_away {
+  loop {
+    await Window.wait_for(["blur", "visibilitychange"])
+    pause()
+  }
+}
 
 task keep_time {
   run while @phase == :playing

@@ -1,16 +1,32 @@
 // The small buttons beside the clock.
 import icons { Icon }
+import ./play
 import ./settings
 
 pub view Toolbar() {
   <div class="tools">
-    <button
-      aria-label="Chalk marks"
-      data-tip="Chalk marks"
+    <Tool
+      label={if play.phase == :paused { "Carry on" } else { "Pause" }}
+      keys="P"
+      disabled={play.phase is not :playing | :paused}
+      on.click={play.toggle_pause()}
+    >
+      <Icon name={if play.phase == :paused { icons.play } else { icons.pause }}/>
+    </Tool>
+    <Tool label="Start again" keys="R" disabled={play.phase == :ready} on.click={play.restart()}>
+      <Icon name={icons.rotate_ccw}/>
+    </Tool>
+    <Tool
+      label="Chalk marks"
+      keys="C"
       aria-pressed={settings.shows_chalk}
       on.click={settings.toggle_chalk()}
     >
       <Icon name={if settings.shows_chalk { icons.pencil } else { icons.pencil_off }}/>
-    </button>
+    </Tool>
   </div>
+}
+
+pub view Tool(label: Str, keys: Str, children: view(), ...button) {
+  <button aria-label={label} data-tip={label} data-tip-keys={keys} ...>children()</button>
 }

@@ -1,0 +1,37 @@
+// What the keys do.
+import widgets/shortcuts { Command }
+import ./play
+import ./settings
+
+pub type Order = pause | restart | chalk
+
+pub const commands: List<Command<Order>> = [
+  Command { id: Order.pause, label: "Pause, or carry on", keys: "p" },
+  Command { id: Order.restart, label: "Start the day again", keys: "r" },
+  Command { id: Order.chalk, label: "Show or wipe the chalk marks", keys: "c" },
+]
+
+var listener = shortcuts.Listener()
+
+pub fn key_down(event: KeyEvent) {
+  // Space pours wherever the focus is, so that a click on another control doesn't take it away.
+  if event.key == " " { return hold(event) }
+  order = @listener.press(event, commands) else return
+  if not event.repeat { run(order) }
+}
+
+pub fn key_up(event: KeyEvent) { play.release(:keyboard(event.key)) }
+
+// A key that's still down from before a pause repeats, and that mustn't count as a new press.
+pub fn hold(event: KeyEvent) {
+  event.prevent_default()
+  if not event.repeat { play.press(:keyboard(event.key)) }
+}
+
+fn run(order: Order) {
+  match order {
+    :pause => play.toggle_pause()
+    :restart => play.restart()
+    :chalk => settings.toggle_chalk()
+  }
+}

@@ -1,0 +1,56 @@
+import test_tabs { css, role, wait }
+import ./helpers { hot_measures, is_held, open_game, start }
+
+with test_tabs
+
+test "a pause stops the clock and the water, and a press carries on" {
+  tab = open_game()
+  start(tab)
+  wait(2s)
+  tab.press("p")
+  wait(10s)
+  expect tab.texts(role(:timer)) == ["0:43"] and hot_measures(tab) == 5
+  expect tab.is_visible("Paused. Press to carry on")
+  tab.key_repeat("space")
+  expect not is_held(tab) and tab.is_visible("Carry on")
+  tab.key_up("space")
+  start(tab)
+  wait(1s)
+  expect tab.texts(role(:timer)) == ["0:42"]
+}
+
+test "leaving the tab pauses the day and lets go of the button" {
+  tab = open_game()
+  start(tab)
+  wait(2s)
+  tab.hide()
+  wait(1m)
+  tab.show()
+  wait(5s)
+  expect not is_held(tab) and tab.texts(role(:timer)) == ["0:43"]
+  tab.click("Carry on")
+  wait(2s)
+  expect tab.texts(role(:timer)) == ["0:41"] and hot_measures(tab) == 5
+}
+
+test "starting again refills the pipe and the tub, and waits for a press" {
+  tab = open_game()
+  start(tab)
+  wait(12s)
+  expect tab.texts(css(".dial")) == ["49°"]
+  tab.click("Start again")
+  wait(2s)
+  expect tab.texts(role(:timer)) == ["0:45"] and tab.texts(css(".dial")) == ["41°"]
+  expect hot_measures(tab) == 0 and not is_held(tab)
+}
+
+test "Enter holds the button too, which stays down until both keys are up" {
+  tab = open_game()
+  tab.focus("Hot water")
+  tab.key_down("enter")
+  tab.key_down("space")
+  tab.key_up("space")
+  expect is_held(tab)
+  tab.key_up("enter")
+  expect not is_held(tab)
+}
