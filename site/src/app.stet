@@ -3,7 +3,7 @@ import widgets/tooltips
 import ./commands
 import ./controls { Controls }
 import ./layout
-import ./play
+import ./overlays { Overlays }
 import ./scene { Scene }
 
 view Page() {
@@ -11,6 +11,7 @@ view Page() {
     <h1>"The Long Bathhouse Pipe"</h1>
     <div class="stage"><Scene plan={layout.wide}/></div>
     <Controls/>
+    <Overlays/>
     <tooltips.Tooltips/>
   </main>
 }

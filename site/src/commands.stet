@@ -1,14 +1,16 @@
 // What the keys do.
 import widgets/shortcuts { Command }
+import ./overlays
 import ./play
 import ./settings
 
-pub type Order = pause | restart | chalk
+pub type Order = pause | restart | chalk | guest_book
 
 pub const commands: List<Command<Order>> = [
   Command { id: Order.pause, label: "Pause, or carry on", keys: "p" },
   Command { id: Order.restart, label: "Start the day again", keys: "r" },
   Command { id: Order.chalk, label: "Show or wipe the chalk marks", keys: "c" },
+  Command { id: Order.guest_book, label: "Read the guest book", keys: "g" },
 ]
 
 var listener = shortcuts.Listener()
@@ -33,5 +35,6 @@ fn run(order: Order) {
     :pause => play.toggle_pause()
     :restart => play.restart()
     :chalk => settings.toggle_chalk()
+    :guest_book => overlays.show(:guest_book)
   }
 }

@@ -9,10 +9,10 @@ pub view Controls() {
       <h2>{play.game.day.title}</h2>
       <p>{play.game.day.note}</p>
     </div>
-    if play.phase == :closed {
-      <button class="big" on.click={play.restart()}>"Play again"</button>
-    } else {
-      <PourButton/>
+    match play.phase {
+      :closing => <button class="big" disabled>"Closing time"</button>
+      :closed => <button class="big" on.click={play.restart()}>"Play again"</button>
+      else => <PourButton/>
     }
     <div class="side">
       <p class="clock" role="timer" aria-label="Time to closing">

@@ -1,4 +1,8 @@
 import test_tabs { BrowserTab, css, open_tab, wait }
+import ./attendant
+import ./forecast { Route }
+import ./water { Heat }
+import ./week { Day }
 
 // A tab that's ready to play Monday. It has few frames, so that a day passes quickly.
 pub fn open_game() -> BrowserTab {
@@ -17,3 +21,24 @@ pub fn start(tab: BrowserTab) {
 pub fn hot_measures(tab: BrowserTab) -> Int { tab.count(css(".water .measure.hot")) }
 
 pub fn is_held(tab: BrowserTab) -> Bool { tab.attribute("Hot water", "aria-pressed") == "true" }
+
+// Plays a day that's ready to start, by pressing Space as the attendant would, until the book
+// opens.
+pub fn play_like_the_attendant(tab: BrowserTab, day: Day) {
+  route = Route(day)
+  var now = day.shift(), feed = Heat.hot
+  start(tab)
+  while now.beat < day.beats() {
+    now.step(feed)
+    next = attendant.choose(now, route, day.beats(), feed)
+    if next != feed {
+      if next == :hot { tab.key_down("space") } else { tab.key_up("space") }
+    }
+
+    feed = next
+    wait(250ms)
+  }
+
+  if feed == :hot { tab.key_up("space") }
+  wait(2s)
+}

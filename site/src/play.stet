@@ -1,16 +1,20 @@
 // The day that's being played, its clock and its button.
 import ./button { Button, Holder }
 import ./game { Game }
+import ./guest_book { Sheet }
+import ./records
 import ./routine { beats_per_second }
+import ./settings
 import ./week { Day }
 
-pub type Phase = ready | playing | paused | closed
+pub type Phase = ready | playing | paused | closing | closed
 
 const beat_ms = 1000.0 / F64(beats_per_second)
 
 pub var phase = Phase.ready
 pub var game = Game(:monday)
 var button = Button()
+var has_seen_chalk = false
 
 // The time that the picture shows, in beats. Each beat is played as this reaches its start.
 pub var time = 0.0
@@ -22,6 +26,7 @@ pub fn choose_day(day: Day) {
   @game = Game(day)
   @time = 0.0
   @button = Button()
+  @has_seen_chalk = false
   @phase = :ready
 }
 
@@ -29,7 +34,7 @@ pub fn restart() { choose_day(@game.day) }
 
 // A press also starts the day, or carries on with it.
 pub fn press(holder: Holder) {
-  if @phase == :closed { return }
+  if @phase is :closing | :closed { return }
   @phase = :playing
   @button.press(holder)
 }
@@ -54,6 +59,12 @@ task pause_when_away {
   }
 }
 
+task notice_chalk {
+  run while settings.shows_chalk and @phase is :playing | :paused
+
+  @has_seen_chalk = true
+}
+
 task keep_time {
   run while @phase == :playing
 
@@ -76,5 +87,8 @@ fn advance(beats: F64) {
 fn close() {
   @time = F64(@game.shift.beat)
   @button = Button()
-  @phase = :closed
+  @phase = :closing
+  records.write(Sheet.of(@game.day, @game.shift, not @has_seen_chalk))
 }
+
+pub fn lock_up() { @phase = :closed }

@@ -1,5 +1,6 @@
 // The small buttons beside the clock.
 import icons { Icon }
+import ./overlays
 import ./play
 import ./settings
 
@@ -23,6 +24,9 @@ pub view Toolbar() {
       on.click={settings.toggle_chalk()}
     >
       <Icon name={if settings.shows_chalk { icons.pencil } else { icons.pencil_off }}/>
+    </Tool>
+    <Tool label="Guest book" keys="G" on.click={overlays.show(:guest_book)}>
+      <Icon name={icons.book_open}/>
     </Tool>
   </div>
 }

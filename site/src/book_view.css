@@ -1,0 +1,46 @@
+.book {
+  width: min(46rem, 100vw - 1rem);
+  max-width: none;
+  padding: 0;
+  border: 0;
+  border-left: 14px solid #8c3b2c;
+  border-radius: 6px 16px 16px 6px;
+  background: var(--paper);
+  color: var(--ink);
+}
+
+.leaf { position: relative; padding: 1.5rem 2rem; outline: none; box-shadow: inset 14px 0 14px -12px #0004 }
+.close { position: absolute; top: 0.5rem; right: 0.5rem }
+
+header { display: flex; align-items: end; justify-content: space-between; gap: 1rem; padding-right: 1.5rem }
+h2 { margin: 0; font: 700 2rem/1.1 var(--font-heading) }
+p { margin: 0 }
+.eyebrow { color: #8c3b2c; font-size: 0.75rem; font-weight: 700; letter-spacing: 0.14em; text-transform: uppercase }
+.by-eye { color: #75665a; font-size: 1.1rem; font-style: italic; font-weight: 400 }
+.score { font-size: 2.8rem }
+.advice { margin: 0.4rem 0 0.9rem }
+.blank { margin-top: 1rem; font: italic 1.15rem var(--font-heading) }
+
+ul { margin: 0; padding: 0; border-top: 1px solid #e2d5ba; list-style: none }
+
+li {
+  display: grid;
+  grid-template-columns: 3.8rem 1fr 10rem;
+  align-items: center;
+  gap: 0.4rem 1rem;
+  margin: 0;
+  padding: 0.5rem 0;
+  border-bottom: 1px solid #e2d5ba;
+}
+
+blockquote { margin: 0; padding: 0; border: 0; color: #22355e; font: italic 1.2rem/1.25 var(--font-heading) }
+.signed, .ledger { margin-top: 0.2rem; color: #75665a; font-size: 0.85rem }
+.ledger { margin-top: 0.75rem }
+
+.chart { width: 100%; height: 3.2rem; border-radius: 6px; background: #d9ebf7 }
+.hot { fill: #fbdccf }
+.band { fill: #b4e2bf }
+polyline { fill: none; stroke: var(--ink); stroke-width: 1.6; stroke-linejoin: round; vector-effect: non-scaling-stroke }
+
+footer { display: flex; flex-wrap: wrap; align-items: center; gap: 0.75rem; margin-top: 1rem }
+footer:empty { display: none }

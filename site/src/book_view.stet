@@ -1,0 +1,150 @@
+// The guest book, lying open.
+import icons { Icon }
+import extra/data_table/pagination
+import widgets/dialog
+import ./ducks { DuckRow }
+import ./guest_book { Entry, Ledger, Sheet }
+import ./guests { Feeling, Guest }
+import ./opinion { Verdict }
+import ./play
+import ./portraits { Cameo }
+import ./records
+import ./remarks
+
+pub view GuestBook(on.close) {
+  // It's none until the reader turns back from the latest page.
+  var turned_to: Int? = none
+
+  live sheets = records.book.sheets
+  live position = min(@turned_to else @sheets.size, @sheets.size)
+
+  <dialog.Dialog class="book" aria-label="Guest book" on.close={on.close()}>
+    // No button starts with the focus, since the player may still be tapping Space.
+    <div class="leaf" tabindex="-1" autofocus>
+      if @sheets.get(@position - 1) is some(sheet) {
+        <Writing sheet={sheet} page_number={records.book.torn_out + @position}/>
+      } else {
+        <h2>"Guest book"</h2>
+        <p class="blank">
+          "Nobody has signed it yet. Keep the baths open until closing time, and they will."
+        </p>
+      }
+      <footer>
+        if @sheets.size > 1 {
+          <pagination.Pagination
+            page={@position}
+            page_count={@sheets.size}
+            on.change={@turned_to = value}
+          />
+        }
+        if play.phase == :closed { <WhatNext on.choose={on.close()}/> }
+      </footer>
+      <button class="close ghost icon" aria-label="Close" on.click={on.close()}>
+        <Icon name={icons.x}/>
+      </button>
+    </div>
+  </dialog.Dialog>
+}
+
+view WhatNext(on.choose) {
+  <div class="row end">
+    <button
+      on.click={
+        play.restart()
+        on.choose()
+      }
+    >
+      "Play {play.game.day.title} again"
+    </button>
+    if play.game.day.next() is some(next) {
+      <button
+        class="primary"
+        on.click={
+          play.choose_day(next)
+          on.choose()
+        }
+      >
+        "On to {next.title}"
+      </button>
+    }
+  </div>
+}
+
+view Writing(sheet: Sheet, page_number: Int) {
+  <header>
+    <div>
+      <p class="eyebrow">"Guest book"</p>
+      <h2>
+        {sheet.day.title} if sheet.is_by_eye { " " <span class="by-eye">"by eye"</span> }
+      </h2>
+    </div>
+    <div class="score"><DuckRow count={sheet.ducks()}/></div>
+  </header>
+  <p class="advice">{advice(sheet)}</p>
+  <ul>
+    for entry in sheet.entries key entry.opinion.guest {
+      <Signature entry={entry} page_number={page_number}/>
+    }
+  </ul>
+  <p class="ledger">{account(sheet.ledger)}</p>
+}
+
+fn advice(sheet: Sheet) -> Text {
+  if opinion.duck_marks.get(sheet.ducks()) is some(mark) {
+    return "For {if sheet.ducks() == 0 { "a" } else { "another" }} duck, keep every guest happy {mark}% of the time."
+  }
+
+  if sheet.is_by_eye {
+    return "Every duck, and not a chalk mark in sight. The attendant is speechless."
+  }
+
+  "Every duck! For a gold seal, do it again with the chalk wiped off."
+}
+
+fn account(ledger: Ledger) -> Text {
+  "Measures in: {ledger.hot} hot and {ledger.cold} cold. Measures out: {ledger.to_tubs} to the tubs and {ledger.to_fern} to the fern."
+}
+
+table face_for(verdict: Verdict) -> Feeling {
+  :delighted or :content => :pleasant
+  :chilled               => :freezing
+  :cooked                => :scalded
+  :seesawed              => :stuffy
+}
+
+view Signature(entry: Entry, page_number: Int) {
+  guest = entry.opinion.guest
+
+  <li>
+    <Cameo guest={guest} feeling={face_for(entry.opinion.verdict())}/>
+    <div>
+      <blockquote>{remarks.remark(entry.opinion, page_number)}</blockquote>
+      <p class="signed">"{guest.title}, happy {entry.opinion.comfort()}% of the time"</p>
+    </div>
+    if not entry.readings.is_empty() { <Chart guest={guest} readings={entry.readings}/> }
+  </li>
+}
+
+// The tub's temperature through the day, over the band that its guest likes.
+view Chart(guest: Guest, readings: [Int]) {
+  (low, high) = (readings.min() else guest.favorite, readings.max() else guest.favorite)
+  (bottom, top) = (min(low, guest.favorite - 10) - 2, max(high, guest.favorite + 10) + 2)
+  points = List.filled_by(readings.size, second => "{second},{top - readings[second]}")
+
+  <svg
+    class="chart"
+    viewBox="0 0 {readings.size - 1} {top - bottom}"
+    preserveAspectRatio="none"
+    role="img"
+    aria-label="The tub ranged from {low}° to {high}°"
+  >
+    <rect class="hot" width="100%" height={top - guest.favorite}/>
+    <rect
+      class="band"
+      y={F64(top - guest.highest()) - 0.5}
+      width="100%"
+      height={2 * guest.leeway + 1}
+    />
+    <polyline points={points.join(" ")}/>
+  </svg>
+}

@@ -1,0 +1,109 @@
+import test_tabs { BrowserTab, css, open_tab, role, wait }
+import ./helpers { open_game, play_like_the_attendant, start }
+
+with test_tabs
+
+fn leave_it_cold(tab: BrowserTab) {
+  start(tab)
+  tab.key_up("space")
+  wait(47s)
+}
+
+test "the book is blank until a day has been finished" {
+  tab = open_game()
+  start(tab)
+  wait(20s)
+  tab.click("Start again")
+  tab.click("Guest book")
+  expect tab.has_text(role(:dialog), "Nobody has signed it yet.")
+}
+
+test "at closing time the book opens, with what the guest thought and where the water went" {
+  tab = open_game()
+  leave_it_cold(tab)
+  expect tab.texts(css("dialog h2")) == ["Monday"]
+  expect tab.name_of(css("dialog .ducks")) == "0 of 3 ducks"
+  expect tab.texts(css(".advice")) == ["For a duck, keep every guest happy 60% of the time."]
+  expect tab.texts(css("blockquote")) == ["If I wanted a river, I have one at home."]
+
+  // He was happy for 34 beats of the 180.
+  expect tab.texts(css(".signed")) == ["Mr. Yuzu, happy 18% of the time"]
+  expect tab.texts(css(".ledger"))
+    == ["Measures in: 1 hot and 129 cold. Measures out: 80 to the tubs and 50 to the fern."]
+
+  // The chart runs from 53 degrees at the top. His band is 37 to 45, and the tub starts at 41.
+  expect tab.name_of(css(".chart")) == "The tub ranged from 7° to 41°"
+  expect tab.attribute(css(".chart .band"), "y") == "7.5"
+  expect tab.attribute(css(".chart .band"), "height") == "9"
+  points = tab.attribute(css("polyline"), "points") else ""
+  expect points.starts_with("0,12 ") and points.ends_with(" 44,46")
+}
+
+test "a player who's still pressing at closing time doesn't shut the book or start another day" {
+  tab = open_game()
+  start(tab)
+  tab.key_up("space")
+  wait(44s)
+  for _ in 0..16 {
+    tab.press("space")
+    wait(250ms)
+  }
+
+  expect tab.is_visible(role(:dialog)) and tab.texts(role(:timer)) == ["0:00"]
+}
+
+test "the book keeps each day once, through a reload, and its pages turn" {
+  tab = open_game()
+  leave_it_cold(tab)
+  tab.click("On to Tuesday")
+  expect tab.texts(role(:timer)) == ["0:50"]
+  play_like_the_attendant(tab, :tuesday)
+  tab.reload()
+  tab.click("Guest book")
+  expect tab.texts(css("dialog h2")) == ["Tuesday"]
+  expect tab.name_of(css("dialog .ducks")) == "3 of 3 ducks"
+  expect tab.texts(css("blockquote")) == [
+    "My knees feel sixty again. Have a sweet.",
+    "Just like home, with fewer seals. Mentioned in dispatches.",
+  ]
+  tab.click("Previous page")
+  expect tab.texts(css("dialog h2")) == ["Monday"] and tab.is_disabled("Previous page")
+}
+
+test "a day counts as played by eye only if the chalk never showed, even during a pause" {
+  tab = open_game()
+  tab.click("Chalk marks")
+  leave_it_cold(tab)
+  expect tab.texts(css("dialog h2")) == ["Monday by eye"]
+  tab.click("Play Monday again")
+  start(tab)
+  tab.key_up("space")
+  for key in ["p", "c", "c"] { tab.press(key) }
+  leave_it_cold(tab)
+  expect tab.texts(css("dialog h2")) == ["Monday"]
+}
+
+test "opening the book pauses the day" {
+  tab = open_game()
+  start(tab)
+  tab.click("Guest book")
+  wait(1m)
+  tab.press("escape")
+  expect tab.texts(role(:timer)) == ["0:45"] and tab.is_visible("Carry on")
+}
+
+test "two tabs that close together both sign the book" {
+  (first, second) = (open_game(), open_game())
+  start(first)
+  leave_it_cold(second)
+  first.click("Previous page")
+  expect first.texts(css("blockquote")) == ["I arrived with a citrus and left with marmalade."]
+  expect second.texts(css("blockquote")) == ["I am not angry. I am never angry. But I am cold."]
+}
+
+test "the day's page shows even if the browser has no room to keep it" {
+  tab = open_game()
+  tab.set_storage_full(true)
+  leave_it_cold(tab)
+  expect tab.texts(css(".signed")) == ["Mr. Yuzu, happy 18% of the time"]
+}
