@@ -10,5 +10,6 @@ main {
   padding: 1rem 1.5rem;
 }
 
-h1 { margin: 0; color: var(--paper) }
+header { display: flex; align-items: center; justify-content: space-between; gap: 1rem }
+h1 { margin: 0; color: var(--paper); font-size: clamp(1.2rem, 3vw, 2.1rem) }
 .stage { position: relative; min-height: 0 }

@@ -1,12 +1,25 @@
 // The attendant plays the game by the chalk marks, as a person could. She keeps the baths going
-// behind the title, and the tests use her to show that every day can be won.
+// until the player takes over, and the tests use her to show that every day can be won.
+import ./button { Button }
 import ./forecast { Route }
+import ./game { Game }
 import ./shift { Shift }
 import ./tub
 import ./water { Heat, degree }
 
 // She leaves the button as it is until changing it is worth this much, so she pours in stretches.
 const reluctance = 3 * degree * degree
+
+// Works the button, and plays one beat.
+pub fn take_turn(edit game: Game, edit button: Button) {
+  last_feed: Heat = if button.is_down() { :hot } else { :cold }
+  button = Button()
+  if choose(game.shift, game.route, game.day.beats(), last_feed) == :hot {
+    button.press(:attendant)
+  }
+
+  game.step(edit button)
+}
 
 pub fn choose(now: Shift, route: Route, closing: Int, last_feed: Heat) -> Heat {
   other: Heat = if last_feed == :hot { :cold } else { :hot }

@@ -1,7 +1,7 @@
 // The one button. Several things can hold it at once, and it's down until they've all let go.
 import ./water { Heat }
 
-pub type Holder = keyboard(Text) | pointer(Int)
+pub type Holder = keyboard(Text) | pointer(Int) | attendant
 
 pub type Button { holders: List<Holder>, has_unused_press: Bool }
 

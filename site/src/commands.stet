@@ -17,7 +17,7 @@ var listener = shortcuts.Listener()
 
 pub fn key_down(event: KeyEvent) {
   // Space pours wherever the focus is, so that a click on another control doesn't take it away.
-  if event.key == " " { return hold(event) }
+  if event.key == " " and play.is_on_duty { return hold(event) }
   order = @listener.press(event, commands) else return
   if not event.repeat { run(order) }
 }

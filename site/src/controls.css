@@ -7,7 +7,7 @@
   color: var(--paper);
 }
 
-h2 { margin: 0 0 0.15rem; font-size: 1.4rem; color: inherit }
+h2 { margin: 0 0 0.15rem; font: 700 1.45rem var(--font-heading); color: inherit }
 p { margin: 0 }
 .note p { color: var(--faded); line-height: 1.35 }
 

@@ -1,15 +1,24 @@
 // What's under the picture: the day's note, the button and the clock.
 import ./commands
 import ./play
+import ./records
 import ./toolbar { Toolbar }
 
 pub view Controls() {
   <section class="controls">
     <div class="note">
-      <h2>{play.game.day.title}</h2>
-      <p>{play.game.day.note}</p>
+      if play.phase == :demo {
+        <h2>"One pipe. One button."</h2>
+        <p>
+          "Hold for hot water, let go for cold, and time each stretch to reach the right bather as their tap opens."
+        </p>
+      } else {
+        <h2>{play.game.day.title}</h2>
+        <p>{play.game.day.note}</p>
+      }
     </div>
     match play.phase {
+      :demo => <TakeOver/>
       :closing => <button class="big" disabled>"Closing time"</button>
       :closed => <button class="big" on.click={play.restart()}>"Play again"</button>
       else => <PourButton/>
@@ -21,6 +30,20 @@ pub view Controls() {
       <Toolbar/>
     </div>
   </section>
+}
+
+view TakeOver() {
+  live day = records.book.day_to_play()
+
+  <button
+    class="big"
+    aria-label="Take over on {@day.title}"
+    autofocus
+    on.click={play.choose_day(@day)}
+  >
+    <strong>"Take over on {@day.title}"</strong>
+    <small>"The attendant is showing how it's done"</small>
+  </button>
 }
 
 fn clock(seconds: Int) -> Text { "{seconds / 60}:{(seconds % 60).zero_pad(2)}" }

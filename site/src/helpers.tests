@@ -8,6 +8,7 @@ import ./week { Day }
 pub fn open_game() -> BrowserTab {
   tab = open_tab("/")
   tab.set_frame_rate(8)
+  tab.click("Monday, 0 of 3 ducks")
   tab
 }
 

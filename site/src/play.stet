@@ -1,4 +1,5 @@
 // The day that's being played, its clock and its button.
+import ./attendant
 import ./button { Button, Holder }
 import ./game { Game }
 import ./guest_book { Sheet }
@@ -7,19 +8,24 @@ import ./routine { beats_per_second }
 import ./settings
 import ./week { Day }
 
-pub type Phase = ready | playing | paused | closing | closed
+// In the demo, the attendant is playing.
+pub type Phase = demo | ready | playing | paused | closing | closed
 
 const beat_ms = 1000.0 / F64(beats_per_second)
 
-pub var phase = Phase.ready
-pub var game = Game(:monday)
+// The demo skips the start of the day, when little is happening.
+const demo_start = 17 * beats_per_second
+
+pub var phase = Phase.demo
+pub var game = demo_game()
 var button = Button()
 var has_seen_chalk = false
 
 // The time that the picture shows, in beats. Each beat is played as this reaches its start.
-pub var time = 0.0
+pub var time = F64(demo_start)
 
 pub live is_pouring_hot = @button.is_down()
+pub live is_on_duty = @phase is :ready | :playing | :paused
 pub live glide = @game.glide(@time)
 
 pub fn choose_day(day: Day) {
@@ -30,11 +36,13 @@ pub fn choose_day(day: Day) {
   @phase = :ready
 }
 
-pub fn restart() { choose_day(@game.day) }
+pub fn restart() {
+  if @phase != :demo { choose_day(@game.day) }
+}
 
 // A press also starts the day, or carries on with it.
 pub fn press(holder: Holder) {
-  if @phase is :closing | :closed { return }
+  if not @is_on_duty { return }
   @phase = :playing
   @button.press(holder)
 }
@@ -66,8 +74,10 @@ task notice_chalk {
 }
 
 task keep_time {
-  run while @phase == :playing
+  run while @phase is :playing | :demo
+  restart on @phase
 
+  if @phase == :demo and Window.matches_media("(prefers-reduced-motion: reduce)") { return }
   var last_frame = await Window.next_frame()
   loop {
     now = await Window.next_frame()
@@ -81,7 +91,18 @@ task keep_time {
 fn advance(beats: F64) {
   @time += beats
   if @time < F64(@game.shift.beat) { return }
-  if @game.is_over() { close() } else { @game.step(edit @button) }
+  match (@phase, @game.is_over()) {
+    (:demo, false) => attendant.take_turn(edit @game, edit @button)
+    (:demo, true) => (@game, @time) = (demo_game(), F64(demo_start))
+    (_, false) => @game.step(edit @button)
+    (_, true) => close()
+  }
+}
+
+fn demo_game() -> Game {
+  var sunday = Game(:sunday), hers = Button()
+  for _ in 0..demo_start { attendant.take_turn(edit sunday, edit hers) }
+  sunday
 }
 
 fn close() {

@@ -14,7 +14,12 @@ pub view Toolbar() {
     >
       <Icon name={if play.phase == :paused { icons.play } else { icons.pause }}/>
     </Tool>
-    <Tool label="Start again" keys="R" disabled={play.phase == :ready} on.click={play.restart()}>
+    <Tool
+      label="Start again"
+      keys="R"
+      disabled={play.phase is :demo | :ready}
+      on.click={play.restart()}
+    >
       <Icon name={icons.rotate_ccw}/>
     </Tool>
     <Tool

@@ -1,0 +1,35 @@
+nav { display: flex; gap: 0.35rem }
+
+button {
+  position: relative;
+  display: grid;
+  flex: 1;
+  justify-items: center;
+  gap: 0.2rem;
+  height: auto;
+  min-width: 0;
+  padding: 0.45rem 0.7rem;
+  border: 1px solid transparent;
+  background: #ffffff10;
+  box-shadow: none;
+  color: var(--paper);
+  font-size: 0.9rem;
+  line-height: 1;
+}
+
+button:hover { background: #ffffff2a }
+button:focus-visible { outline-color: var(--paper) }
+button[aria-current="step"] { border-color: var(--brass); background: #ffffff22 }
+
+.is-mastered::after {
+  content: "★";
+  position: absolute;
+  top: -0.45rem;
+  right: -0.25rem;
+  width: 1.1rem;
+  border-radius: 50%;
+  background: var(--brass);
+  color: var(--ink);
+  font-size: 0.7rem;
+  line-height: 1.1rem;
+}

@@ -1,0 +1,54 @@
+import test_tabs { css, open_tab, role, wait }
+import ./helpers { hot_measures, open_game, play_like_the_attendant, start }
+
+with test_tabs
+
+test "the attendant keeps the baths going until the player takes over, and earns them nothing" {
+  tab = open_tab("/")
+  tab.set_frame_rate(4)
+  wait(100s)
+  expect tab.count(css(".station.pleasant")) == 5 and hot_measures(tab) > 0
+  expect tab.is_visible("Sunday, 0 of 3 ducks") and tab.count(role(:dialog)) == 0
+  tab.press("space")
+  wait(2s)
+  expect tab.texts(role(:timer)) == ["0:45"] and hot_measures(tab) == 0
+  expect tab.is_focused("Hot water")
+}
+
+test "any day can be chosen, even in the middle of another" {
+  tab = open_game()
+  start(tab)
+  wait(5s)
+  tab.click("Friday, 0 of 3 ducks")
+  expect tab.texts(css("[aria-current=step]")) == ["Fri"]
+  expect tab.texts(css(".name")) == ["Momo", "Tusk", "Fenwick", "Duchess"]
+  expect tab.texts(css(".dial")) == ["47°", "18°", "27°", "35°"]
+  expect tab.texts(css(".status")).map(text => text[13..]) == ["14 s", "2 s", "19 s", "19 s"]
+  expect tab.texts(role(:timer)) == ["1:00"] and hot_measures(tab) == 0
+}
+
+test "a day shows its ducks, and the next visit starts on the day after" {
+  tab = open_game()
+  play_like_the_attendant(tab, :monday)
+  expect tab.has_text(css(".advice"), "For a gold seal")
+  tab.reload()
+  expect tab.is_visible("Monday, 3 of 3 ducks") and tab.count(css("nav .is-earned")) == 3
+  expect tab.is_visible("Take over on Tuesday")
+}
+
+test "three ducks without the chalk earn a gold seal" {
+  tab = open_game()
+  tab.press("c")
+  play_like_the_attendant(tab, :monday)
+  tab.click("Close")
+  expect tab.is_visible("Monday, 3 of 3 ducks, gold seal")
+}
+
+test "Sunday can be won from the keyboard, and is the end of the week" {
+  set_time_limit(2m)
+  tab = open_game()
+  tab.click("Sunday, 0 of 3 ducks")
+  play_like_the_attendant(tab, :sunday)
+  expect tab.name_of(css("dialog .ducks")) == "3 of 3 ducks" and tab.count(css("blockquote")) == 5
+  expect tab.texts(css("dialog footer button")) == ["Play Sunday again"]
+}
