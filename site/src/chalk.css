@@ -4,6 +4,7 @@
 
 text { fill: #f3f1e4 }
 .title { font: italic 16px var(--font-heading); text-anchor: middle }
+.lesson text { fill: #ffe9ad; font-size: 13.5px; text-anchor: middle }
 .degrees { font-size: 16px; font-weight: 700; text-anchor: end }
 
 .highlight { fill: #fff; fill-opacity: 0.12; stroke: #ffe08a; stroke-width: 2; opacity: 0; transition: opacity 200ms }

@@ -50,9 +50,10 @@ pub view Slate() {
   live game = play.game
   live heading = forecast.outlook(@game.shift, @game.day.beats())
   live next_takers = @game.route.next_takers(@game.shift)
+  live rows = if @game.day == :monday { 4 } else { @heading.size }
 
   <g class="slate">
-    <rect class="board" width="166" height={36 + 31 * @heading.size} rx="8"/>
+    <rect class="board" width="166" height={36 + 31 * @rows} rx="8"/>
     <text class="title" x="83" y="21">"Heading for"</text>
     for i, bather in @game.shift.bathers key bather.booking.guest {
       guest = bather.booking.guest
@@ -66,6 +67,22 @@ pub view Slate() {
         <Gauge guest={guest} heading={@heading[i]}/>
       </g>
     }
+    if @game.day == :monday {
+      <Lesson is_his={not @next_takers.is_empty()} has_more={@game.route.has_more_for(0, @game.shift.pipe.entered)}/>
+    }
+  </g>
+}
+
+table lesson(is_his: Bool, has_more: Bool) -> Str {
+  true  | _     => "This water is his!\nHold to warm it, let go\nto cool it, and keep the\nneedle in the green."
+  false | true  => "When his face is in\nthe yellow frame,\nthe water you pour\nwill be Yuzu's."
+  false | false => "That's all he'll get.\nNow watch it arrive."
+}
+
+// Monday has only one bather, which leaves room on the slate to teach the game.
+view Lesson(is_his: Bool, has_more: Bool) {
+  <g class="lesson">
+    for i, line in lesson(is_his, has_more).lines() key i { <text x="83" y={85 + 19 * i}>{line}</text> }
   </g>
 }
 

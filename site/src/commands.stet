@@ -4,13 +4,14 @@ import ./overlays
 import ./play
 import ./settings
 
-pub type Order = pause | restart | chalk | guest_book
+pub type Order = pause | restart | chalk | guest_book | help
 
 pub const commands: List<Command<Order>> = [
   Command { id: Order.pause, label: "Pause, or carry on", keys: "p" },
   Command { id: Order.restart, label: "Start the day again", keys: "r" },
   Command { id: Order.chalk, label: "Show or wipe the chalk marks", keys: "c" },
   Command { id: Order.guest_book, label: "Read the guest book", keys: "g" },
+  Command { id: Order.help, label: "How to play", keys: "?" },
 ]
 
 var listener = shortcuts.Listener()
@@ -36,5 +37,6 @@ fn run(order: Order) {
     :restart => play.restart()
     :chalk => settings.toggle_chalk()
     :guest_book => overlays.show(:guest_book)
+    :help => overlays.show(:help)
   }
 }

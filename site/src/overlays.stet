@@ -1,8 +1,9 @@
 // The dialogs. The day stands still while one is open.
 import ./book_view { GuestBook }
+import ./help { Help }
 import ./play
 
-pub type Overlay = guest_book
+pub type Overlay = guest_book | help
 
 var shown: Overlay? = none
 
@@ -22,4 +23,5 @@ task sign_the_book {
 
 pub view Overlays() {
   if @shown == :guest_book { <GuestBook on.close={@shown = none}/> }
+  if @shown == :help { <Help on.close={@shown = none}/> }
 }

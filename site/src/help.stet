@@ -1,0 +1,39 @@
+// How to play.
+import widgets/dialog
+import widgets/shortcuts
+import ./commands
+import ./guests { Guest }
+import ./opinion { duck_marks }
+import ./portraits { Cameo }
+import ./water { coldest, degree, hottest }
+
+pub view Help(on.close) {
+  <dialog.Dialog class="help" aria-label="How to play" on.close={on.close()}>
+    <h2 tabindex="-1" autofocus>"How to play"</h2>
+    <ol>
+      <li>
+        <b>"Hold the button, or Space, for hot water."</b>
+        " Let go for cold. Hot is {hottest / degree}° and cold is {coldest / degree}°, so every guest needs a mix."
+      </li>
+      <li>
+        <b>"Pour early."</b>
+        " A tap draws whatever is beside it, and water takes seconds to get there. It moves faster for each tap that's open. Each guest's card shows when theirs will be."
+      </li>
+      <li>
+        <b>"Read the chalk."</b>
+        " The faces over the pipe show who will get each measure, and the yellow frame is what you're pouring now. The slate shows where each tub is heading. Keep its needles in the green."
+      </li>
+      <li>
+        <b>"Please everyone."</b>
+        " You earn a duck if every guest is happy {duck_marks[0]}% of the time, two for {duck_marks[1]}% and three for {duck_marks[2]}%. Three with no chalk earn a gold seal."
+      </li>
+    </ol>
+    <ul aria-label="The regulars">
+      for guest in Guest.all.sorted_by(it => it.favorite) {
+        <li><Cameo guest={guest}/><b>{guest.nickname}</b>" {guest.lowest()}–{guest.highest()}°"</li>
+      }
+    </ul>
+    <div class="wide-only"><shortcuts.Sheet commands={commands.commands}/></div>
+    <footer><button class="primary" on.click={on.close()}>"Got it"</button></footer>
+  </dialog.Dialog>
+}

@@ -1,0 +1,30 @@
+import test_tabs { css, role, wait }
+import ./helpers { open_game, start }
+
+with test_tabs
+
+test "help pauses the day, and lists the regulars from coldest to hottest" {
+  tab = open_game()
+  start(tab)
+  tab.key_up("space")
+  tab.press("?")
+  expect tab.texts(css("dialog ul li")) == [
+    "Pip 8–16°", "Tusk 14–22°", "Fenwick 23–31°", "Duchess 32–38°", "Yuzu 37–45°", "Momo 43–51°",
+  ]
+  tab.press("space")
+  wait(10s)
+  tab.click("Got it")
+  expect tab.count(role(:dialog)) == 0 and tab.texts(role(:timer)) == ["0:45"]
+}
+
+test "on Monday, the slate says what to do" {
+  tab = open_game()
+  expect tab.has_text(css(".lesson"), "will be Yuzu's")
+  start(tab)
+  wait(2s)
+  expect tab.has_text(css(".lesson"), "This water is his!")
+  wait(40s)
+  expect tab.has_text(css(".lesson"), "That's all he'll get.")
+  tab.click("Tuesday, 0 of 3 ducks")
+  expect tab.count(css(".lesson")) == 0
+}
