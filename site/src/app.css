@@ -13,3 +13,21 @@ main {
 header { display: flex; align-items: center; justify-content: space-between; gap: 1rem }
 h1 { margin: 0; color: var(--paper); font-size: clamp(1.2rem, 3vw, 2.1rem) }
 .stage { position: relative; min-height: 0 }
+
+@media (orientation: portrait) {
+  main {
+    grid-template: "header header" auto "stage side" minmax(0, 1fr) "button button" auto / minmax(0, 1fr) auto;
+    gap: 0.5rem;
+    max-width: 62dvh;
+    min-width: min(100%, 23rem);
+    padding: 0.5rem 0.5rem 1rem;
+  }
+
+  header { grid-area: header; display: grid; grid-template-columns: minmax(0, 1fr); gap: 0.35rem; text-align: center }
+  .stage { grid-area: stage }
+}
+
+@media (orientation: landscape) and (max-height: 32rem) {
+  main { gap: 0.35rem; padding: 0.35rem 0.75rem 0.6rem }
+  h1 { font-size: 1.1rem }
+}

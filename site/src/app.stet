@@ -7,13 +7,27 @@ import ./layout
 import ./overlays { Overlays }
 import ./scene { Scene }
 
+var plan = fitting_layout()
+
+// The style sheets ask the same question.
+fn fitting_layout() -> layout.Layout {
+  if Window.matches_media("(orientation: portrait)") { layout.tall } else { layout.wide }
+}
+
+task follow_window {
+  loop {
+    await Window.wait_for(["resize"])
+    @plan = fitting_layout()
+  }
+}
+
 view Page() {
   <main on.keydown={commands.key_down(event)} on.keyup={commands.key_up(event)}>
     <header>
       <h1>"The Long Bathhouse Pipe"</h1>
       <Calendar/>
     </header>
-    <div class="stage"><Scene plan={layout.wide}/></div>
+    <div class="stage"><Scene plan={@plan}/></div>
     <Controls/>
     <Overlays/>
     <tooltips.Tooltips/>

@@ -48,3 +48,27 @@ test "a touch that's interrupted lets go of the button" {
   tab.cancel_touch()
   expect not is_held(tab)
 }
+
+test "the whole game fits the window, however it's held" {
+  set_time_limit(2m)
+  (width, height) = each((390, 800), (360, 640), (844, 390), (768, 1024), (1024, 700), (1920, 1080))
+  tab = open_game()
+  tab.resize(width, height)
+  expect not tab.overflows_horizontally(css("html"))
+  stage = tab.bounding_box(css(".stage svg"))
+  expect (stage.height > stage.width) == (height > width)
+  for box in tab.bounding_boxes(css("button")) {
+    expect box.y >= 0.0 and box.y + box.height <= F64(height) and not box.overlaps(stage)
+  }
+}
+
+test "turning the phone turns the pipe, and the day goes on" {
+  tab = open_game()
+  start(tab)
+  wait(1s)
+  expect tab.attribute(css(".stage svg"), "viewBox") == "0 0 1200 520"
+  tab.resize(390, 800)
+  wait(1s)
+  expect tab.attribute(css(".stage svg"), "viewBox") == "0 0 600 1250"
+  expect tab.texts(role(:timer)) == ["0:43"] and hot_measures(tab) == 5
+}

@@ -44,3 +44,13 @@ polyline { fill: none; stroke: var(--ink); stroke-width: 1.6; stroke-linejoin: r
 
 footer { display: flex; flex-wrap: wrap; align-items: center; gap: 0.75rem; margin-top: 1rem }
 footer:empty { display: none }
+
+@media (max-width: 36rem) {
+  .book { border-left-width: 8px }
+  .leaf { padding: 1.1rem 1rem }
+  h2 { font-size: 1.5rem }
+  .score { font-size: 1.8rem }
+  li { grid-template-columns: 2.6rem 1fr 4.5rem; gap: 0.6rem }
+  blockquote { font-size: 1rem }
+  .signed, .ledger { font-size: 0.75rem }
+}

@@ -33,3 +33,8 @@ button[aria-current="step"] { border-color: var(--brass); background: #ffffff22 
   font-size: 0.7rem;
   line-height: 1.1rem;
 }
+
+@media (orientation: portrait), (max-height: 32rem) {
+  nav { gap: 0.2rem }
+  button { gap: 0.15rem; padding: 0.3rem 0.2rem; font-size: 0.72rem }
+}

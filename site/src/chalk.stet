@@ -10,8 +10,8 @@ import ./water { Temperature, degree }
 // The rail also has this many measures that haven't been poured yet.
 const lead_in = 9
 
-// It runs beside the pipe, and has the same origin.
-pub view Rail() {
+// It runs beside the pipe, and has the same origin. Its faces stay upright when the two are turned.
+pub view Rail(turn: Int) {
   live game = play.game
   live poured = @game.shift.pipe.measures.map(measure => measure.serial)
   live coming = List.filled_by(lead_in, i => @game.shift.pipe.entered + i)
@@ -28,16 +28,16 @@ pub view Rail() {
     />
     for move in @moves {
       <g class="tag" transform="translate({along(move.place(play.glide))} 0)">
-        <Tag guest={@game.guest_for(move.serial)}/>
+        <Tag guest={@game.guest_for(move.serial)} turn={turn}/>
       </g>
     }
     <path class="gate" d="M-33 19V-17h30V19"/>
   </g>
 }
 
-view Tag(guest: Guest?) {
+view Tag(guest: Guest?, turn: Int) {
   if guest is some(taker) {
-    <g class="face" data-guest={taker.name} transform="translate(0 2) scale(0.34)">
+    <g class="face" data-guest={taker.name} transform="rotate({-turn}) translate(0 2) scale(0.34)">
       <Portrait guest={taker}/>
     </g>
   } else {
@@ -68,7 +68,10 @@ pub view Slate() {
       </g>
     }
     if @game.day == :monday {
-      <Lesson is_his={not @next_takers.is_empty()} has_more={@game.route.has_more_for(0, @game.shift.pipe.entered)}/>
+      <Lesson
+        is_his={not @next_takers.is_empty()}
+        has_more={@game.route.has_more_for(0, @game.shift.pipe.entered)}
+      />
     }
   </g>
 }
@@ -82,7 +85,9 @@ table lesson(is_his: Bool, has_more: Bool) -> Str {
 // Monday has only one bather, which leaves room on the slate to teach the game.
 view Lesson(is_his: Bool, has_more: Bool) {
   <g class="lesson">
-    for i, line in lesson(is_his, has_more).lines() key i { <text x="83" y={85 + 19 * i}>{line}</text> }
+    for i, line in lesson(is_his, has_more).lines() key i {
+      <text x="83" y={85 + 19 * i}>{line}</text>
+    }
   </g>
 }
 

@@ -52,3 +52,37 @@ p { margin: 0 }
   background: #d2421f;
   box-shadow: 0 1px 0 #8a2811, 0 0 2.5rem #ee5a3688;
 }
+
+@media (orientation: landscape) and (max-width: 70rem) {
+  .controls { grid-template-columns: 1fr minmax(13rem, 17rem) auto; gap: 1rem }
+  .clock { font-size: 1.5rem }
+}
+
+@media (orientation: landscape) and (max-height: 32rem) {
+  .controls { min-height: 0; font-size: 0.75rem }
+  h2 { display: none }
+  .big { height: 2.9rem; font-size: 1rem }
+  .big small { font-size: 0.7rem }
+}
+
+/* There's no room for the note, so it lies over the picture until the day begins. */
+@media (orientation: portrait) {
+  .controls { display: contents }
+  .side { grid-area: side; flex-direction: column; justify-content: start }
+  .clock { margin-top: 0.5rem; font-size: 1.25rem }
+  .big { grid-area: button; height: clamp(3.2rem, 8dvh, 4.5rem); font-size: 1.15rem }
+  .big:focus-visible { outline-offset: 2px }
+
+  .note {
+    grid-area: 2 / 1 / 3 / 3;
+    z-index: 1;
+    align-self: end;
+    padding: 0.6rem 0.9rem;
+    border-radius: 12px;
+    background: #0d2229ee;
+    pointer-events: none;
+  }
+
+  .note.is-read { display: none }
+  h2 { font-size: 1.15rem }
+}

@@ -6,7 +6,7 @@ import ./toolbar { Toolbar }
 
 pub view Controls() {
   <section class="controls">
-    <div class="note">
+    <div class="note" class.is-read={play.phase is not :demo | :ready}>
       if play.phase == :demo {
         <h2>"One pipe. One button."</h2>
         <p>

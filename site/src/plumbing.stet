@@ -1,5 +1,5 @@
 // The pipe and the water in it. It's drawn along the x axis, with its mouth at the origin.
-import ./layout { along, slot_size }
+import ./layout { Layout, Point, along, slot_size }
 import ./pipe
 import ./play
 import ./shift
@@ -8,15 +8,12 @@ import ./week
 
 const pipe_length = F64(pipe.length) * slot_size
 
-// How far the drain reaches from the pipe.
-pub const drain_length = 44.0
-
-pub view Plumbing(spur: F64) {
-  for slot in week.taps { <Spur slot={slot} length={spur}/> }
-  <Spur slot={shift.drain} length={drain_length}/>
+pub view Plumbing(plan: Layout) {
+  for slot in week.taps { <Outlet slot={slot} way={plan.outlet(slot)}/> }
+  <Outlet slot={shift.drain} way={plan.outlet(shift.drain)}/>
   <rect class="casing" x="-12" y="-19" width={pipe_length + 18.0} height="38" rx="12"/>
   <rect class="bore" x="-12" y="-14" width={pipe_length + 13.0} height="28" rx="7"/>
-  <Leaving spur={spur}/>
+  <Leaving plan={plan}/>
   <Water/>
   <path class="glint" d="M8 -9H{pipe_length - 8.0}"/>
   for slot in week.taps {
@@ -25,9 +22,9 @@ pub view Plumbing(spur: F64) {
   <Valve/>
 }
 
-view Spur(slot: Int, length: F64) {
-  <path class="spur" d="M{along(F64(slot))} 0v{length}"/>
-  <path class="spur-bore" d="M{along(F64(slot))} 0v{length - 4.0}"/>
+view Outlet(slot: Int, way: Point) {
+  <path class="spur" d="M{along(F64(slot))} 0l{way.x} {way.y}"/>
+  <path class="spur-bore" d="M{along(F64(slot))} 0l{way.x} {way.y}"/>
 }
 
 view Water() {
@@ -44,13 +41,14 @@ view Water() {
 }
 
 // Each measure that has just been drawn shrinks, and slides down its spur.
-view Leaving(spur: F64) {
+view Leaving(plan: Layout) {
   live scale = max(1.0 - play.glide * 3.0, 0.45)
 
   if play.glide < 1.0 {
     for draw in play.game.leaving() key draw.measure.serial {
-      length = if draw.slot == shift.drain { drain_length } else { spur }
-      <g transform="translate({along(F64(draw.slot))} {length * play.glide}) scale({@scale})">
+      way = plan.outlet(draw.slot)
+      at = Point { x: along(F64(draw.slot)) + way.x * play.glide, y: way.y * play.glide }
+      <g class="leaving" transform="{at.translation()} scale({@scale})">
         <Drop heat={draw.measure.heat}/>
       </g>
     }

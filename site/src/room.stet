@@ -1,6 +1,7 @@
 // The scenery: the walls, the boiler and the fern.
 import ./layout { Layout }
 import ./play
+import ./week
 
 pub view Room(plan: Layout) {
   <defs>
@@ -9,9 +10,24 @@ pub view Room(plan: Layout) {
     </pattern>
   </defs>
   <rect width={plan.width} height={plan.height} fill="#bfdfdc"/>
-  <Mural/>
+  if not plan.is_tall { <Mural/> }
   <rect width={plan.width} height={plan.height} fill="url(#tiles)"/>
-  <Floor width={plan.width}/>
+  if plan.is_tall { <Shelves plan={plan}/> } else { <Floor width={plan.width}/> }
+}
+
+// In a tall room, the boiler and each tub have a shelf of their own.
+view Shelves(plan: Layout) {
+  <rect x="40" y="244" width="180" height="14" rx="4" fill="#8b6647"/>
+  for slot in week.taps {
+    <rect
+      x="296"
+      y={plan.tap(slot).y + 156.0}
+      width={plan.mouth.x - 296.0}
+      height="14"
+      rx="4"
+      fill="#8b6647"
+    />
+  }
 }
 
 // Every old bathhouse has a mountain on its wall.

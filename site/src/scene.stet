@@ -18,9 +18,9 @@ pub view Scene(plan: Layout) {
       <path class="supply hot" d={plan.hot_supply}/>
       <g transform={plan.boiler}><Boiler/></g>
       <g transform={plan.fern}><Fern/></g>
-      <g transform={plan.mouth.translation()}>
-        if settings.shows_chalk { <Rail/> }
-        <Plumbing spur={plan.spur}/>
+      <g transform="{plan.mouth.translation()} rotate({plan.turn()})">
+        if settings.shows_chalk { <Rail turn={plan.turn()}/> }
+        <Plumbing plan={plan}/>
       </g>
       if settings.shows_chalk { <g transform={plan.slate}><Slate/></g> }
       for slot in week.taps {
@@ -32,7 +32,7 @@ pub view Scene(plan: Layout) {
 
 view Bay(plan: Layout, slot: Int) {
   if play.game.shift.bathers.first_where(it => it.booking.slot == slot) is some(bather) {
-    <Station bather={bather}/>
+    <Station bather={bather} has_headroom={not plan.is_tall}/>
     <g transform={plan.card}><Card bather={bather}/></g>
   } else {
     <VacantStation/>

@@ -1,4 +1,5 @@
 // A tub with its tap and its bather. The origin is the middle of the tap's wheel.
+import ./game { Game }
 import ./guests { Feeling, Guest }
 import ./play
 import ./portraits { Portrait }
@@ -6,7 +7,7 @@ import ./routine { Routine }
 import ./shift { Bather }
 import ./water { Temperature, degree }
 
-pub view Station(bather: Bather) {
+pub view Station(bather: Bather, has_headroom: Bool) {
   live guest = bather.booking.guest
   live feeling = bather.feeling()
   live drawn = play.game.leaving().first_where(draw => draw.slot == bather.booking.slot)
@@ -29,13 +30,13 @@ pub view Station(bather: Bather) {
       <ellipse class="ripple" cy="78" rx="16" ry="5"/>
     }
     <Tap is_open={@is_running}/>
-    <Arm guest={@guest} reach={reach(bather.booking.routine, play.game.shown_beat(), play.time)}/>
+    <Arm guest={@guest} reach={reach(bather.booking.routine, play.game, play.time)}/>
     <FrontOfTub/>
     <g class="dial" transform="translate(-62 125)">
       <circle r="24"/>
       <text x="2" y="7">"{guests.reading(bather.tub)}°"</text>
     </g>
-    if @feeling != :pleasant { <Outcry feeling={@feeling}/> }
+    if has_headroom and @feeling != :pleasant { <Outcry feeling={@feeling}/> }
   </g>
 }
 
@@ -87,9 +88,9 @@ view Tap(is_open: Bool) {
 
 // How far the hand has gone toward the tap, from 0 to 1. It sets off a second and a half early,
 // stays while the tap is open, and then drops back.
-fn reach(routine: Routine, beat: Int, time: F64) -> F64 {
-  next = routine.opening(beat)
-  coming = 1.0 - (F64(next.start) - time) / 6.0
+fn reach(routine: Routine, game: Game, time: F64) -> F64 {
+  next = routine.opening(game.shown_beat())
+  coming = if next.start < game.day.beats() { 1.0 - (F64(next.start) - time) / 6.0 } else { 0.0 }
   has_opened = next.start > routine.opening(0).start
   going = if has_opened { 1.0 - (time - F64(next.end - routine.period())) / 2.0 } else { 0.0 }
   max(coming, going).clamp(0.0, 1.0)

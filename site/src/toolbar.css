@@ -15,3 +15,12 @@ button {
 button:hover { background: #ffffff2a }
 button:disabled { opacity: 0.35 }
 button:focus-visible { outline-color: var(--paper) }
+
+@media (orientation: portrait) {
+  .tools { flex-direction: column }
+}
+
+@media (orientation: landscape) and (max-width: 70rem) {
+  .tools { gap: 0.25rem }
+  button { width: 2.1rem; height: 2.1rem; min-height: 0; font-size: 1rem }
+}

@@ -33,7 +33,9 @@ pub view Toolbar() {
     <Tool label="Guest book" keys="G" on.click={overlays.show(:guest_book)}>
       <Icon name={icons.book_open}/>
     </Tool>
-    <Tool label="How to play" keys="?" on.click={overlays.show(:help)}><Icon name={icons.circle_question_mark}/></Tool>
+    <Tool label="How to play" keys="?" on.click={overlays.show(:help)}>
+      <Icon name={icons.circle_question_mark}/>
+    </Tool>
   </div>
 }
 
