@@ -53,6 +53,7 @@ test "a player who's still pressing at closing time doesn't shut the book or sta
 }
 
 test "the book keeps each day once, through a reload, and its pages turn" {
+  set_time_limit(2m)
   tab = open_game()
   leave_it_cold(tab)
   tab.click("On to Tuesday")

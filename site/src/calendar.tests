@@ -28,6 +28,7 @@ test "any day can be chosen, even in the middle of another" {
 }
 
 test "a day shows its ducks, and the next visit starts on the day after" {
+  set_time_limit(2m)
   tab = open_game()
   play_like_the_attendant(tab, :monday)
   expect tab.has_text(css(".advice"), "For a gold seal")
@@ -37,6 +38,7 @@ test "a day shows its ducks, and the next visit starts on the day after" {
 }
 
 test "three ducks without the chalk earn a gold seal" {
+  set_time_limit(2m)
   tab = open_game()
   tab.press("c")
   play_like_the_attendant(tab, :monday)

@@ -4,12 +4,13 @@ import ./overlays
 import ./play
 import ./settings
 
-pub type Order = pause | restart | chalk | guest_book | help
+pub type Order = pause | restart | chalk | sound | guest_book | help
 
 pub const commands: List<Command<Order>> = [
   Command { id: Order.pause, label: "Pause, or carry on", keys: "p" },
   Command { id: Order.restart, label: "Start the day again", keys: "r" },
   Command { id: Order.chalk, label: "Show or wipe the chalk marks", keys: "c" },
+  Command { id: Order.sound, label: "Turn the sound on or off", keys: "m" },
   Command { id: Order.guest_book, label: "Read the guest book", keys: "g" },
   Command { id: Order.help, label: "How to play", keys: "?" },
 ]
@@ -36,6 +37,7 @@ fn run(order: Order) {
     :pause => play.toggle_pause()
     :restart => play.restart()
     :chalk => settings.toggle_chalk()
+    :sound => settings.toggle_sound()
     :guest_book => overlays.show(:guest_book)
     :help => overlays.show(:help)
   }

@@ -4,10 +4,11 @@ import ./forecast { Route }
 import ./water { Heat }
 import ./week { Day }
 
-// A tab that's ready to play Monday. It has few frames, so that a day passes quickly.
+// A tab that's ready to play Monday. It has few frames and no sound, so that a day passes quickly.
 pub fn open_game() -> BrowserTab {
   tab = open_tab("/")
   tab.set_frame_rate(8)
+  if tab.attribute("Sound", "aria-pressed") == "true" { tab.click("Sound") }
   tab.click("Monday, 0 of 3 ducks")
   tab
 }

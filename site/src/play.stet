@@ -6,6 +6,8 @@ import ./guest_book { Sheet }
 import ./records
 import ./routine { beats_per_second }
 import ./settings
+import ./speaker
+import ./tune
 import ./week { Day }
 
 // In the demo, the attendant is playing.
@@ -45,9 +47,15 @@ pub fn press(holder: Holder) {
   if not @is_on_duty { return }
   @phase = :playing
   @button.press(holder)
+  speaker.wake()
 }
 
-pub fn release(holder: Holder) { @button.release(holder) }
+pub fn release(holder: Holder) {
+  @button.release(holder)
+
+  // On a touch screen, it's lifting a finger that allows sound.
+  if holder is :pointer(_) { speaker.wake() }
+}
 
 pub fn pause() {
   @button = Button()
@@ -94,7 +102,7 @@ fn advance(beats: F64) {
   match (@phase, @game.is_over()) {
     (:demo, false) => attendant.take_turn(edit @game, edit @button)
     (:demo, true) => (@game, @time) = (demo_game(), F64(demo_start))
-    (_, false) => @game.step(edit @button)
+    (_, false) => play_beat()
     (_, true) => close()
   }
 }
@@ -105,11 +113,17 @@ fn demo_game() -> Game {
   sunday
 }
 
+fn play_beat() {
+  @game.step(edit @button)
+  speaker.sound(tune.notes(@game))
+}
+
 fn close() {
   @time = F64(@game.shift.beat)
   @button = Button()
   @phase = :closing
   records.write(Sheet.of(@game.day, @game.shift, not @has_seen_chalk))
+  speaker.sound(tune.closing_bell)
 }
 
 pub fn lock_up() { @phase = :closed }

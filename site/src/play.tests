@@ -1,4 +1,4 @@
-import test_tabs { css, role, wait }
+import test_tabs { css, open_tab, role, wait }
 import ./helpers { hot_measures, is_held, open_game, start }
 
 with test_tabs
@@ -53,4 +53,17 @@ test "Enter holds the button too, which stays down until both keys are up" {
   expect is_held(tab)
   tab.key_up("enter")
   expect not is_held(tab)
+}
+
+test "the sound starts on, doesn't disturb the day, and stays off once it's turned off" {
+  tab = open_tab("/")
+  tab.set_frame_rate(8)
+  tab.click("Take over on Monday")
+  expect tab.attribute("Sound", "aria-pressed") == "true"
+  start(tab)
+  wait(12s)
+  expect tab.texts(css(".dial")) == ["49°"]
+  tab.press("m")
+  tab.reload()
+  expect tab.attribute("Sound", "aria-pressed") == "false"
 }
