@@ -72,3 +72,8 @@ test "turning the phone turns the pipe, and the day goes on" {
   expect tab.attribute(css(".stage svg"), "viewBox") == "0 0 600 1250"
   expect tab.texts(role(:timer)) == ["0:43"] and hot_measures(tab) == 5
 }
+
+test "nothing that's pressed at random breaks the page" {
+  set_time_limit(2m)
+  open_game().run_random_steps(60)
+}

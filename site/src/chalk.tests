@@ -55,3 +55,27 @@ test "Space still pours after a click on another button" {
   wait(1s)
   expect helpers.hot_measures(tab) == 1 and tab.count(css(".rail")) == 0
 }
+
+test "on a busy day, each mark and each gauge belongs to the right guest" {
+  tab = open_game()
+  tab.click("Tuesday, 0 of 3 ducks")
+
+  // The rail has all of Pip's first two turns, which take 12 measures each.
+  expect tab.count(css(".tag [data-guest=penguin]")) == 24
+  expect tab.count(css(".tag [data-guest=monkey]")) == 1
+  expect tab.attribute(css(".gauge.is-next"), "data-guest") == "penguin"
+  start(tab)
+  wait(6s)
+  expect tab.attribute(css(".gauge.is-next"), "data-guest") == "monkey"
+
+  // Momo is heading for three and a half degrees over her favorite, and Pip is off the scale.
+  expect tab.texts(css(".degrees")) == ["50°", "24°"]
+  expect needle(tab, "penguin") == 42.0 and 13.8 < needle(tab, "monkey") < 14.0
+}
+
+// How far right of the middle a needle is, where a degree is 4.
+fn needle(tab: BrowserTab, guest: Str) -> F64 {
+  style = tab.attribute(css(".gauge[data-guest={guest}] .needle"), "style") else ""
+  (pixels, _) = (style.strip_prefix("translate: ") else "").cut('p')
+  pixels.to_float() else panic("the needle's style is {style}")
+}
