@@ -43,6 +43,7 @@ test "a player who's still pressing at closing time doesn't shut the book or sta
   tab = open_game()
   start(tab)
   tab.key_up("space")
+  tab.focus("Start again")
   wait(44s)
   for _ in 0..16 {
     tab.press("space")
@@ -105,6 +106,13 @@ test "two tabs that close together both sign the book" {
 test "the day's page shows even if the browser has no room to keep it" {
   tab = open_game()
   tab.set_storage_full(true)
+  leave_it_cold(tab)
+  expect tab.texts(css(".signed")) == ["Mr. Yuzu, happy 18% of the time"]
+}
+
+test "a saved book that can't be read starts afresh" {
+  tab = open_game()
+  tab.store(:local, "guest-book", `{"sheets": 7}`)
   leave_it_cold(tab)
   expect tab.texts(css(".signed")) == ["Mr. Yuzu, happy 18% of the time"]
 }

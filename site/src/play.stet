@@ -27,7 +27,6 @@ var has_seen_chalk = false
 pub var time = F64(demo_start)
 
 pub live is_pouring_hot = @button.is_down()
-pub live is_on_duty = @phase is :ready | :playing | :paused
 pub live glide = @game.glide(@time)
 
 pub fn choose_day(day: Day) {
@@ -44,7 +43,7 @@ pub fn restart() {
 
 // A press also starts the day, or carries on with it.
 pub fn press(holder: Holder) {
-  if not @is_on_duty { return }
+  if @phase is not :ready | :playing | :paused { return }
   @phase = :playing
   @button.press(holder)
   speaker.wake()
