@@ -11,13 +11,7 @@ pub table Guest | title: Str    | nickname: Str | favorite: Int | leeway: Int {
   cat           | "The Duchess" | "Duchess"     | 35            | 3
 }
 
-pub table Feeling | label: Str {
-  freezing        | "Freezing"
-  chilly          | "Too cold"
-  pleasant        | "Just right"
-  stuffy          | "Too hot"
-  scalded         | "Scalding"
-}
+pub type Feeling = freezing | chilly | pleasant | stuffy | scalded
 
 // This many degrees outside what they like, a guest is no longer polite about it.
 const patience = 5

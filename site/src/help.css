@@ -10,7 +10,7 @@ ul {
   margin: 0;
   padding: 0.75rem 0;
   border-block: 1px solid #e2d5ba;
-  font-size: 0.8rem;
+  font-size: clamp(0.62rem, 2.8vw, 0.8rem);
   list-style: none;
 }
 
