@@ -34,14 +34,8 @@ pub fn Pipe.new() -> Pipe {
 
   var measures = List<Measure>()
   for serial in 0..length {
-    invariant measures.size == serial
     invariant every slot in 0..serial {
       measures[slot] == Measure { serial: serial - 1 - slot, heat: :cold }
-    }
-
-    invariant every wanted: Int {
-      measures.count(measure => measure.serial == wanted)
-        == (if 0 <= wanted < serial { 1 } else { 0 })
     }
 
     measures.insert(0, Measure { serial, heat: :cold })

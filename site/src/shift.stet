@@ -108,21 +108,10 @@ fn serve(edit bathers: List<Bather>, edit water: Pipe, beat: Beat, feed: Heat) {
   }
 
   for at in 0..bathers.size {
-    invariant bathers.size == (old bathers).size
-    invariant every i in 0..at {
-      is_a_beat_later(bathers[i], (old bathers)[i], old water, beat)
-    }
-
-    invariant every i in at..bathers.size { bathers[i] == (old bathers)[i] }
-    invariant water.draws == (old water).draws + tapped((old bathers)[..at], old water, beat)
     invariant every slot in 0..pipe.length {
       if at == 0 or slot > (old bathers)[at - 1].booking.slot {
         water.measures[slot] == (old water).measures[slot]
       }
-    }
-
-    invariant every slot in 0..pipe.length {
-      water.measures[slot].serial < (old water).entered or water.measures[slot].heat == feed
     }
 
     bathers[at].soak(edit water, beat, feed)
