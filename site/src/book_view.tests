@@ -1,5 +1,8 @@
+import json
 import test_tabs { BrowserTab, css, open_tab, role, wait }
+import ./guest_book { Book }
 import ./helpers { open_game, play_like_the_attendant, start }
+import ./opinion { Opinion }
 
 with test_tabs
 
@@ -83,6 +86,30 @@ test "a day counts as played by eye only if the chalk never showed, even during 
   for key in ["p", "c", "c"] { tab.press(key) }
   leave_it_cold(tab)
   expect tab.texts(css("dialog h2")) == ["Monday"]
+  tab.click("Play Monday again")
+  leave_it_cold(tab)
+  expect tab.texts(css("dialog h2")) == ["Monday by eye"]
+}
+
+test "a middling day says what the next duck takes" {
+  tab = open_game()
+  tab.store(:local, "guest-book", json.encode(Book { sheets: [middling_sheet] }))
+  tab.click("Guest book")
+  expect tab.name_of(css("dialog .ducks")) == "1 of 3 ducks"
+  expect tab.texts(css(".advice")) == ["For another duck, keep every guest happy 80% of the time."]
+  expect tab.texts(css("blockquote")) == ["Lukewarm on average is not the same as lukewarm."]
+}
+
+const middling_sheet = Sheet {
+  day: :wednesday,
+  is_by_eye: false,
+  entries: [
+    Entry {
+      opinion: Opinion { guest: :frog, pleasant: 7, too_cold: 2, too_hot: 2 },
+      readings: [27, 21, 33],
+    },
+  ],
+  ledger: Ledger { hot: 1, cold: 2, to_tubs: 2, to_fern: 1 },
 }
 
 test "opening the book pauses the day" {

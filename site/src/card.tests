@@ -34,3 +34,14 @@ test "the card gives the share of the day so far that was pleasant" {
   wait(16750ms)
   expect tab.texts(css(".comfort")) == ["50%"]
 }
+
+test "the timetable ends at closing time, even in the middle of an opening" {
+  tab = open_game()
+  tab.click("Tuesday, 0 of 3 ducks")
+  start(tab)
+  wait(43875ms)
+
+  // Momo's last turn would run from 48 seconds to 51, but the baths close at 50.
+  last_turn = css("[data-guest=monkey] .opening")
+  expect tab.attribute(last_turn, "x") == "38" and tab.attribute(last_turn, "width") == "19"
+}

@@ -36,3 +36,27 @@ test "the tap runs with the water that was poured earlier, and not with what's p
   wait(1500ms)
   expect tab.count(css(".stream.cold")) == 1
 }
+
+test "only the tap that's open runs, and only its bather's dial changes" {
+  tab = open_game()
+  tab.click("Wednesday, 0 of 3 ducks")
+  start(tab)
+  wait(5s)
+  expect tab.count(css(".stream")) == 1 and tab.count(css("[data-guest=capybara] .stream.hot")) == 1
+  expect tab.texts(css(".dial")) == ["46°", "27°", "18°"]
+}
+
+test "each tap is level with the slot that it draws from, in a wide window and a tall one" {
+  tab = open_game()
+  (wheels, collars) = (css(".tap circle.brass"), css(".collar"))
+  for i, wheel in tab.bounding_boxes(wheels) {
+    collar = tab.bounding_boxes(collars)[i]
+    expect collar.x < wheel.x + wheel.width / 2.0 < collar.x + collar.width
+  }
+
+  tab.resize(390, 800)
+  for i, wheel in tab.bounding_boxes(wheels) {
+    collar = tab.bounding_boxes(collars)[i]
+    expect collar.y < wheel.y + wheel.height / 2.0 < collar.y + collar.height
+  }
+}
