@@ -26,5 +26,14 @@ pub fn mixed(tub: Temperature, heat: Heat) -> Temperature {
 pub fn settled(tub: Temperature) -> Temperature {
   claim min(tub, room_temperature) <= result <= max(tub, room_temperature)
 
+  // It closes a six-hundredth of its gap to 22 degrees, rounded down.
+  spec gap = (tub - 22 * degree).abs()
+  spec drift = (result - tub).abs()
+  claim drift * 600 <= gap < (drift + 1) * 600
+
+  // No tub stays warm or cool for free, and none changes faster than a player could notice.
+  claim if gap >= degree { drift > 0 }
+  claim drift < degree / 10
+
   tub + (room_temperature - tub) / cooling_beats
 }
