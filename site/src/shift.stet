@@ -51,11 +51,20 @@ pub fn Shift.new(bookings: [Booking]) -> Shift {
 }
 
 pub fn Shift.open_taps(self) -> Int {
+  claim never panics
+  claim result == tapped(@bathers, @pipe, @beat).size
+
   @bathers.count(bather => bather.booking.routine.is_open(@beat))
 }
 
 // While every tap is shut, the drain keeps the water creeping at half of one tap's speed.
-pub fn Shift.is_draining(self) -> Bool { @open_taps() == 0 and @beat % 2 == 0 }
+pub fn Shift.is_draining(self) -> Bool {
+  claim never panics
+  spec all_shut = every bather in @bathers { not bather.booking.routine.is_open(@beat) }
+  claim result == (all_shut and @beat % 2 == 0)
+
+  @open_taps() == 0 and @beat % 2 == 0
+}
 
 // Plays one beat, in which all the water that enters is of the kind `feed`.
 pub fn Shift.step(edit self, feed: Heat) {
