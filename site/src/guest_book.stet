@@ -6,6 +6,7 @@ import ./opinion { Ducks, Opinion }
 import ./pipe
 import ./routine { beats_per_second }
 import ./shift { Bather, Shift }
+import ./water { Heat }
 import ./week { Day }
 
 // Older pages are dropped, since a browser has only so much room.
@@ -27,10 +28,34 @@ pub data Book { sheets: List<Sheet> = [], torn_out: Size = 0, awards: List<Award
 pub Book is Json
 
 pub fn Sheet.of(day: Day, finished: Shift, is_by_eye: Bool) -> Sheet {
+  claim result.day == day and result.is_by_eye == is_by_eye
+
+  // Every bather signs, and for their own tub.
+  claim result.entries.size == finished.bathers.size
+  claim every i, bather in finished.bathers { is_signed_by(result.entries[i], bather) }
+
+  // The account balances, and each of its figures counts what it says.
+  spec ledger = result.ledger
+  claim ledger.hot + ledger.cold == ledger.to_tubs + ledger.to_fern
+  claim ledger.hot == finished.pipe.poured(:hot) and ledger.cold == finished.pipe.poured(:cold)
+  claim ledger.to_fern == finished.pipe.draws.count(draw => draw.slot == pipe.length - 1)
+  claim ledger.to_tubs
+    == finished.pipe.draws.count(draw => finished.bathers.any(it => it.booking.slot == draw.slot))
+
   Sheet { day, is_by_eye, entries: finished.bathers.map(entry_for), ledger: ledger_for(finished) }
 }
 
+spec fn is_signed_by(entry: Entry, bather: Bather) -> Bool {
+  entry.opinion == Opinion.of(bather)
+    and entry.readings.size == bather.history.size / 4
+    and every second, shown in entry.readings {
+      shown == guests.reading(bather.history[4 * second + 3])
+    }
+}
+
 fn entry_for(bather: Bather) -> Entry {
+  claim is_signed_by(result, bather)
+
   var readings = List<Int>()
   for end in beats_per_second..=bather.history.size by beats_per_second {
     readings.push(guests.reading(bather.history[end - 1]))
@@ -40,9 +65,20 @@ fn entry_for(bather: Bather) -> Entry {
 }
 
 fn ledger_for(finished: Shift) -> Ledger {
+  claim result.hot == finished.pipe.poured(:hot) and result.cold == finished.pipe.poured(:cold)
+
   draws = finished.pipe.draws
   everything = finished.pipe.measures + draws.map(draw => draw.measure)
   poured = everything.filter(measure => measure.serial >= pipe.length)
+  prove every heat: Heat {
+    poured.count(it => it.heat == heat) == everything.count(it => pipe.was_poured(it, heat))
+  }
+
+  prove every heat: Heat {
+    draws.map(draw => draw.measure).count(it => pipe.was_poured(it, heat))
+      == draws.count(draw => pipe.was_poured(draw.measure, heat))
+  }
+
   Ledger {
     hot: poured.count(measure => measure.heat == :hot),
     cold: poured.count(measure => measure.heat == :cold),

@@ -27,6 +27,18 @@ pub type Pipe {
         + @draws.count(draw => draw.measure.serial == serial)
       == (if 0 <= serial < @entered { 1 } else { 0 })
   }
+  // As much has come out as has been poured.
+  claim @poured(:hot) + @poured(:cold) == @draws.size
+
+// How many measures of this kind have been let in since the morning, wherever they are now.
+pub spec fn Pipe.poured(self, heat: Heat) -> Int {
+  @measures.count(measure => was_poured(measure, heat))
+    + @draws.count(draw => was_poured(draw.measure, heat))
+}
+
+pub spec fn was_poured(measure: Measure, heat: Heat) -> Bool {
+  measure.serial >= length and measure.heat == heat
+}
 
 // The pipe has stood all night, so it starts full of cold water.
 pub fn Pipe.new() -> Pipe {
@@ -51,6 +63,8 @@ pub fn Pipe.draw(edit self, slot: Slot, feed: Heat) -> Measure {
   claim @measures[0] == Measure { serial: old @entered, heat: feed }
   claim every behind in 0..slot { @measures[behind + 1] == old @measures[behind] }
   claim every beyond in slot + 1..length { @measures[beyond] == old @measures[beyond] }
+  claim @poured(:hot) == old @poured(:hot) + Int(feed == :hot)
+  claim @poured(:cold) == old @poured(:cold) + Int(feed == :cold)
 
   measure = @measures.remove(slot)
   @measures.insert(0, Measure { serial: @entered, heat: feed })

@@ -26,6 +26,12 @@ pub type Shift {
   claim every far in 0..@bathers.size {
     every near in 0..far { @bathers[near].booking.slot < @bathers[far].booking.slot }
   }
+  // No water has leaked: all that has left went into somebody's tub, or down the drain.
+  claim every draw in @pipe.draws {
+    draw.slot == drain or @bathers.any(bather => bather.booking.slot == draw.slot)
+  }
+  // Every bather has lived through every beat.
+  claim every bather in @bathers { bather.history.size == @beat }
 
 // Whether each booking is further along the pipe than those before it.
 pub fn is_in_order(bookings: [Booking]) -> Bool {
@@ -45,6 +51,10 @@ pub fn is_in_order(bookings: [Booking]) -> Bool {
 // Each tub starts just as its guest likes it.
 pub fn Shift.new(bookings: [Booking]) -> Shift {
   require is_in_order(bookings)
+  claim result.beat == 0 and result.pipe.draws.is_empty()
+  claim result.pipe.measures.all(measure => measure.heat == :cold)
+  claim result.bathers.map(bather => bather.booking) == bookings
+  claim every bather in result.bathers { bather.feeling() == :pleasant }
 
   bathers = bookings.map(booking => Bather { booking, tub: booking.guest.favorite * degree })
   Shift { pipe: Pipe(), bathers, beat: 0 }
@@ -92,6 +102,8 @@ pub fn Shift.step(edit self, feed: Heat) {
     @pipe.measures[slot].serial < old @pipe.entered or @pipe.measures[slot].heat == feed
   }
 
+  claim is_fed(@pipe, old @pipe, feed)
+
   is_draining = @is_draining()
   serve(edit @bathers, edit @pipe, @beat, feed)
   if is_draining { _ = @pipe.draw(drain, feed) }
@@ -111,6 +123,7 @@ fn serve(edit bathers: List<Bather>, edit water: Pipe, beat: Beat, feed: Heat) {
   }
 
   claim water.draws == (old water).draws + tapped(old bathers, old water, beat)
+  claim is_fed(water, old water, feed)
   claim water.measures[drain] == (old water).measures[drain]
   claim every slot in 0..pipe.length {
     water.measures[slot].serial < (old water).entered or water.measures[slot].heat == feed
@@ -131,6 +144,11 @@ fn Bather.soak(edit self, edit water: Pipe, beat: Beat, feed: Heat) {
   if @booking.routine.is_open(beat) { @tub = tub.mixed(@tub, water.draw(@booking.slot, feed).heat) }
   @tub = tub.settled(@tub)
   @history.push(@tub)
+}
+
+// Whether all that has been poured in between is of the kind `feed`.
+pub spec fn is_fed(now: Pipe, was: Pipe, feed: Heat) -> Bool {
+  now.poured(feed) - was.poured(feed) == now.entered - was.entered
 }
 
 spec fn beside(water: Pipe, slot: Slot) -> Draw { Draw { measure: water.measures[slot], slot } }
