@@ -87,11 +87,22 @@ fn ledger_for(finished: Shift) -> Ledger {
   }
 }
 
-pub fn Sheet.ducks(self) -> Ducks { opinion.ducks(@entries.map(entry => entry.opinion)) }
+pub fn Sheet.ducks(self) -> Ducks {
+  claim (result >= 1) == @entries.all(entry => entry.opinion.comfort() >= 60)
+  claim (result >= 2) == @entries.all(entry => entry.opinion.comfort() >= 80)
+  claim (result == 3) == @entries.all(entry => entry.opinion.comfort() >= 95)
+
+  opinion.ducks(@entries.map(entry => entry.opinion))
+}
 
 pub fn Book.add(edit self, sheet: Sheet) {
   spec earned = Award { day: sheet.day, ducks: sheet.ducks(), is_by_eye: sheet.is_by_eye }
-  claim @sheets.last() == sheet
+
+  // The new page goes last. Only a full book loses one, which is its oldest, and no page's number
+  // changes.
+  spec lost = Int(old @sheets.size >= 50)
+  claim @sheets == (old @sheets)[lost..] + [sheet]
+  claim @torn_out == old @torn_out + lost
 
   // No later day, however bad, takes away an award, and none is given that wasn't earned.
   claim every award: Award {
@@ -110,10 +121,18 @@ pub fn Book.add(edit self, sheet: Sheet) {
 
 // The most ducks that a day has earned. It's none if the day has never been finished.
 pub fn Book.best(self, day: Day) -> Ducks? {
+  claim (result is none) == @awards.all(award => award.day != day)
+  claim if result is some(most) {
+    @awards.any(award => award.day == day and award.ducks == most)
+      and @awards.all(award => award.day != day or award.ducks <= most)
+  }
+
   @awards.filter(award => award.day == day).map(award => award.ducks).max()
 }
 
 pub fn Book.is_mastered(self, day: Day) -> Bool {
+  claim result == @awards.any(award => award.day == day and award.ducks == 3 and award.is_by_eye)
+
   @awards.has(Award { day, ducks: 3, is_by_eye: true })
 }
 
