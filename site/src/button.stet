@@ -3,20 +3,38 @@ import ./water { Heat }
 
 pub type Holder = keyboard(Text) | pointer(Int) | attendant
 
-pub type Button { holders: List<Holder>, has_unused_press: Bool }
+pub type Button { pub readonly holders: List<Holder>, pub readonly has_unused_press: Bool }
 
-pub fn Button.new() -> Button { Button { holders: [], has_unused_press: false } }
+pub fn Button.new() -> Button {
+  claim result.holders.is_empty() and not result.has_unused_press
 
-pub fn Button.is_down(self) -> Bool { not @holders.is_empty() }
+  Button { holders: [], has_unused_press: false }
+}
+
+pub fn Button.is_down(self) -> Bool {
+  claim result == (any holder: Holder { @holders.has(holder) })
+
+  not @holders.is_empty()
+}
 
 pub fn Button.press(edit self, holder: Holder) {
-  claim @is_down()
+  claim @is_down() and @has_unused_press
+  claim every other: Holder {
+    @holders.has(other) == (other == holder or old @holders.has(other))
+  }
 
   if not @holders.has(holder) { @holders.push(holder) }
   @has_unused_press = true
 }
 
-pub fn Button.release(edit self, holder: Holder) { @holders.retain(other => other != holder) }
+pub fn Button.release(edit self, holder: Holder) {
+  claim @has_unused_press == old @has_unused_press
+  claim every other: Holder {
+    @holders.has(other) == (other != holder and old @holders.has(other))
+  }
+
+  @holders.retain(other => other != holder)
+}
 
 // The water to let in now. A press that came and went since the last time still counts, once.
 pub fn Button.take_feed(edit self) -> Heat {

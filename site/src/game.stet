@@ -17,6 +17,8 @@ pub type Game {
   earlier: Pipe,
   moved_in: Beat,
 }
+  // Nobody bathes after closing time.
+  claim @shift.beat <= @day.beats()
 
 // A measure on its way from one slot to another. Slots below 0 are before the pipe's mouth.
 pub data Move { key serial: Int, from: Int, to: Int }
@@ -24,10 +26,16 @@ pub data Move { key serial: Int, from: Int, to: Int }
 pub fn Move.place(self, glide: F64) -> F64 { F64(@from) + F64(@to - @from) * glide }
 
 pub fn Game.new(day: Day) -> Game {
+  claim result.day == day and result.shift == day.shift()
+
   Game { day, route: Route(day), shift: day.shift(), earlier: Pipe(), moved_in: 0 }
 }
 
-pub fn Game.is_over(self) -> Bool { @shift.beat >= @day.beats() }
+pub fn Game.is_over(self) -> Bool {
+  claim result == (@shift.beat == @day.seconds * 4)
+
+  @shift.beat >= @day.beats()
+}
 
 pub fn Game.seconds_left(self) -> Int { (@day.beats() - @shift.beat).ceil_div(beats_per_second) }
 
@@ -35,6 +43,26 @@ pub fn Game.seconds_left(self) -> Int { (@day.beats() - @shift.beat).ceil_div(be
 pub fn Game.shown_beat(self) -> Beat { max(@shift.beat - 1, 0) }
 
 pub fn Game.step(edit self, edit button: Button) {
+  spec is_hot = old button.is_down() or old button.has_unused_press
+
+  // Until closing time, it plays exactly one beat, with the water that the button asks for.
+  claim if old @is_over() {
+    identical(self, old self)
+  } else {
+    @shift.follows(old @shift, if is_hot { :hot } else { :cold })
+  }
+
+  claim @day == old @day and identical(@route, old @route)
+
+  // Nobody is scalded by water that the player didn't ask for, or chilled while the button is down.
+  claim if not is_hot { @shift.pipe.poured(:hot) == old @shift.pipe.poured(:hot) }
+  claim if is_hot { @shift.pipe.poured(:cold) == old @shift.pipe.poured(:cold) }
+
+  // A press lasts until water enters, and no longer.
+  claim button.has_unused_press
+    == (old button.has_unused_press and @shift.pipe.entered == old @shift.pipe.entered)
+  claim button.holders == old button.holders
+
   if @is_over() { return }
 
   // A press isn't used up by a beat in which no water enters.

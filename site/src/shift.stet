@@ -78,36 +78,41 @@ pub fn Shift.is_draining(self) -> Bool {
 
 // Plays one beat, in which all the water that enters is of the kind `feed`.
 pub fn Shift.step(edit self, feed: Heat) {
-  claim @beat == old @beat + 1
-  claim @bathers.size == old @bathers.size
-
-  // An open tap draws what was beside it as the beat began, whatever the other taps do, and each
-  // tub gets only what its own tap drew.
-  claim every i in 0..@bathers.size {
-    is_a_beat_later(@bathers[i], old @bathers[i], old @pipe, old @beat)
-  }
-
-  // No water leaves but by an open tap, or by the drain while they're all shut.
-  claim @pipe.draws
-    == old @pipe.draws
-      + (if old @is_draining() {
-        [beside(old @pipe, drain)]
-      } else {
-        tapped(old @bathers, old @pipe, old @beat)
-      })
-
-  // One measure enters for each open tap, and all that enters is what the player chose.
-  claim @pipe.entered - old @pipe.entered == (if old @is_draining() { 1 } else { old @open_taps() })
-  claim every slot in 0..pipe.length {
-    @pipe.measures[slot].serial < old @pipe.entered or @pipe.measures[slot].heat == feed
-  }
-
-  claim is_fed(@pipe, old @pipe, feed)
+  claim @follows(old self, feed)
 
   is_draining = @is_draining()
   serve(edit @bathers, edit @pipe, @beat, feed)
   if is_draining { _ = @pipe.draw(drain, feed) }
   @beat += 1
+}
+
+// The rules of a beat, which `step` and the game that calls it are both proved to keep.
+pub spec fn Shift.follows(self, was: Shift, feed: Heat) -> Bool {
+  // An open tap draws what was beside it as the beat began, whatever the other taps do, and each
+  // tub gets only what its own tap drew.
+  tubs_are_served = @bathers.size == was.bathers.size and every i in 0..@bathers.size {
+    is_a_beat_later(@bathers[i], was.bathers[i], was.pipe, was.beat)
+  }
+
+  // No water leaves but by an open tap, or by the drain while they're all shut.
+  drawn = if was.is_draining() {
+    [beside(was.pipe, drain)]
+  } else {
+    tapped(was.bathers, was.pipe, was.beat)
+  }
+
+  // One measure enters for each open tap, and all that enters is what the player chose.
+  entering = if was.is_draining() { 1 } else { was.open_taps() }
+  is_chosen = every slot in 0..pipe.length {
+    @pipe.measures[slot].serial < was.pipe.entered or @pipe.measures[slot].heat == feed
+  }
+
+  @beat == was.beat + 1
+    and tubs_are_served
+    and @pipe.draws == was.pipe.draws + drawn
+    and @pipe.entered == was.pipe.entered + entering
+    and is_chosen
+    and is_fed(@pipe, was.pipe, feed)
 }
 
 // A draw moves only the water behind it. So if the nearest tap goes first, each of the others still
@@ -147,7 +152,7 @@ fn Bather.soak(edit self, edit water: Pipe, beat: Beat, feed: Heat) {
 }
 
 // Whether all that has been poured in between is of the kind `feed`.
-pub spec fn is_fed(now: Pipe, was: Pipe, feed: Heat) -> Bool {
+spec fn is_fed(now: Pipe, was: Pipe, feed: Heat) -> Bool {
   now.poured(feed) - was.poured(feed) == now.entered - was.entered
 }
 
