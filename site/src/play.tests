@@ -67,3 +67,57 @@ test "the sound starts on, doesn't disturb the day, and stays off once it's turn
   tab.reload()
   expect tab.attribute("Sound", "aria-pressed") == "false"
 }
+
+test "a window that loses the focus pauses the day, even though it's still in view" {
+  tab = open_game()
+  start(tab)
+
+  // Moving the focus within the page does no harm.
+  tab.focus("How to play")
+  wait(2s)
+  expect is_held(tab) and tab.texts(role(:timer)) == ["0:43"]
+
+  // That's the last control, so Tab goes on to the browser's own.
+  tab.press("tab")
+  wait(5s)
+  expect not is_held(tab) and tab.texts(role(:timer)) == ["0:43"]
+
+  // It does so every time.
+  tab.click("Carry on")
+  wait(2s)
+  tab.press_in("How to play", "tab")
+  wait(5s)
+  expect tab.is_visible("Carry on") and tab.texts(role(:timer)) == ["0:41"]
+}
+
+test "a long frame plays one beat, and the day doesn't race to catch up afterward" {
+  tab = open_game()
+  start(tab)
+  tab.set_frame_rate(1)
+  wait(8s)
+  expect tab.texts(role(:timer)) == ["0:43"] and hot_measures(tab) == 5
+  tab.set_frame_rate(8)
+  wait(4s)
+  expect tab.texts(role(:timer)) == ["0:39"] and hot_measures(tab) == 13
+}
+
+test "the day goes at the same pace on a fast screen as on a slow one" {
+  tab = open_game()
+  tab.set_frame_rate(each(5, 60, 144))
+  start(tab)
+  wait(4250ms)
+  expect tab.texts(role(:timer)) == ["0:41"] and hot_measures(tab) == 9
+}
+
+test "no key starts the day again behind a dialog" {
+  tab = open_game()
+  start(tab)
+  tab.key_up("space")
+  wait(2s)
+  tab.press(each("g", "?"))
+  for key in ["p", "space", "enter", "r"] {
+    tab.press(key)
+    wait(2s)
+    expect tab.is_visible(role(:dialog)) and tab.texts(role(:timer)) == ["0:43"]
+  }
+}
