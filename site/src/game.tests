@@ -1,3 +1,6 @@
+import ./guest_book { Ledger, Sheet }
+import ./plain_day { PlainDay, Touch }
+
 fn played(day: Day, beats: Int) -> Game {
   var game = Game(day), button = Button()
   for _ in 0..beats { game.step(edit button) }
@@ -30,4 +33,36 @@ test "when a tap draws, the water behind it moves in one beat, and the water bey
 test "nothing happens after closing time" {
   game = played(:monday, 500)
   expect game.is_over() and game.shift.beat == 180 and game.seconds_left() == 0
+}
+
+type Beats = Int where 1 <= it <= 12
+
+// The player does each thing for some beats, and then starts over from the first.
+test "any day, however it's played, goes as the plain rules say" (
+  day: Day,
+  habits: List<(Touch, Beats)>,
+) {
+  touches = habits.flat_map(((touch, beats)) => List.filled(beats, touch)) + [Touch.let_go]
+  var game = Game(day), button = Button(), plain = PlainDay(day)
+  for beat in 0..day.seconds * 4 {
+    touch = touches[beat % touches.size]
+    if touch == :tap or (touch == :hold and not plain.is_held) { button.press(:pointer(1)) }
+    if touch != :hold { button.release(:pointer(1)) }
+    game.step(edit button)
+    plain.play(touch)
+    expect game.shift.pipe.measures.map(measure => measure.heat) == plain.pipe
+    expect game.shift.bathers.map(bather => Int(bather.tub))
+      == plain.tubs.map(tub => tub.thousandths)
+  }
+
+  expect game.is_over()
+  sheet = Sheet.of(day, game.shift, false)
+  expect sheet.ledger
+    == Ledger { hot: plain.hot, cold: plain.cold, to_tubs: plain.to_tubs, to_fern: plain.to_fern }
+  for i, tub in plain.tubs {
+    (said, readings) = (sheet.entries[i].opinion, sheet.entries[i].readings)
+    expect said.guest == tub.guest() and said.comfort() == tub.percent_happy()
+    expect said.too_cold == tub.too_cold() and said.too_hot == tub.too_hot()
+    expect readings == tub.each_second()
+  }
 }
