@@ -35,6 +35,18 @@ test "the card gives the share of the day so far that was pleasant" {
   expect tab.texts(css(".comfort")) == ["50%"]
 }
 
+test "each card gives its own bather's share" {
+  tab = open_game()
+  tab.click("Tuesday, 0 of 3 ducks")
+  start(tab)
+  tab.key_up("space")
+
+  // Cold water suits Pip, but Momo's second measure of it, in the 34th beat of 50, is too much.
+  wait(12250ms)
+  expect tab.texts(css(".name")) == ["Momo", "Pip"]
+  expect tab.texts(css(".comfort")) == ["66%", "100%"]
+}
+
 test "the timetable ends at closing time, even in the middle of an opening" {
   tab = open_game()
   tab.click("Tuesday, 0 of 3 ducks")
