@@ -121,3 +121,80 @@ test "no key starts the day again behind a dialog" {
     expect tab.is_visible(role(:dialog)) and tab.texts(role(:timer)) == ["0:43"]
   }
 }
+
+test "a tab that's hidden pauses the day, even if it never had the focus to lose" {
+  tab = open_game()
+  start(tab)
+  tab.press_in("How to play", "tab")
+  tab.fire_event("Carry on", "click")
+  wait(2s)
+  expect tab.is_visible("Pause")
+  tab.hide()
+  tab.show()
+  expect tab.is_visible("Carry on")
+}
+
+test "a pause forgets a press that hasn't poured yet" {
+  tab = open_game()
+  start(tab)
+  tab.key_up("space")
+  for key in ["space", "p", "p"] { tab.press(key) }
+  wait(3s)
+  expect tab.texts(role(:timer)) == ["0:42"] and hot_measures(tab) == 1
+}
+
+test "R starts again, G opens the book, and a key that's held acts once" {
+  tab = open_game()
+  start(tab)
+  tab.key_up("space")
+  wait(2s)
+  tab.key_down("p")
+  tab.key_repeat("p")
+  tab.key_up("p")
+  expect tab.is_visible("Carry on")
+  tab.press("r")
+  expect tab.texts(role(:timer)) == ["0:45"] and tab.is_visible("Your first press starts the day")
+  tab.press("g")
+  expect tab.name_of(role(:dialog)) == "Guest book"
+}
+
+test "only the player's press starts a day" {
+  tab = open_game()
+  tab.press("p")
+  tab.press("p")
+  tab.right_click("Hot water")
+  tab.hide()
+  tab.show()
+  wait(3s)
+  expect tab.texts(role(:timer)) == ["0:45"] and tab.is_visible("Your first press starts the day")
+}
+
+test "P, R and looking away don't hand the attendant's half-won day to the player" {
+  tab = open_tab("/")
+  tab.set_frame_rate(4)
+  for key in ["p", "p", "r"] { tab.press(key) }
+  tab.hide()
+  tab.show()
+  wait(2s)
+  expect tab.is_visible("Take over on Monday") and tab.texts(role(:timer)) != ["1:03"]
+}
+
+test "for someone who asks for less motion, the demo stands still but their own day runs" {
+  tab = open_tab("/")
+  tab.set_reduced_motion(true)
+  tab.reload()
+  tab.set_frame_rate(8)
+  wait(3s)
+  expect tab.texts(role(:timer)) == ["1:03"]
+  tab.click("Take over on Monday")
+  start(tab)
+  wait(2s)
+  expect tab.texts(role(:timer)) == ["0:43"]
+}
+
+test "the valve shows hot just while the button is down" {
+  tab = open_game()
+  expect tab.count(css(".valve.is-hot")) == 0
+  start(tab)
+  expect tab.count(css(".valve.is-hot")) == 1
+}
