@@ -132,5 +132,7 @@ fn expect_bay(tab: BrowserTab, tub: PlainTub) {
   expect tab.texts(css("{own} .likes")) == ["Likes {lowest}–{highest}°"]
   expect tab.texts(css("{own} .comfort")) == ["{tub.percent_happy()}%"]
   expect tab.count(css("{own}.station.pleasant")) == Int(lowest <= degrees <= highest)
+  expect (tab.count(css("{own}.station .cheek.pleasant")) > 0) == (lowest <= degrees <= highest)
   expect tab.count(css("{own} .tap.is-open")) == Int(tub.is_open)
+  expect (tab.attribute(css("{own} .hand"), "cy") == "8") == tub.is_open
 }

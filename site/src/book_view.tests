@@ -1,6 +1,6 @@
 import json
 import test_tabs { BrowserTab, css, open_tab, role, wait }
-import ./guest_book { Book }
+import ./guest_book { Award, Book }
 import ./helpers { open_game, play_like_the_attendant, start }
 import ./opinion { Opinion }
 
@@ -110,6 +110,67 @@ const middling_sheet = Sheet {
     },
   ],
   ledger: Ledger { hot: 1, cold: 2, to_tubs: 2, to_fern: 1 },
+}
+
+test "each guest's face and chart in the book are their own" {
+  shivered = Entry {
+    opinion: Opinion { guest: :cat, pleasant: 1, too_cold: 2, too_hot: 0 },
+    readings: [35, 30, 20],
+  }
+
+  boiled = Entry {
+    opinion: Opinion { guest: :penguin, pleasant: 1, too_cold: 0, too_hot: 2 },
+    readings: [12, 20, 30],
+  }
+
+  sheet = Sheet { ..middling_sheet, entries: [shivered, boiled] }
+  tab = open_game()
+  tab.store(:local, "guest-book", json.encode(Book { sheets: [sheet] }))
+  tab.click("Guest book")
+
+  // The Duchess's chart runs from 47 degrees at the top, and she likes 32 to 38.
+  expect tab.count(css("dialog li:first-child .cheek.freezing")) == 2
+  expect tab.attribute(css("li:first-child .chart .band"), "y") == "8.5"
+  expect tab.attribute(css("li:first-child .chart .band"), "height") == "7"
+  expect tab.attribute(css("li:first-child polyline"), "points") == "0,12 1,17 2,27"
+
+  // Pip's runs from 32, and he likes 8 to 16.
+  expect tab.count(css("dialog li:last-child .cheek.scalded")) == 2
+  expect tab.attribute(css("li:last-child .chart .band"), "y") == "15.5"
+  expect tab.attribute(css("li:last-child polyline"), "points") == "0,20 1,12 2,2"
+}
+
+test "a full book loses its oldest page, but no award, and what's written doesn't change" {
+  awards = [Award { day: :friday, ducks: 3, is_by_eye: true }]
+  tab = open_game()
+  tab.store(:local, "guest-book", json.encode(Book {
+    sheets: List.filled(50, middling_sheet),
+    awards,
+  }))
+
+  tab.click("Guest book")
+  fiftieth = tab.texts(css("blockquote"))
+  tab.click("Close")
+  leave_it_cold(tab)
+  tab.reload()
+  expect tab.is_visible("Friday, 3 of 3 ducks, gold seal")
+  expect json.decode<Book>(tab.stored(:local, "guest-book") else "").sheets.size == 50
+  tab.click("Guest book")
+  expect tab.texts(css("dialog h2")) == ["Monday"]
+  tab.click("Previous page")
+  expect tab.texts(css("blockquote")) == fiftieth
+}
+
+test "a day that's left in its last second isn't recorded" {
+  tab = open_game()
+  start(tab)
+  tab.key_up("space")
+  wait(44s)
+  expect tab.texts(role(:timer)) == ["0:01"]
+  if each(true, false) { tab.click("Tuesday, 0 of 3 ducks") } else { tab.reload() }
+  wait(3s)
+  tab.click("Guest book")
+  expect tab.has_text(role(:dialog), "Nobody has signed it yet.")
 }
 
 test "opening the book pauses the day" {

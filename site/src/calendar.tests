@@ -44,6 +44,7 @@ test "three ducks without the chalk earn a gold seal" {
   play_like_the_attendant(tab, :monday)
   tab.click("Close")
   expect tab.is_visible("Monday, 3 of 3 ducks, gold seal")
+  expect tab.count(css("nav .is-mastered")) == 1
 }
 
 test "Sunday can be won from the keyboard, and is the end of the week" {

@@ -40,6 +40,16 @@ test "a gauge fades once the last of its water has been poured" {
   expect tab.count(css(".gauge.is-served")) == 1
 }
 
+test "each gauge fades by its own bather's water" {
+  tab = open_game()
+  tab.click("Tuesday, 0 of 3 ducks")
+  start(tab)
+
+  // Pip is at the far end, so the last of his water is poured well before Momo's.
+  wait(38s)
+  expect tab.attribute(css(".gauge.is-served"), "data-guest") == "penguin"
+}
+
 test "the chalk can be wiped off, and stays off" {
   tab = open_game()
   expect tab.count(css(".rail, .slate")) == 2

@@ -60,3 +60,19 @@ test "each tap is level with the slot that it draws from, in a wide window and a
     expect collar.y < wheel.y + wheel.height / 2.0 < collar.y + collar.height
   }
 }
+
+test "a bather says which way the tub is wrong, and how badly" {
+  (is_hot, expected) = each((true, "Phew. Yeowch!"), (false, "Brr. F-f-freezing!"))
+  tab = open_game()
+  start(tab)
+  if not is_hot { tab.key_up("space") }
+  var cries = List<Text>()
+  for _ in 0..40 {
+    wait(500ms)
+    for cry in tab.texts(css(".outcry")) {
+      if not cries.has(cry) { cries.push(cry) }
+    }
+  }
+
+  expect cries.join(" ") == expected
+}
