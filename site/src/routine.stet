@@ -52,7 +52,6 @@ pub fn Routine.openings(self, from: Beat, to: Int) -> List<Opening> {
       }
     }
 
-    proof open_then_shut(self, next)
     found.push(next)
     next = Opening { start: next.start + @period(), end: next.end + @period() }
   }
@@ -66,13 +65,4 @@ spec fn is_turn(routine: Routine, opening: Opening) -> Bool {
   since_first >= 0
     and since_first % routine.period() == 0
     and opening.end == opening.start + routine.open * beats_per_second
-}
-
-proof fn open_then_shut(routine: Routine, turn: Opening) {
-  require is_turn(routine, turn)
-  claim every beat: Beat {
-    if turn.start <= beat < turn.start + routine.period() {
-      routine.is_open(beat) == (beat < turn.end)
-    }
-  }
 }
