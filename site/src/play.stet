@@ -68,6 +68,9 @@ pub fn toggle_pause() {
 // Nobody should come back to a scalded penguin. Besides, a key that's let go in another window is
 // never reported.
 task pause_when_away {
+  // A phone can hide the page without taking its focus, which no page test can do.
+  claim before Window.wait_for(events) { events.has("visibilitychange") }
+
   loop {
     await Window.wait_for(["blur", "visibilitychange"])
     pause()

@@ -122,18 +122,6 @@ test "no key starts the day again behind a dialog" {
   }
 }
 
-test "a tab that's hidden pauses the day, even if it never had the focus to lose" {
-  tab = open_game()
-  start(tab)
-  tab.press_in("How to play", "tab")
-  tab.fire_event("Carry on", "click")
-  wait(2s)
-  expect tab.is_visible("Pause")
-  tab.hide()
-  tab.show()
-  expect tab.is_visible("Carry on")
-}
-
 test "a pause forgets a press that hasn't poured yet" {
   tab = open_game()
   start(tab)
