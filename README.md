@@ -32,11 +32,13 @@ Enter to press the other buttons.
   water behind moves up, the water beyond stands still, and a new measure enters for each one drawn.
 - While every tap is shut, the far end drains a measure into the fern on every other beat.
 - All that enters in one beat is of one kind. A press too quick to last until then still counts.
-- A tub holds 24 measures. A new one mixes with them all, and one spills over. Tubs also drift
-  toward the room's 22°.
+- A tub holds 24 measures. A new one mixes with them all, and one spills over. In each beat, a tub
+  also drifts a six-hundredth of the way to the room's 22°.
 - A guest is happy in a beat if their own tub, to the nearest degree, is in the range that they like.
-- The day pauses when the player leaves the window or opens a dialog. One that's abandoned isn't
+- The day pauses when the window is hidden or loses the focus, or the player opens a dialog. A pause
+  lets go of the button, and forgets a press that hasn't poured yet. A day that's abandoned isn't
   recorded.
+- However long a frame takes, it plays at most one beat, and the day doesn't race to catch up.
 - The browser keeps the guest book's last 50 pages, and each day's best result for good.
 
 ## What's proved
@@ -45,31 +47,62 @@ These hold for any routines and any presses.
 
 - **No measure overtakes another.** The further along the pipe it is, the earlier it entered.
 - **Every measure is accounted for.** Each one that has entered is either in the pipe or in the
-  record of what was drawn, exactly once.
+  record of what was drawn, exactly once, and none has left but by a bather's tap or the drain.
+- **The account on a day's page balances.** The hot and cold measures that went in add up to those
+  that went to the tubs and the fern, and each of the four figures counts just what it says.
+- **A tap is open just when its routine says,** and the openings that the countdown and the timetable
+  are drawn from agree with it. The drain runs just on the even beats in which every tap is shut.
 - **A tap draws what's beside it** as the beat begins, whatever the other taps do. Each tub gets what
-  its own tap drew, and nothing else. One measure enters for each open tap, of the kind that's fed.
-  When a routine opens its tap, and when the drain runs, are only tested.
+  its own tap drew, and nothing else. One measure enters for each that's drawn.
+- **The water that enters is hot just when the button is down, or has a press that hasn't poured
+  yet.** The button is down from a press until all that hold it have let go. A press is kept until
+  water enters, and is then used up.
+- **Each step of a game plays exactly one beat** by those rules, until closing time. After that, it
+  changes nothing.
 - **Mixing is a true average,** rounded down to a thousandth of a degree. Hot water never chills a
-  tub, cold water never warms one, and standing never takes it past the room's temperature.
-- **A temperature pleases a guest just when its reading is in their range,** and is otherwise too
-  cold or too hot, as the case may be. Adding those up over a day is only tested.
-- **Ducks go by the least happy guest.** From those totals, a guest's share is never rounded up, and
-  nobody gives a verdict of too hot or too cold for something that never happened to them.
+  tub, and cold water never warms one. A tub drifts a six-hundredth of the way to 22° in each beat,
+  rounded down in the same way.
+- **Each guest judges every beat by their own tub.** It counts as pleasant, too cold or too hot just
+  as its reading is in, under or over their range. Every bather signs the day's page, with those
+  totals and their own tub's readings.
+- **Ducks go by the least happy guest,** whose share is never rounded up. Each verdict follows from
+  that guest's totals, and nobody complains of something that never happened to them.
 - **Adding a page to the book never takes away an award,** or gives one that the page didn't earn.
-  Saving the book is only tested.
-- **The button feeds hot water just when it's down, or was pressed since it was last read.** Tying it
-  to keys, fingers and the clock is only tested.
+  Only a full book loses a page, which is its oldest. A day's ducks are the best of its awards, and
+  its gold seal takes three ducks by eye in one game.
+
+### Where the proofs stop
+
+- They're about the rules, and not the page that calls them and draws their answers. The one claim
+  about the page says only that the task that pauses the day listens for the tab being hidden.
+- They take the guests' tastes, the days' bookings, the temperatures of the two waters and the size
+  of a tub as they're written.
+- They say nothing of a call that panics or never ends, and take it that memory doesn't run out. They
+  don't assume that any helper returns.
+- Some indexes and sums are checked at run time, and would panic if they were wrong. So is the rule
+  that a day's bookings are in their order along the pipe. `stet check -v` lists them all.
+- A book that's read from the browser is checked for its shape, but not for whether it adds up.
 
 ## What's only tested
 
+- The whole game agrees with a plain model of the rules, in plain_day.tests, on every day and under
+  generated presses.
+- The page shows what that model gives. A test plays all seven days, and reads back each bather's
+  dial, face, hand, tap and "% happy", and then their signatures and the account.
+- Keys, fingers and the clock: what holds the button, what starts and pauses a day, losing the focus,
+  long frames and fast screens.
+- The book is saved, in two tabs at once too. Only a finished day is recorded, and it counts as by eye
+  only if the chalk never showed.
 - The chalk tells the truth: on generated games, each measure goes where it was marked, and each tub
   gets to where it was heading.
 - Every day can be won. The attendant, who plays the first screen's demo, earns all three ducks with
   less than a press a second. Holding the button all day, or never, earns none.
-- All that the page shows and does. Page tests play whole days, read back the pipe, the dials, the
-  timetables and the guest book, interrupt presses, and try six sizes of window.
+- The rest of the picture. Page tests read back the pipe, the timetables and the charts, and try six
+  sizes of window.
 
-Nobody has listened to the sound, and the days were balanced against programs, not people.
+The notes to play are tested, and so is keeping the mute switch, but no test hears whether the
+speaker obeys it. Nobody has listened to the sound, and the days were balanced against programs, not
+people.
 
 ## The code
 
