@@ -61,7 +61,7 @@ These hold for any routines and any presses.
   changes nothing.
 - **Mixing is a true average,** rounded down to a thousandth of a degree. Hot water never chills a
   tub, and cold water never warms one. A tub drifts a six-hundredth of the way to 22° in each beat,
-  rounded down in the same way.
+  and never past it.
 - **Each guest judges every beat by their own tub.** It counts as pleasant, too cold or too hot just
   as its reading is in, under or over their range. Every bather signs the day's page, with those
   totals and their own tub's readings.
@@ -74,7 +74,8 @@ These hold for any routines and any presses.
 ### Where the proofs stop
 
 - They're about the rules, and not the page that calls them and draws their answers. The one claim
-  about the page says only that the task that pauses the day listens for the tab being hidden.
+  about the page says only that the task that pauses the day listens for the tab being hidden, and
+  it rests on Stet's experimental model of pages.
 - They take the guests' tastes, the days' bookings, the temperatures of the two waters and the size
   of a tub as they're written.
 - They say nothing of a call that panics or never ends, and take it that memory doesn't run out. They
