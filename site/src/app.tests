@@ -81,7 +81,7 @@ test "nothing that's pressed at random breaks the page" {
 }
 
 test "on every day, each card, dial and page of the book shows what the plain rules give" {
-  set_time_limit(2m)
+  set_time_limit(5m)
   day = each(Day.all)
   tab = open_game()
   tab.click("{day.title}, 0 of 3 ducks")

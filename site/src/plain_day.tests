@@ -75,7 +75,10 @@ fn PlainTub.soak(edit self, beside: Heat) -> Bool {
   }
 
   @beats_to_turn -= 1
-  if @is_open { @thousandths = (24 * @thousandths + (if beside == :hot { 60_000 } else { 5000 })) / 25 }
+  if @is_open {
+    @thousandths = (24 * @thousandths + (if beside == :hot { 60_000 } else { 5000 })) / 25
+  }
+
   @thousandths -= (@thousandths - 22_000) / 600
   @shown.push((@thousandths + 500) / 1000)
   @is_open
