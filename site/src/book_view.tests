@@ -173,6 +173,17 @@ test "a day that's left in its last second isn't recorded" {
   expect tab.has_text(role(:dialog), "Nobody has signed it yet.")
 }
 
+test "a day is in the book as soon as its clock has run out" {
+  tab = open_game()
+  start(tab)
+  tab.key_up("space")
+  wait(44750ms)
+  expect tab.texts(role(:timer)) == ["0:00"]
+  tab.click("Tuesday, 0 of 3 ducks")
+  tab.click("Guest book")
+  expect tab.texts(css(".signed")) == ["Mr. Yuzu, happy 18% of the time"]
+}
+
 test "opening the book pauses the day" {
   tab = open_game()
   start(tab)
