@@ -184,6 +184,27 @@ test "a day is in the book as soon as its clock has run out" {
   expect tab.texts(css(".signed")) == ["Mr. Yuzu, happy 18% of the time"]
 }
 
+fn pages_saved(tab: BrowserTab) -> Int {
+  json.decode<Book>(tab.stored(:local, "guest-book") else return 0).sheets.size
+}
+
+test "at every frame near closing time, the day has been saved once if it's over, or else not" {
+  tab = open_game()
+  start(tab)
+  tab.key_up("space")
+  wait(44s)
+
+  // The keys pause the day and carry on, with or without a look at the book.
+  keys = each("", "p p", "g escape p")
+  for _ in 0..16 {
+    for key in keys.words() { tab.press(key) }
+    wait(125ms)
+    expect pages_saved(tab) == Int(tab.texts(role(:timer)) == ["0:00"])
+  }
+
+  expect pages_saved(tab) == 1
+}
+
 test "opening the book pauses the day" {
   tab = open_game()
   start(tab)
