@@ -36,8 +36,8 @@ Enter to press the other buttons.
   also drifts a six-hundredth of the way to the room's 22°.
 - A guest is happy in a beat if their own tub, to the nearest degree, is in the range that they like.
 - The day pauses when the window is hidden or loses the focus, or the player opens a dialog. A pause
-  lets go of the button, and forgets a press that hasn't poured yet. A day that's abandoned isn't
-  recorded.
+  lets go of the button, and forgets a press that hasn't poured yet.
+- A day is recorded as its clock reaches 0:00. One that's abandoned before then isn't.
 - However long a frame takes, it plays at most one beat, and the day doesn't race to catch up.
 - The browser keeps the guest book's last 50 pages, and each day's best result for good.
 
@@ -67,15 +67,17 @@ These hold for any routines and any presses.
   totals and their own tub's readings.
 - **Ducks go by the least happy guest,** whose share is never rounded up. Each verdict follows from
   that guest's totals, and nobody complains of something that never happened to them.
+- **No page is written for a day that hasn't reached closing time.** That a finished day does get
+  its page, once, and that the demo gets none, is only tested.
 - **Adding a page to the book never takes away an award,** or gives one that the page didn't earn.
   Only a full book loses a page, which is its oldest. A day's ducks are the best of its awards, and
   its gold seal takes three ducks by eye in one game.
 
 ### Where the proofs stop
 
-- They're about the rules, and not the page that calls them and draws their answers. The one claim
-  about the page says only that the task that pauses the day listens for the tab being hidden, and
-  it rests on Stet's experimental model of pages.
+- They're about the rules, and not the page that calls them and draws their answers. Only two are
+  about the page: that it records no unfinished day, and that the task that pauses the day listens
+  for the tab being hidden. Both rest on Stet's experimental model of pages.
 - They take the guests' tastes, the days' bookings, the temperatures of the two waters and the size
   of a tub as they're written.
 - They say nothing of a call that panics or never ends, and take it that memory doesn't run out. They
@@ -92,8 +94,8 @@ These hold for any routines and any presses.
   dial, face, hand, tap and "% happy", and then their signatures and the account.
 - Keys, fingers and the clock: what holds the button, what starts and pauses a day, losing the focus,
   long frames and fast screens.
-- The book is saved, in two tabs at once too. Only a finished day is recorded, and it counts as by eye
-  only if the chalk never showed.
+- The book is saved, in two tabs at once too. A day counts as by eye only if the chalk never showed
+  after its first press.
 - The chalk tells the truth: on generated games, each measure goes where it was marked, and each tub
   gets to where it was heading.
 - Every day can be won. The attendant, who plays the first screen's demo, earns all three ducks with

@@ -2,7 +2,6 @@
 import ./attendant
 import ./button { Button, Holder }
 import ./game { Game }
-import ./guest_book { Sheet }
 import ./records
 import ./routine { beats_per_second }
 import ./settings
@@ -117,6 +116,9 @@ fn demo_game() -> Game {
 
 fn play_beat() {
   @game.step(edit @button)
+
+  // The last beat's water is still moving, but the clock says 0:00 and the player may leave.
+  if @game.is_over() { records.write(@game, not @has_seen_chalk) }
   speaker.sound(tune.notes(@game))
 }
 
@@ -124,7 +126,6 @@ fn close() {
   @time = F64(@game.shift.beat)
   @button = Button()
   @phase = :closing
-  records.write(Sheet.of(@game.day, @game.shift, not @has_seen_chalk))
   speaker.sound(tune.closing_bell)
 }
 
