@@ -122,13 +122,21 @@ test "no key starts the day again behind a dialog" {
   }
 }
 
-test "a pause forgets a press that hasn't poured yet" {
+test "a press that hasn't poured yet still counts after a pause" {
   tab = open_game()
   start(tab)
   tab.key_up("space")
   for key in ["space", "p", "p"] { tab.press(key) }
   wait(3s)
-  expect tab.texts(role(:timer)) == ["0:42"] and hot_measures(tab) == 1
+  expect tab.texts(role(:timer)) == ["0:42"] and hot_measures(tab) == 2
+}
+
+test "a button that's held all through a pause goes on pouring hot" {
+  tab = open_game()
+  start(tab)
+  for key in ["p", "p"] { tab.press(key) }
+  wait(2s)
+  expect is_held(tab) and hot_measures(tab) == 5
 }
 
 test "R starts again, G opens the book, and a key that's held acts once" {
