@@ -1,5 +1,6 @@
-import test_tabs { css, open_tab, role, wait }
+import test_tabs { BrowserTab, css, open_tab, role, wait }
 import ./helpers { hot_measures, is_held, open_game, start }
+import ./plain_day { PlainDay, Touch }
 
 with test_tabs
 
@@ -137,6 +138,48 @@ test "a button that's held all through a pause goes on pouring hot" {
   for key in ["p", "p"] { tab.press(key) }
   wait(2s)
   expect is_held(tab) and hot_measures(tab) == 5
+}
+
+type Break = no_break | by_key | by_toolbar | for_a_dialog | for_another_tab
+type Moves = List<(Touch, Break)> where it.size <= 10
+
+// The plain model knows nothing of pauses.
+test "however the player presses and pauses, the water is as if they hadn't paused" (moves: Moves) {
+  set_time_limit(5m)
+  tab = open_game()
+  var plain = PlainDay(:monday)
+  start(tab)
+  plain.play(:hold)
+  for (touch, rest) in moves {
+    if touch == :hold and not plain.is_held { tab.key_down("space") }
+    if touch != :hold and plain.is_held { tab.key_up("space") }
+    if touch == :tap { tab.press("space") }
+
+    // A dialog or another tab lets go of the button, since the page might not hear the key go up.
+    lets_go = touch == :hold and rest is :for_a_dialog | :for_another_tab
+    take_a_break(tab, rest)
+    wait(250ms)
+    if lets_go { tab.key_up("space") }
+    plain.play(if not lets_go { touch } else if plain.is_held { :let_go } else { :tap })
+    expect is_held(tab) == plain.is_held
+    expect hot_measures(tab) == plain.pipe.count(heat => heat == :hot)
+  }
+}
+
+fn take_a_break(tab: BrowserTab, rest: Break) {
+  match rest {
+    :no_break => return
+    :by_key => tab.press("p")
+    :by_toolbar => tab.click("Pause")
+    :for_a_dialog => for key in ["g", "escape"] { tab.press(key) }
+    :for_another_tab => {
+      tab.hide()
+      tab.show()
+    }
+  }
+
+  wait(1s)
+  tab.press("p")
 }
 
 test "R starts again, G opens the book, and a key that's held acts once" {
