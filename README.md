@@ -35,8 +35,8 @@ Enter to press the other buttons.
 - A tub holds 24 measures. A new one mixes with them all, and one spills over. In each beat, a tub
   also drifts a six-hundredth of the way to the room's 22°.
 - A guest is happy in a beat if their own tub, to the nearest degree, is in the range that they like.
-- The day pauses when the window is hidden or loses the focus, or the player opens a dialog. A pause
-  lets go of the button, and forgets a press that hasn't poured yet.
+- The day pauses when the window is hidden or loses the focus, or the player opens a dialog. Those
+  let go of the button, which P and the Pause button don't. No pause loses a press that hasn't poured.
 - A day is recorded as its clock reaches 0:00. One that's abandoned before then isn't.
 - However long a frame takes, it plays at most one beat, and the day doesn't race to catch up.
 - The browser keeps the guest book's last 50 pages, and each day's best result for good.
@@ -93,7 +93,8 @@ These hold for any routines and any presses.
 - The page shows what that model gives. A test plays all seven days, and reads back each bather's
   dial, face, hand, tap and "% happy", and then their signatures and the account.
 - Keys, fingers and the clock: what holds the button, what starts and pauses a day, losing the focus,
-  long frames and fast screens.
+  long frames and fast screens. Under generated presses and pauses, the page pours what the plain
+  model does.
 - The book is saved, in two tabs at once too. A day counts as by eye only if the chalk never showed
   after its first press.
 - The chalk tells the truth: on generated games, each measure goes where it was marked, and each tub

@@ -36,6 +36,12 @@ pub fn Button.release(edit self, holder: Holder) {
   @holders.retain(other => other != holder)
 }
 
+pub fn Button.release_all(edit self) {
+  claim not @is_down() and @has_unused_press == old @has_unused_press
+
+  @holders.clear()
+}
+
 // The water to let in now. A press that came and went since the last time still counts, once.
 pub fn Button.take_feed(edit self) -> Heat {
   claim (result == :hot) == (old @is_down() or old @has_unused_press)

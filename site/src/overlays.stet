@@ -8,7 +8,7 @@ pub type Overlay = guest_book | help
 var shown: Overlay? = none
 
 pub fn show(overlay: Overlay) {
-  play.pause()
+  play.step_away()
   @shown = overlay
 }
 

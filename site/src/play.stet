@@ -25,7 +25,7 @@ var has_seen_chalk = false
 // The time that the picture shows, in beats. Each beat is played as this reaches its start.
 pub var time = F64(demo_start)
 
-pub live is_pouring_hot = @button.is_down()
+pub live is_pouring_hot = @button.is_down() and @phase != :paused
 pub live glide = @game.glide(@time)
 
 pub fn choose_day(day: Day) {
@@ -55,24 +55,29 @@ pub fn release(holder: Holder) {
   if holder is :pointer(_) { speaker.wake() }
 }
 
-pub fn pause() {
-  @button = Button()
+fn pause() {
   if @phase == :playing { @phase = :paused }
+}
+
+// A key or a finger that's lifted in another window, or behind a dialog, may never be reported. So
+// this lets go of the button as it pauses.
+pub fn step_away() {
+  @button.release_all()
+  pause()
 }
 
 pub fn toggle_pause() {
   if @phase == :paused { @phase = :playing } else { pause() }
 }
 
-// Nobody should come back to a scalded penguin. Besides, a key that's let go in another window is
-// never reported.
+// Nobody should come back to a scalded penguin.
 task pause_when_away {
   // A phone can hide the page without taking its focus, which no page test can do.
   claim before Window.wait_for(events) { events.has("visibilitychange") }
 
   loop {
     await Window.wait_for(["blur", "visibilitychange"])
-    pause()
+    step_away()
   }
 }
 
