@@ -1,5 +1,5 @@
 import test_tabs { css, open_tab, role, wait }
-import ./helpers { hot_measures, open_game, play_like_the_attendant, start }
+import ./helpers { hot_measures, is_held, open_game, play_like_the_attendant, start }
 
 with test_tabs
 
@@ -25,6 +25,13 @@ test "any day can be chosen, even in the middle of another" {
   expect tab.texts(css(".dial")) == ["47°", "18°", "27°", "35°"]
   expect tab.texts(css(".status")).map(text => text[13..]) == ["14 s", "2 s", "19 s", "19 s"]
   expect tab.texts(role(:timer)) == ["1:00"] and hot_measures(tab) == 0
+}
+
+test "after a day is chosen with Enter, Enter pours" {
+  tab = open_game()
+  tab.press_in("Friday, 0 of 3 ducks", "enter")
+  tab.key_down("enter")
+  expect is_held(tab)
 }
 
 test "a day shows its ducks, and the next visit starts on the day after" {
