@@ -61,7 +61,7 @@ test "the book keeps each day once, through a reload, and its pages turn" {
   tab = open_game()
   leave_it_cold(tab)
   tab.click("On to Tuesday")
-  expect tab.texts(role(:timer)) == ["0:50"]
+  expect tab.texts(role(:timer)) == ["0:50"] and tab.is_focused("Hot water")
   play_like_the_attendant(tab, :tuesday)
   tab.reload()
   tab.click("Guest book")

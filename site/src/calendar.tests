@@ -34,6 +34,30 @@ test "after a day is chosen with Enter, Enter pours" {
   expect is_held(tab)
 }
 
+test "however a day is set up, and whatever came before, the big button has the focus" {
+  set_time_limit(2m)
+  tab = open_game()
+  phase = each("ready", "playing", "paused", "closed")
+  if phase != "ready" { tab.press("space") }
+  if phase == "paused" { tab.press("p") }
+  if phase == "closed" {
+    tab.set_frame_rate(4)
+    wait(48s)
+    tab.press("escape")
+  }
+
+  (target, key) = each(
+    ("Monday, 0 of 3 ducks", "enter"),
+    ("Friday, 0 of 3 ducks", "enter"),
+    ("Chalk marks", "r"),
+    ("Start again", "enter"),
+  )
+
+  if phase == "ready" and target == "Start again" { return }  // It's disabled.
+  tab.press_in(target, key)
+  expect tab.is_focused("Hot water")
+}
+
 test "a day shows its ducks, and the next visit starts on the day after" {
   set_time_limit(2m)
   tab = open_game()
