@@ -50,6 +50,7 @@ fn clock(seconds: Int) -> Text { "{seconds / 60}:{(seconds % 60).zero_pad(2)}" }
 
 view PourButton() {
   <button
+    id="pour"
     class="big pour"
     aria-label="Hot water"
     aria-pressed={play.is_pouring_hot}

@@ -34,6 +34,7 @@ pub fn choose_day(day: Day) {
   @button = Button()
   @has_seen_chalk = false
   @phase = :ready
+  Window.focus("pour")
 }
 
 pub fn restart() {
