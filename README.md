@@ -104,9 +104,8 @@ These hold for any routines and any presses.
 - The rest of the picture. Page tests read back the pipe, the timetables and the charts, and try six
   sizes of window.
 
-The notes to play are tested, and so is keeping the mute switch, but no test hears whether the
-speaker obeys it. Nobody has listened to the sound, and the days were balanced against programs, not
-people.
+Tests check which notes are played, and that none is while the sound is off. Nobody has listened to
+them, and the days were balanced against programs, not people.
 
 ## The code
 

@@ -6,6 +6,9 @@ import ./controls { Controls }
 import ./layout
 import ./overlays { Overlays }
 import ./scene { Scene }
+import ./speaker { Audio, BrowserAudio }
+
+with Audio = BrowserAudio {}
 
 var plan = fitting_layout()
 

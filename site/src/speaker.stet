@@ -3,26 +3,44 @@ import browser
 import ./settings
 import ./tune { Note }
 
-var audio: AudioContext? = none
+// It's a port so that a test can listen.
+pub port Audio {
+  // A browser plays nothing until this is called from a click or a key press.
+  allow() within forever
+  play(note: Note)
+}
 
-// A browser allows sound only from a click or a key press, so the button calls this.
 pub action wake() {
   overlap if running
 
-  if not settings.has_sound { return }
-  if @audio is none and window.supports("AudioContext") { @audio = AudioContext() }
-  context = @audio else return
-
-  // If it's refused, the game goes on in silence, and the next press asks again.
-  if context.state != :running {
-    await context.resume() catch _ {}
-  }
+  if settings.has_sound { _ = await Audio.allow() }
 }
 
 pub fn sound(notes: [Note]) {
-  context = @audio else return
-  if not settings.has_sound or context.state != :running { return }
-  for note in notes { strike(context, note) }
+  if not settings.has_sound { return }
+  for note in notes { Audio.play(note) }
+}
+
+var audio: AudioContext? = none
+
+pub data BrowserAudio {}
+
+pub BrowserAudio is Audio {
+  fn allow(self) -> Audio.allow {
+    if speaker.audio is none and window.supports("AudioContext") { speaker.audio = AudioContext() }
+    context = speaker.audio else return :ok
+
+    // If it's refused, the game goes on in silence, and the next press asks again.
+    if context.state != :running {
+      await context.resume() catch _ {}
+    }
+
+    :ok
+  }
+
+  fn play(self, note: Note) {
+    if speaker.audio is some(context) and context.state == :running { strike(context, note) }
+  }
 }
 
 fn strike(context: AudioContext, note: Note) {

@@ -1,0 +1,28 @@
+import test_tabs { open_tab, wait }
+
+// A browser drops the notes that come before it has allowed sound, so those fail the test.
+shared type Ear { is_allowed: Bool = false }
+
+Ear is Audio {
+  fn allow(edit self) -> Audio.allow {
+    @is_allowed = true
+    :ok
+  }
+
+  fn play(self, _note: Note) { expect @is_allowed }
+}
+
+with test_tabs, Audio = Ear {}
+
+test "muted, a whole day makes no sound, and otherwise it drips, grumbles and rings" {
+  is_muted = each(true, false)
+  tab = open_tab("/")
+  tab.set_frame_rate(4)
+  tab.click("Take over on Monday")
+  if is_muted { tab.press("m") }
+  tab.press("space")
+  wait(47s)
+
+  // There are 80 drips, a grumble of two notes and a bell of three.
+  expect Audio.play.calls.size == (if is_muted { 0 } else { 85 })
+}
