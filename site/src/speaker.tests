@@ -1,4 +1,5 @@
 import test_tabs { open_tab, wait }
+import ./helpers { open_game, start }
 
 // A browser drops the notes that come before it has allowed sound, so those fail the test.
 shared type Ear { is_allowed: Bool = false }
@@ -25,4 +26,12 @@ test "muted, a whole day makes no sound, and otherwise it drips, grumbles and ri
 
   // There are 80 drips, a grumble of two notes and a bell of three.
   expect Audio.play.calls.size == (if is_muted { 0 } else { 85 })
+}
+
+test "turning the sound on is heard without another press of the button" {
+  tab = open_game()
+  start(tab)
+  tab.press("m")
+  wait(8s)
+  expect Audio.play.calls.size == 1
 }
