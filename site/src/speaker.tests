@@ -35,3 +35,22 @@ test "turning the sound on is heard without another press of the button" {
   wait(8s)
   expect Audio.play.calls.size == 1
 }
+
+test "however the switch is worked, each beat of an open tap is heard just if it's on" {
+  tab = open_game()
+  var is_on = each(false, true)
+  if is_on { tab.press("m") }
+  by_key = each(false, true)
+  start(tab)
+  wait(7750ms)
+  for beat in 0..16 {
+    if beat % 3 == 1 {
+      if by_key { tab.press("m") } else { tab.click("Sound") }
+      is_on = not is_on
+    }
+
+    before = Audio.play.calls.size
+    wait(250ms)
+    expect (Audio.play.calls.size > before) == is_on
+  }
+}
