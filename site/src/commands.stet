@@ -3,6 +3,7 @@ import widgets/shortcuts { Command }
 import ./overlays
 import ./play
 import ./settings
+import ./speaker
 
 pub type Order = pause | restart | chalk | sound | guest_book | help
 
@@ -38,7 +39,7 @@ fn run(order: Order) {
     :pause => play.toggle_pause()
     :restart => play.restart()
     :chalk => settings.toggle_chalk()
-    :sound => settings.toggle_sound()
+    :sound => speaker.toggle()
     :guest_book => overlays.show(:guest_book)
     :help => overlays.show(:help)
   }

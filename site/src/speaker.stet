@@ -16,6 +16,11 @@ pub action wake() {
   if settings.has_sound { _ = await Audio.allow() }
 }
 
+pub fn toggle() {
+  settings.toggle_sound()
+  wake()
+}
+
 pub fn sound(notes: [Note]) {
   if not settings.has_sound { return }
   for note in notes { Audio.play(note) }

@@ -3,6 +3,7 @@ import icons { Icon }
 import ./overlays
 import ./play
 import ./settings
+import ./speaker
 
 pub view Toolbar() {
   <div class="tools">
@@ -34,7 +35,7 @@ pub view Toolbar() {
       label="Sound"
       keys="M"
       aria-pressed={settings.has_sound}
-      on.click={settings.toggle_sound()}
+      on.click={speaker.toggle()}
     >
       <Icon name={if settings.has_sound { icons.volume_2 } else { icons.volume_x }}/>
     </Tool>
