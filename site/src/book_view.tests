@@ -236,3 +236,10 @@ test "a saved book that can't be read starts afresh" {
   leave_it_cold(tab)
   expect tab.texts(css(".signed")) == ["Mr. Yuzu, happy 18% of the time"]
 }
+
+// Only :unsent outlasts a browser that's killed. A page test can't kill one.
+test "a finished day is saved where a crash can't take it" {
+  tab = open_game()
+  leave_it_cold(tab)
+  expect json.decode<Book>(tab.stored(:unsent, "guest-book") else "\{}").sheets.size == 1
+}
