@@ -95,8 +95,9 @@ These hold for any routines and any presses.
 - Keys, fingers and the clock: what holds the button, what starts and pauses a day, losing the focus,
   long frames and fast screens. Under generated presses and pauses, the page pours what the plain
   model does.
-- The book is saved, in two tabs at once too. A day counts as by eye only if the chalk never showed
-  after its first press.
+- The book is saved, in two tabs at once too, in the part of the browser's storage that outlasts a
+  crash. Killing the browser was only tried by hand. A day counts as by eye only if the chalk never
+  showed after its first press.
 - The chalk tells the truth: on generated games, each measure goes where it was marked, and each tub
   gets to where it was heading.
 - Every day can be won. The attendant, who plays the first screen's demo, earns all three ducks with

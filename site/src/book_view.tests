@@ -1,5 +1,5 @@
 import json
-import test_tabs { BrowserTab, css, open_tab, role, wait }
+import test_tabs { BrowserTab, css, open_blank_tab, role, wait }
 import ./guest_book { Award, Book }
 import ./helpers { open_game, play_like_the_attendant, start }
 import ./opinion { Opinion }
@@ -93,7 +93,7 @@ test "a day counts as played by eye only if the chalk never showed, even during 
 
 test "a middling day says what the next duck takes" {
   tab = open_game()
-  tab.store(:local, "guest-book", json.encode(Book { sheets: [middling_sheet] }))
+  tab.store(:unsent, "guest-book", json.encode(Book { sheets: [middling_sheet] }))
   tab.click("Guest book")
   expect tab.name_of(css("dialog .ducks")) == "1 of 3 ducks"
   expect tab.texts(css(".advice")) == ["For another duck, keep every guest happy 80% of the time."]
@@ -125,7 +125,7 @@ test "each guest's face and chart in the book are their own" {
 
   sheet = Sheet { ..middling_sheet, entries: [shivered, boiled] }
   tab = open_game()
-  tab.store(:local, "guest-book", json.encode(Book { sheets: [sheet] }))
+  tab.store(:unsent, "guest-book", json.encode(Book { sheets: [sheet] }))
   tab.click("Guest book")
 
   // The Duchess's chart runs from 47 degrees at the top, and she likes 32 to 38.
@@ -143,7 +143,7 @@ test "each guest's face and chart in the book are their own" {
 test "a full book loses its oldest page, but no award, and what's written doesn't change" {
   awards = [Award { day: :friday, ducks: 3, is_by_eye: true }]
   tab = open_game()
-  tab.store(:local, "guest-book", json.encode(Book {
+  tab.store(:unsent, "guest-book", json.encode(Book {
     sheets: List.filled(50, middling_sheet),
     awards,
   }))
@@ -154,7 +154,7 @@ test "a full book loses its oldest page, but no award, and what's written doesn'
   leave_it_cold(tab)
   tab.reload()
   expect tab.is_visible("Friday, 3 of 3 ducks, gold seal")
-  expect json.decode<Book>(tab.stored(:local, "guest-book") else "").sheets.size == 50
+  expect json.decode<Book>(tab.stored(:unsent, "guest-book") else "").sheets.size == 50
   tab.click("Guest book")
   expect tab.texts(css("dialog h2")) == ["Monday"]
   tab.click("Previous page")
@@ -185,7 +185,7 @@ test "a day is in the book as soon as its clock has run out" {
 }
 
 fn pages_saved(tab: BrowserTab) -> Int {
-  json.decode<Book>(tab.stored(:local, "guest-book") else return 0).sheets.size
+  json.decode<Book>(tab.stored(:unsent, "guest-book") else return 0).sheets.size
 }
 
 test "at every frame near closing time, the day has been saved once if it's over, or else not" {
@@ -232,7 +232,7 @@ test "the day's page shows even if the browser has no room to keep it" {
 
 test "a saved book that can't be read starts afresh" {
   tab = open_game()
-  tab.store(:local, "guest-book", `{"sheets": 7}`)
+  tab.store(:unsent, "guest-book", `{"sheets": 7}`)
   leave_it_cold(tab)
   expect tab.texts(css(".signed")) == ["Mr. Yuzu, happy 18% of the time"]
 }
@@ -242,4 +242,17 @@ test "a finished day is saved where a crash can't take it" {
   tab = open_game()
   leave_it_cold(tab)
   expect json.decode<Book>(tab.stored(:unsent, "guest-book") else "\{}").sheets.size == 1
+}
+
+test "a book that an earlier version saved is carried on, and its own copy is left alone" {
+  awards = [Award { day: :friday, ducks: 3, is_by_eye: true }]
+  earlier = json.encode(Book { sheets: [middling_sheet], awards })
+  blank = open_blank_tab()
+  blank.store(:local, "guest-book", earlier)
+  tab = open_game()
+  expect tab.is_visible("Friday, 3 of 3 ducks, gold seal")
+  leave_it_cold(tab)
+  tab.reload()
+  expect tab.is_visible("Friday, 3 of 3 ducks, gold seal") and pages_saved(tab) == 2
+  expect tab.stored(:local, "guest-book") == earlier
 }

@@ -3,7 +3,11 @@ import storage
 import ./game { Game }
 import ./guest_book { Book, Sheet }
 
-live saved = storage.slot("guest-book", Book {})
+// A book that an earlier version kept in :local is carried on from there.
+live earlier = storage.slot("guest-book", Book {})
+
+// Only this area outlasts a browser that's killed just after a day.
+live saved = storage.slot("guest-book", @earlier.value, area: :unsent)
 
 pub live book = @saved.value
 
