@@ -1,4 +1,4 @@
-import test_tabs { BrowserTab, css, role, wait }
+import test_tabs { BrowserTab, css, open_tab, role, wait }
 import ./helpers { hot_measures, is_held, open_game, start }
 import ./plain_day { PlainDay, PlainTub, Touch }
 import ./week { Day }
@@ -62,6 +62,13 @@ test "the whole game fits the window, however it's held" {
   for box in tab.bounding_boxes(css("button")) {
     expect box.y >= 0.0 and box.y + box.height <= F64(height) and not box.overlaps(stage)
   }
+}
+
+test "the first screen's button is all in view on a small phone that's on its side" {
+  tab = open_tab("/")
+  tab.resize(640, 360)
+  box = tab.bounding_box("Take over on Monday")
+  expect box.y + box.height <= 360.0
 }
 
 test "turning the phone turns the pipe, and the day goes on" {
