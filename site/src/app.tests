@@ -71,6 +71,25 @@ test "the first screen's button is all in view on a small phone that's on its si
   expect box.y + box.height <= 360.0
 }
 
+test "from the smallest phone up, no button or note is out of the window" {
+  set_time_limit(3m)
+  tab = open_tab("/")
+  tab.set_frame_rate(1)
+
+  // These two have the longest notes.
+  if each(false, true) { tab.click("Saturday, 0 of 3 ducks") }
+  for width in [320, 480, 568, 640, 740, 820, 1140] {
+    for height in [320, 375, 480, 560, 800] {
+      if max(width, height) < 480 { continue }
+      tab.resize(width, height)
+      for box in tab.bounding_boxes(css("button, .note")) {
+        expect box.x >= 0.0 and box.x + box.width <= F64(width)
+        expect box.y >= 0.0 and box.y + box.height <= F64(height)
+      }
+    }
+  }
+}
+
 test "turning the phone turns the pipe, and the day goes on" {
   tab = open_game()
   start(tab)
