@@ -102,8 +102,8 @@ These hold for any routines and any presses.
   gets to where it was heading.
 - Every day can be won. The attendant, who plays the first screen's demo, earns all three ducks with
   less than a press a second. Holding the button all day, or never, earns none.
-- The rest of the picture. Page tests read back the pipe, the timetables and the charts, and try six
-  sizes of window.
+- The rest of the picture. Page tests read back the pipe, the timetables and the charts, and try
+  windows from a small phone's upward.
 
 Tests check which notes are played, and that none is while the sound is off. Nobody has listened to
 them, and the days were balanced against programs, not people.

@@ -34,7 +34,7 @@ button[aria-current="step"] { border-color: var(--brass); background: #ffffff22 
   line-height: 1.1rem;
 }
 
-@media (orientation: portrait), (max-height: 32rem) {
+@media (orientation: portrait), (max-height: 32rem), (max-width: 50rem) {
   nav { gap: 0.2rem }
   button { gap: 0.15rem; padding: 0.3rem 0.2rem; font-size: 0.72rem }
 }

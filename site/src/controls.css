@@ -65,6 +65,18 @@ p { margin: 0 }
   .big small { font-size: 0.7rem }
 }
 
+/* Beside the button, the note would get a word on each line. */
+@media (orientation: landscape) and (max-width: 50rem) {
+  .controls { grid-template-columns: minmax(0, 1fr) auto; gap: 0.4rem 0.75rem }
+  .note { grid-column: 1 / -1 }
+  .side { gap: 0.5rem }
+}
+
+@media (orientation: landscape) and (max-width: 36rem) {
+  .big { padding-inline: 0.25rem; font-size: 0.85rem }
+  .big small { font-size: 0.6rem }
+}
+
 /* There's no room for the note, so it lies over the picture until the day begins. */
 @media (orientation: portrait) {
   .controls { display: contents }
