@@ -31,12 +31,7 @@ pub view Toolbar() {
     >
       <Icon name={if settings.shows_chalk { icons.pencil } else { icons.pencil_off }}/>
     </Tool>
-    <Tool
-      label="Sound"
-      keys="M"
-      aria-pressed={settings.has_sound}
-      on.click={speaker.toggle()}
-    >
+    <Tool label="Sound" keys="M" aria-pressed={settings.has_sound} on.click={speaker.toggle()}>
       <Icon name={if settings.has_sound { icons.volume_2 } else { icons.volume_x }}/>
     </Tool>
     <Tool label="Guest book" keys="G" on.click={overlays.show(:guest_book)}>
