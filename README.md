@@ -45,7 +45,8 @@ Enter to press the other buttons.
 
 These hold for any routines and any presses.
 
-- **No measure overtakes another.** The further along the pipe it is, the earlier it entered.
+- **No measure overtakes another.** The further along the pipe it is, the earlier it entered. It
+  stays as hot or as cold as it was poured, all the way along.
 - **Every measure is accounted for.** Each one that has entered is either in the pipe or in the
   record of what was drawn, exactly once, and none has left but by a bather's tap or the drain.
 - **The account on a day's page balances.** The hot and cold measures that went in add up to those
@@ -56,7 +57,8 @@ These hold for any routines and any presses.
   its own tap drew, and nothing else. One measure enters for each that's drawn.
 - **The water that enters is hot just when the button is down, or has a press that hasn't poured
   yet.** The button is down from a press until all that hold it have let go. A press is kept until
-  water enters, and is then used up.
+  water enters, and is then used up. That the page tells the button of each press and release, and
+  keeps it through a pause, is only tested.
 - **Each step of a game plays exactly one beat** by those rules, until closing time. After that, it
   changes nothing.
 - **Mixing is a true average,** rounded down to a thousandth of a degree. Hot water never chills a

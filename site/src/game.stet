@@ -54,7 +54,7 @@ pub fn Game.step(edit self, edit button: Button) {
 
   claim @day == old @day and identical(@route, old @route)
 
-  // Nobody is scalded by water that the player didn't ask for, or chilled while the button is down.
+  // No hot water enters that the player didn't ask for, and no cold while the button is down.
   claim if not is_hot { @shift.pipe.poured(:hot) == old @shift.pipe.poured(:hot) }
   claim if is_hot { @shift.pipe.poured(:cold) == old @shift.pipe.poured(:cold) }
 

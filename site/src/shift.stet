@@ -113,6 +113,7 @@ pub spec fn Shift.follows(self, was: Shift, feed: Heat) -> Bool {
     and @pipe.entered == was.pipe.entered + entering
     and is_chosen
     and is_fed(@pipe, was.pipe, feed)
+    and keeps_its_heat(@pipe, was.pipe)
 }
 
 // A draw moves only the water behind it. So if the nearest tap goes first, each of the others still
@@ -129,6 +130,7 @@ fn serve(edit bathers: List<Bather>, edit water: Pipe, beat: Beat, feed: Heat) {
 
   claim water.draws == (old water).draws + tapped(old bathers, old water, beat)
   claim is_fed(water, old water, feed)
+  claim keeps_its_heat(water, old water)
   claim water.measures[drain] == (old water).measures[drain]
   claim every slot in 0..pipe.length {
     water.measures[slot].serial < (old water).entered or water.measures[slot].heat == feed
@@ -154,6 +156,11 @@ fn Bather.soak(edit self, edit water: Pipe, beat: Beat, feed: Heat) {
 // Whether all that has been poured in between is of the kind `feed`.
 spec fn is_fed(now: Pipe, was: Pipe, feed: Heat) -> Bool {
   now.poured(feed) - was.poured(feed) == now.entered - was.entered
+}
+
+// Whether each measure that was already in the pipe is as hot or as cold as it was.
+spec fn keeps_its_heat(now: Pipe, was: Pipe) -> Bool {
+  every measure in now.measures { measure.serial >= was.entered or was.measures.has(measure) }
 }
 
 spec fn beside(water: Pipe, slot: Slot) -> Draw { Draw { measure: water.measures[slot], slot } }
