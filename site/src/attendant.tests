@@ -15,9 +15,13 @@ fn ducks_for(day: Day, player: fn(Shift, Heat) -> Heat) -> Ducks {
 test "every day can be won, with less than one press of the button a second" {
   day = each(Day.all)
   route = Route(day)
+
+  // On the page, it takes a press to start a day, so the first measure is always hot.
+  starts_hot = each(false, true)
   var presses = 0
   ducks = ducks_for(day, (now, last_feed) => {
-    feed = choose(now, route, day.beats(), last_feed)
+    var feed = choose(now, route, day.beats(), last_feed)
+    if starts_hot and now.beat == 0 { feed = :hot }
     if feed == :hot and last_feed == :cold { presses += 1 }
     feed
   })
