@@ -136,7 +136,7 @@ test "on every day, each card, dial and page of the book shows what the plain ru
   for i, tub in plain.tubs {
     (low, high) = (tub.each_second().min() else 0, tub.each_second().max() else 0)
     expect tab.name_of(css("dialog li:nth-child({i + 1}) .chart"))
-      == "The tub ranged from {low}° to {high}°"
+      == "Read once a second, the tub ranged from {low}° to {high}°"
   }
 }
 

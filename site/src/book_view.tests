@@ -35,7 +35,7 @@ test "at closing time the book opens, with what the guest thought and where the 
     == ["Measures in: 1 hot and 129 cold. Measures out: 80 to the tubs and 50 to the fern."]
 
   // The chart runs from 53 degrees at the top. His band is 37 to 45, and the tub starts at 41.
-  expect tab.name_of(css(".chart")) == "The tub ranged from 7° to 41°"
+  expect tab.name_of(css(".chart")) == "Read once a second, the tub ranged from 7° to 41°"
   expect tab.attribute(css(".chart .band"), "y") == "7.5"
   expect tab.attribute(css(".chart .band"), "height") == "9"
   points = tab.attribute(css("polyline"), "points") else ""
