@@ -136,7 +136,7 @@ view Chart(guest: Guest, readings: [Int]) {
     viewBox="0 0 {readings.size - 1} {top - bottom}"
     preserveAspectRatio="none"
     role="img"
-    aria-label="The tub ranged from {low}° to {high}°"
+    aria-label="Read once a second, the tub ranged from {low}° to {high}°"
   >
     <rect class="hot" width="100%" height={top - guest.favorite}/>
     <rect
