@@ -11,6 +11,19 @@ It's written in Stet, whose pages are experimental. It has been tried only in Ch
     stet prove          # proves the claims
     stet release        # writes the site to site/dist
 
+## Open questions
+
+The spec doesn't settle these.
+
+- **What should happen to a saved book that's damaged?** If any of it can't be read, the game starts
+  a blank one without a word, and the browser's storage keeps a copy of the old text. It could tell
+  the player, or rescue the ducks and the pages that can be read.
+- **Should the book wait for a player who's still clicking?** It opens 1.2 seconds after closing
+  time. Later clicks where the big button was shut it and start the day again, though its page is
+  kept. It also replaces the help, if that was opened meanwhile.
+- **May the day's note hide a routine?** On an upright phone, it lies over the last bather's
+  countdown and timetable until the first press. The alternative is a smaller picture.
+
 ## How to play
 
 - **Hold the big button, or Space, for hot water.** Let go for cold.
@@ -36,7 +49,8 @@ Enter to press the other buttons.
   also drifts a six-hundredth of the way to the room's 22°.
 - A guest is happy in a beat if their own tub, to the nearest degree, is in the range that they like.
 - The day pauses when the window is hidden or loses the focus, or the player opens a dialog. Those
-  let go of the button, which P and the Pause button don't. No pause loses a press that hasn't poured.
+  let go of the button, which P and the Pause button don't. No pause loses a press that hasn't
+  poured.
 - A day is recorded as its clock reaches 0:00. One that's abandoned before then isn't.
 - However long a frame takes, it plays at most one beat, and the day doesn't race to catch up.
 - The browser keeps the guest book's last 50 pages, and each day's best result for good.
@@ -86,7 +100,9 @@ These hold for any routines and any presses.
   don't assume that any helper returns.
 - Some indexes and sums are checked at run time, and would panic if they were wrong. So is the rule
   that a day's bookings are in their order along the pipe. `stet check -v` lists them all.
-- A book that's read from the browser is checked for its shape, but not for whether it adds up.
+- A book that's read from the browser is checked for its shape, but not for whether it adds up. One
+  that's edited by hand can award any ducks, and a reading or a count of torn-out pages near the
+  limit of its type makes the page panic.
 
 ## What's only tested
 
