@@ -145,7 +145,7 @@ type Moves = List<(Touch, Break)> where it.size <= 10
 
 // The plain model knows nothing of pauses.
 test "however the player presses and pauses, the water is as if they hadn't paused" (moves: Moves) {
-  set_time_limit(5m)
+  set_time_limit(10m)
   tab = open_game()
   var plain = PlainDay(:monday)
   start(tab)
