@@ -1,0 +1,100 @@
+import test_tabs { BrowserTab, css, role, wait }
+import ./helpers { open_game }
+
+with test_tabs
+
+type Pointer = mouse | finger
+
+// A player aims at the place where the big button is, whatever it's showing by then.
+fn put_down(tab: BrowserTab, pointer: Pointer) {
+  (frame, big) = (tab.bounding_box(css("main")), tab.bounding_box(css(".big")))
+  (x, y) = (big.x + big.width / 2.0 - frame.x, big.y + big.height / 2.0 - frame.y)
+  if pointer == :finger { return tab.finger_down(css("main"), x, y) }
+  tab.point_at(css("main"), x, y)
+  tab.pointer_down()
+}
+
+fn lift(tab: BrowserTab, pointer: Pointer) {
+  if pointer == :finger { tab.finger_up() } else { tab.pointer_up() }
+}
+
+fn clock(tab: BrowserTab) -> Text { tab.texts(role(:timer))[0] }
+
+// The name of the dialog that's open, if one is.
+fn open_dialog(tab: BrowserTab) -> Text? {
+  if tab.count(role(:dialog)) == 0 { none } else { tab.name_of(role(:dialog)) }
+}
+
+// Starts Monday with one quick press, and stops as the clock turns to 0:01.
+fn play_to_the_last_second(tab: BrowserTab) {
+  tab.set_frame_rate(4)
+  tab.press("space")
+  wait(43s)
+  tab.set_frame_rate(8)
+  while clock(tab) == "0:02" { wait(125ms) }
+  expect clock(tab) == "0:01"
+}
+
+test "the book waits for a player who's still clicking or tapping" {
+  set_time_limit(2m)
+  pointer = each(Pointer.all)
+  tab = open_game()
+  play_to_the_last_second(tab)
+  for click in 0..24 {
+    put_down(tab, pointer)
+    lift(tab, pointer)
+    wait(250ms)
+    expect open_dialog(tab) is none
+    if click >= 3 { expect clock(tab) == "0:00" }
+  }
+
+  wait(750ms)
+  expect open_dialog(tab) is none
+  wait(1s)
+  expect tab.texts(css(".signed")) == ["Mr. Yuzu, happy 18% of the time"]
+  expect not tab.is_visible("Previous page")
+}
+
+test "a button that's held doesn't delay the book, and letting go doesn't shut it" {
+  set_time_limit(3m)
+  pointer = each(Pointer.all)
+  tab = open_game()
+  if each(false, true) { tab.resize(360, 640) }
+  play_to_the_last_second(tab)
+
+  // It goes down either during the day, or just after it.
+  if each(false, true) { wait(1500ms) } else { wait(750ms) }
+  put_down(tab, pointer)
+  wait(1750ms)
+  expect open_dialog(tab) == "Guest book"
+  lift(tab, pointer)
+  wait(1s)
+  expect open_dialog(tab) == "Guest book" and clock(tab) == "0:00"
+}
+
+// Stops this long after the clock has turned to 0:00. The last beat's water moves for 250 ms more.
+fn finish_monday(tab: BrowserTab, linger: Duration = 0s) {
+  play_to_the_last_second(tab)
+  while clock(tab) == "0:01" { wait(125ms) }
+  wait(linger)
+}
+
+test "help that's opened just after closing time stays until it's shut, and then the book opens" {
+  tab = open_game()
+  finish_monday(tab, linger: each(500ms, 0s))
+  tab.press("?")
+  wait(5s)
+  expect open_dialog(tab) == "How to play"
+  if each(true, false) { tab.press("escape") } else { tab.click("Got it") }
+  expect open_dialog(tab) == "Guest book" and tab.texts(css("dialog h2")) == ["Monday"]
+}
+
+test "a book that the player opens just after closing time, and shuts, stays shut" {
+  tab = open_game()
+  finish_monday(tab, linger: each(500ms, 0s))
+  tab.press("g")
+  expect tab.texts(css("dialog h2")) == ["Monday"]
+  tab.press("escape")
+  wait(5s)
+  expect open_dialog(tab) is none and tab.texts(css(".big")) == ["Play again"]
+}
