@@ -1,7 +1,7 @@
 import json
 import test_tabs { BrowserTab, css, open_blank_tab, role, wait }
 import ./guest_book { Award, Book }
-import ./helpers { open_game, play_like_the_attendant, start }
+import ./helpers { open_game, pages_saved, play_like_the_attendant, start }
 import ./opinion { Opinion }
 
 with test_tabs
@@ -182,10 +182,6 @@ test "a day is in the book as soon as its clock has run out" {
   tab.click("Tuesday, 0 of 3 ducks")
   tab.click("Guest book")
   expect tab.texts(css(".signed")) == ["Mr. Yuzu, happy 18% of the time"]
-}
-
-fn pages_saved(tab: BrowserTab) -> Int {
-  json.decode<Book>(tab.stored(:unsent, "guest-book") else return 0).sheets.size
 }
 
 test "at every frame near closing time, the day has been saved once if it's over, or else not" {

@@ -1,6 +1,8 @@
+import json
 import test_tabs { BrowserTab, css, open_tab, wait }
 import ./attendant
 import ./forecast { Route }
+import ./guest_book { Book }
 import ./water { Heat }
 import ./week { Day }
 
@@ -23,6 +25,10 @@ pub fn start(tab: BrowserTab) {
 pub fn hot_measures(tab: BrowserTab) -> Int { tab.count(css(".water .measure.hot")) }
 
 pub fn is_held(tab: BrowserTab) -> Bool { tab.attribute("Hot water", "aria-pressed") == "true" }
+
+pub fn pages_saved(tab: BrowserTab) -> Int {
+  json.decode<Book>(tab.stored(:unsent, "guest-book") else return 0).sheets.size
+}
 
 // Plays a day that's ready to start, by pressing Space as the attendant would, until the book
 // opens.

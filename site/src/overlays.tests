@@ -1,5 +1,5 @@
 import test_tabs { BrowserTab, css, role, wait }
-import ./helpers { open_game }
+import ./helpers { open_game, pages_saved }
 
 with test_tabs
 
@@ -97,4 +97,61 @@ test "a book that the player opens just after closing time, and shuts, stays shu
   tab.press("escape")
   wait(5s)
   expect open_dialog(tab) is none and tab.texts(css(".big")) == ["Play again"]
+}
+
+type Deed = click | space | help | book | escape | look_away
+type Gap = Int where 0 <= it <= 12  // In eighths of a second.
+type Deeds = List<(Deed, Gap)> where 1 <= it.size <= 8
+
+// The times are in milliseconds from 0:00.
+test "whatever follows 0:00, the book opens once, when the player is ready" (deeds: Deeds) {
+  set_time_limit(10m)
+  tab = open_game()
+  finish_monday(tab)
+  var now = 0, last_click = 0, has_read = false, showing: Text? = none
+  for (deed, gap) in deeds + [(Deed.escape, 12), (Deed.space, 12)] {
+    match (deed, showing) {
+      (:click, none) => if not has_read {
+        tab.fire_event(css(".big"), "pointerdown")
+        last_click = now
+      }
+      (:space, _) => if not has_read { tab.press("space") }
+      (:help, none) => {
+        tab.press("?")
+        showing = "How to play"
+      }
+      (:book, none) => {
+        tab.press("g")
+        (showing, has_read) = ("Guest book", true)
+      }
+      (:escape, _) => {
+        tab.press("escape")
+        showing = none
+      }
+      (:look_away, _) => {
+        tab.hide()
+        tab.show()
+      }
+      else => {}
+    }
+
+    for tick in 0..=gap {
+      if tick > 0 {
+        wait(125ms)
+        now += 125
+      }
+
+      // The doors shut with the last beat's water, or sooner if nobody is watching it.
+      if showing is none and not has_read and now >= last_click + 1200 {
+        if now >= 250 + 1200 or open_dialog(tab) is not none {
+          (showing, has_read) = ("Guest book", true)
+        }
+      }
+
+      expect open_dialog(tab) == showing
+      expect clock(tab) == "0:00" and pages_saved(tab) == 1
+    }
+  }
+
+  expect has_read and tab.texts(css(".big")) == ["Play again"]
 }
