@@ -18,9 +18,6 @@ The spec doesn't settle these.
 - **What should happen to a saved book that's damaged?** If any of it can't be read, the game starts
   a blank one without a word, and the browser's storage keeps a copy of the old text. It could tell
   the player, or rescue the ducks and the pages that can be read.
-- **Should the book wait for a player who's still clicking?** It opens 1.2 seconds after closing
-  time. Later clicks where the big button was shut it and start the day again, though its page is
-  kept. It also replaces the help, if that was opened meanwhile.
 - **May the day's note hide a routine?** On an upright phone, it lies over the last bather's
   countdown and timetable until the first press. The alternative is a smaller picture.
 
@@ -52,6 +49,13 @@ Enter to press the other buttons.
   let go of the button, which P and the Pause button don't. No pause loses a press that hasn't
   poured.
 - A day is recorded as its clock reaches 0:00. One that's abandoned before then isn't.
+- The big button says "Closing time" once the last beat's water has run, a quarter of a second after
+  0:00. A dialog or a lost focus in between brings that forward, and doesn't pause the day.
+- The book opens once 1.2 seconds have passed both since then and since the last click or tap on the
+  big button began. Until it does, those do nothing else. Keys and a button that's only held down
+  don't delay it, and letting go doesn't shut it.
+- The book also waits for the help to be shut. If the player has opened it since 0:00, it doesn't
+  open again by itself.
 - However long a frame takes, it plays at most one beat, and the day doesn't race to catch up.
 - The browser keeps the guest book's last 50 pages, and each day's best result for good.
 
@@ -113,6 +117,8 @@ These hold for any routines and any presses.
 - Keys, fingers and the clock: what holds the button, what starts and pauses a day, losing the focus,
   long frames and fast screens. Under generated presses and pauses, the page pours what the plain
   model does.
+- Closing time: under generated clicks, keys and dialogs after 0:00, the book opens once, when the
+  rules say, and the day has one page. Taps and a held button are tried in Chromium.
 - The book is saved, in two tabs at once too, in the part of the browser's storage that outlasts a
   crash. Killing the browser was only tried by hand. A day counts as by eye only if the chalk never
   showed after its first press.

@@ -37,13 +37,13 @@ p { margin: 0 }
 .big:focus-visible { outline: 2px solid #fff8e988; outline-offset: 7px }
 .big small { color: inherit; font-size: 0.85rem; font-weight: 400 }
 
+/* However fast or long it's pressed, the browser doesn't zoom or select. */
+.pour, .big[aria-disabled] { touch-action: none; user-select: none; -webkit-user-select: none }
+
 .pour {
   background: #2477bd;
   box-shadow: 0 6px 0 #17507f;
   color: #fff;
-  touch-action: none;
-  user-select: none;
-  -webkit-user-select: none;
   transition: translate 60ms, box-shadow 60ms, background 60ms;
 }
 

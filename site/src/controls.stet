@@ -1,5 +1,6 @@
 // What's under the picture: the day's note, the button and the clock.
 import ./commands
+import ./overlays
 import ./play
 import ./records
 import ./toolbar { Toolbar }
@@ -19,7 +20,7 @@ pub view Controls() {
     </div>
     match play.phase {
       :demo => <TakeOver/>
-      :closing => <button class="big" disabled>"Closing time"</button>
+      :closing => <ClosingButton/>
       :closed => <button class="big" on.click={play.restart()}>"Play again"</button>
       else => <PourButton/>
     }
@@ -43,6 +44,18 @@ view TakeOver() {
   >
     <strong>"Take over on {@day.title}"</strong>
     <small>"The attendant is showing how it's done"</small>
+  </button>
+}
+
+// It isn't `disabled`, since it has to hear the pointer.
+view ClosingButton() {
+  <button
+    class="big"
+    aria-disabled="true"
+    tabindex="-1"
+    on.pointerdown={if event.button == 0 { overlays.put_off_the_book() }}
+  >
+    "Closing time"
   </button>
 }
 

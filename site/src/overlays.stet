@@ -6,19 +6,27 @@ import ./play
 pub type Overlay = guest_book | help
 
 var shown: Overlay? = none
+var late_clicks = 0
 
 pub fn show(overlay: Overlay) {
   play.step_away()
   @shown = overlay
+
+  // The book opens once for each day, whether or not it's the player who opens it.
+  if overlay == :guest_book and play.phase == :closing { play.lock_up() }
 }
+
+// A player who's still clicking would shut the book unread, so it waits for them.
+pub fn put_off_the_book() { @late_clicks += 1 }
 
 // The guests take a moment to dry off, in which a player who's still pressing can notice and stop.
 task sign_the_book {
   run while play.phase == :closing
+  restart on @late_clicks
 
   await sleep(1200ms)
-  @shown = :guest_book
-  play.lock_up()
+  await until @shown is none
+  show(:guest_book)
 }
 
 pub view Overlays() {

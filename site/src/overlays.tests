@@ -112,7 +112,9 @@ test "whatever follows 0:00, the book opens once, when the player is ready" (dee
   for (deed, gap) in deeds + [(Deed.escape, 12), (Deed.space, 12)] {
     match (deed, showing) {
       (:click, none) => if not has_read {
-        tab.fire_event(css(".big"), "pointerdown")
+        tab.hover(css(".big"))
+        tab.pointer_down()
+        tab.pointer_up()
         last_click = now
       }
       (:space, _) => if not has_read { tab.press("space") }
@@ -154,4 +156,18 @@ test "whatever follows 0:00, the book opens once, when the player is ready" (dee
   }
 
   expect has_read and tab.texts(css(".big")) == ["Play again"]
+}
+
+test "a finished day gets one page, whichever key is pressed as it ends" {
+  keys = each("p", "p p", "p g escape", "p ? escape", "g escape", "? escape", "enter", "r")
+  tab = open_game()
+  play_to_the_last_second(tab)
+
+  // That's the frame before 0:00, the last beat, closing time, and the frame before the book.
+  wait(each(875ms, 1s, 1250ms, 2375ms))
+  is_abandoned = keys == "r" and clock(tab) == "0:01"
+  for key in keys.words() { tab.press(key) }
+  if tab.is_visible("Carry on") { tab.click("Hot water") }
+  wait(5s)
+  expect pages_saved(tab) == Int(not is_abandoned)
 }

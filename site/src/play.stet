@@ -64,7 +64,9 @@ fn pause() {
 // this lets go of the button as it pauses.
 pub fn step_away() {
   @button.release_all()
-  pause()
+
+  // At 0:00 there's nothing left to come back to.
+  if @phase is :playing | :paused and @game.is_over() { close() } else { pause() }
 }
 
 pub fn toggle_pause() {
