@@ -41,3 +41,31 @@ test "on an upright phone, each day's note hides nothing, and gives its room bac
     expect tab.bounding_box("Hot water") == button
   }
 }
+
+test "in any window, a day's note is all in view, and lies over nothing" {
+  set_time_limit(3m)
+  width = each(360, 280, 320, 480, 568, 640, 810, 1140, 1920)
+  tab = open_tab("/")
+  tab.set_frame_rate(1)
+
+  // These have the shortest note and the longest.
+  day = each(Day.sunday, Day.saturday)
+  for height in [320, 375, 480, 520, 640, 820, 1200] {
+    tab.resize(width, height)
+    tab.click("{day.title}, 0 of 3 ducks")
+    note = tab.bounding_box(css(".note"))
+    expect is_inside(note, window(width, height))
+    expect is_inside(tab.bounding_box(css(".note p")), note)
+    expect not tab.overflows_horizontally(css(".note, .note p"))
+    for other in tab.bounding_boxes(css(".stage svg, h1, button, .clock")) {
+      expect not other.overlaps(note)
+    }
+
+    // The first press moves no control, and never shrinks the picture.
+    controls = tab.bounding_boxes(css("button"))
+    picture = tab.bounding_box(css(".stage svg"))
+    tab.press("space")
+    expect tab.bounding_boxes(css("button")) == controls
+    expect is_inside(picture, tab.bounding_box(css(".stage svg")))
+  }
+}
