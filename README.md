@@ -18,8 +18,6 @@ The spec doesn't settle these.
 - **What should happen to a saved book that's damaged?** If any of it can't be read, the game starts
   a blank one without a word, and the browser's storage keeps a copy of the old text. It could tell
   the player, or rescue the ducks and the pages that can be read.
-- **May the day's note hide a routine?** On an upright phone, it lies over the last bather's
-  countdown and timetable until the first press. The alternative is a smaller picture.
 
 ## How to play
 
@@ -57,6 +55,9 @@ Enter to press the other buttons.
 - The book also waits for the help to be shut. If the player has opened it since 0:00, it doesn't
   open again by itself.
 - However long a frame takes, it plays at most one beat, and the day doesn't race to catch up.
+- At any window size, a day's note can be read in full, and covers none of the picture. In an upright
+  window, the picture is smaller until the first press, when the note goes. The big button stays put.
+  Only the first screen's note lies over the picture.
 - The browser keeps the guest book's last 50 pages, and each day's best result for good.
 
 ## What's proved
@@ -127,7 +128,7 @@ These hold for any routines and any presses.
 - Every day can be won. The attendant, who plays the first screen's demo, earns all three ducks with
   less than a press a second. Holding the button all day, or never, earns none.
 - The rest of the picture. Page tests read back the pipe, the timetables and the charts, and try
-  windows from a small phone's upward.
+  windows from a small phone's upward, in which a day's note has to be clear of everything else.
 
 Tests check which notes are played, and that none is while the sound is off. Nobody has listened to
 them, and the days were balanced against programs, not people.

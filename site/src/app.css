@@ -16,7 +16,7 @@ h1 { margin: 0; color: var(--paper); font-size: clamp(1.2rem, 3vw, 2.1rem) }
 
 @media (orientation: portrait) {
   main {
-    grid-template: "header header" auto "stage side" minmax(0, 1fr) "button button" auto / minmax(0, 1fr) auto;
+    grid-template: "header header" auto "stage side" minmax(0, 1fr) "note side" auto "button button" auto / minmax(0, 1fr) auto;
     gap: 0.5rem;
     max-width: 62dvh;
     min-width: min(100%, 23rem);
@@ -24,7 +24,10 @@ h1 { margin: 0; color: var(--paper); font-size: clamp(1.2rem, 3vw, 2.1rem) }
   }
 
   header { grid-area: header; display: grid; grid-template-columns: minmax(0, 1fr); gap: 0.35rem; text-align: center }
-  .stage { grid-area: stage }
+
+  /* The picture has the note's row too, except while a day waits for its first press. */
+  .stage { grid-area: stage / stage / note }
+  .stage.makes-room { grid-area: stage }
 }
 
 @media (orientation: landscape) and (max-height: 32rem) {

@@ -5,6 +5,7 @@ import ./commands
 import ./controls { Controls }
 import ./layout
 import ./overlays { Overlays }
+import ./play
 import ./scene { Scene }
 import ./speaker { Audio, BrowserAudio }
 
@@ -30,7 +31,7 @@ view Page() {
       <h1>"The Long Bathhouse Pipe"</h1>
       <Calendar/>
     </header>
-    <div class="stage"><Scene plan={@plan}/></div>
+    <div class="stage" class.makes-room={play.phase == :ready}><Scene plan={@plan}/></div>
     <Controls/>
     <Overlays/>
     <tooltips.Tooltips/>

@@ -38,3 +38,9 @@ button[aria-current="step"] { border-color: var(--brass); background: #ffffff22 
   nav { gap: 0.2rem }
   button { gap: 0.15rem; padding: 0.3rem 0.2rem; font-size: 0.72rem }
 }
+
+/* A day that stuck out of the window would scroll the page, and the note with it. */
+@media (orientation: landscape) and (max-width: 29rem) {
+  nav { min-width: 0 }
+  button { grid-template-columns: minmax(0, 1fr) }
+}

@@ -77,7 +77,7 @@ p { margin: 0 }
   .big small { font-size: 0.6rem }
 }
 
-/* There's no room for the note, so it lies over the picture until the day begins. */
+/* There's no room for the note, so it goes when the day begins. The first screen's lies over the picture. */
 @media (orientation: portrait) {
   .controls { display: contents }
   .side { grid-area: side; flex-direction: column; justify-content: start }
@@ -86,7 +86,7 @@ p { margin: 0 }
   .big:focus-visible { outline-offset: 2px }
 
   .note {
-    grid-area: 2 / 1 / 3 / 3;
+    grid-area: note;
     z-index: 1;
     align-self: end;
     padding: 0.6rem 0.9rem;
@@ -95,6 +95,7 @@ p { margin: 0 }
     pointer-events: none;
   }
 
+  .note.is-welcome { grid-column: 1 / -1 }
   .note.is-read { display: none }
   h2 { font-size: 1.15rem }
 }

@@ -7,7 +7,11 @@ import ./toolbar { Toolbar }
 
 pub view Controls() {
   <section class="controls">
-    <div class="note" class.is-read={play.phase is not :demo | :ready}>
+    <div
+      class="note"
+      class.is-welcome={play.phase == :demo}
+      class.is-read={play.phase is not :demo | :ready}
+    >
       if play.phase == :demo {
         <h2>"One pipe. One button."</h2>
         <p>
