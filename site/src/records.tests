@@ -1,0 +1,148 @@
+import test_tabs { BrowserTab, TabStorageArea, css, open_tab, wait }
+import ./helpers { pages_saved }
+
+with test_tabs
+
+const wet = "Part of this book got wet, and couldn't be read."
+
+// These write a book's text by hand, as the game has always saved it.
+fn entry(guest: Str = "capybara", readings: Str = "41,40") -> Text {
+  `{"opinion":{"guest":"`
+    + guest
+    + `","pleasant":1,"too_cold":0,"too_hot":0},"readings":[`
+    + readings
+    + "]}"
+}
+
+// A page can be told by its count of hot measures, which is its `mark`.
+fn page(mark: Int, entries: Str = entry()) -> Text {
+  `{"day":"monday","is_by_eye":false,"entries":[`
+    + entries
+    + `],"ledger":{"hot":`
+    + "{mark}"
+    + `,"cold":0,"to_tubs":0,"to_fern":0}}`
+}
+
+fn award(day: Str, ducks: Int, is_by_eye: Bool) -> Text {
+  `{"day":"` + day + `","ducks":` + "{ducks}" + `,"is_by_eye":` + "{is_by_eye}}"
+}
+
+const sample_pages: List<Text> = [page(1), page(2), page(3)]
+const sample_awards: List<Text> = [award("monday", 3, false), award("friday", 3, true)]
+
+fn book_text(
+  pages: [Text] = sample_pages,
+  torn_out: Str = "0",
+  awards: [Text] = sample_awards,
+) -> Text {
+  `{"sheets":[`
+    + pages.join(",")
+    + `],"torn_out":`
+    + torn_out
+    + `,"awards":[`
+    + awards.join(",")
+    + "]}"
+}
+
+// This version keeps its book in :unsent, and the earlier one kept it in :local.
+fn visit_with(text: Str, area: TabStorageArea = :unsent) -> BrowserTab {
+  tab = open_tab("/")
+  tab.store(area, "guest-book", text, is_heard: false)
+  tab.reload()
+  tab.set_frame_rate(4)
+  tab
+}
+
+fn finish_tuesday(tab: BrowserTab) {
+  tab.click(css("nav button:nth-child(2)"))
+  tab.press("space")
+  wait(53s)
+}
+
+// Turns back through the open book and shuts it. Gives each page's mark, and whether it said that
+// it got wet, which it has to on every page or none.
+fn read_book(tab: BrowserTab) -> (List<Int>, Bool) {
+  is_wet = tab.is_visible(wet)
+  var marks = List<Int>()
+  while tab.texts(css(".ledger")) is [account] {
+    expect tab.is_visible(wet) == is_wet
+    marks.insert(0, account.words().list()[2].to_int() else panic("it's the count of hot measures"))
+    if not tab.is_visible("Previous page") or tab.is_disabled("Previous page") { break }
+    tab.click("Previous page")
+  }
+
+  tab.click("Close")
+  (marks, is_wet)
+}
+
+fn open_book(tab: BrowserTab) -> (List<Int>, Bool) {
+  tab.click("Guest book")
+  read_book(tab)
+}
+
+fn has_both_awards(tab: BrowserTab) -> Bool {
+  tab.is_visible("Monday, 3 of 3 ducks") and tab.is_visible("Friday, 3 of 3 ducks, gold seal")
+}
+
+test "a page that can't be read costs nothing else, and the next day saves what was rescued" {
+  text = book_text(pages: [page(1), page(2, entries: entry(guest: "otter")), page(3)])
+  tab = visit_with(text, area: each(TabStorageArea.unsent, TabStorageArea.local))
+  expect has_both_awards(tab) and open_book(tab) == ([1, 3], true)
+
+  // The day's one press pours one hot measure.
+  finish_tuesday(tab)
+  expect tab.texts(css("dialog h2")) == ["Tuesday"] and read_book(tab) == ([1, 3, 1], true)
+  expect open_book(tab) == ([1, 3, 1], true)
+  tab.reload()
+  expect has_both_awards(tab) and open_book(tab) == ([1, 3, 1], false)
+}
+
+test "a page with no signatures, or with a reading that no tub can have, is left out" {
+  entries = each(
+    entry(readings: "41,9223372036854775807"),
+    entry(readings: "61"),
+    entry(readings: "41,4,41"),
+    "",
+  )
+
+  tab = visit_with(book_text(pages: [page(1), page(2), page(3, entries: entries)]))
+  expect has_both_awards(tab) and open_book(tab) == ([1, 2], true)
+}
+
+test "a page with readings of 5 and 60 is sound" {
+  tab = visit_with(book_text(pages: [page(1), page(2), page(3, entries: entry(readings: "5,60"))]))
+  expect has_both_awards(tab) and open_book(tab) == ([1, 2, 3], false)
+}
+
+test "a page that one guest has signed twice is sound, and shows both signatures" {
+  tab = visit_with(book_text(pages: [page(1, entries: "{entry()},{entry()}")]))
+  tab.click("Guest book")
+  expect tab.count(css(".signed")) == 2 and read_book(tab) == ([1], false)
+}
+
+test "an award that can't be read costs nothing else" {
+  tab = visit_with(book_text(awards: [award("monday", 3, false), award("friday", 7, true)]))
+  expect tab.is_visible("Monday, 3 of 3 ducks") and tab.is_visible("Friday, 0 of 3 ducks")
+  expect open_book(tab) == ([1, 2, 3], true)
+}
+
+test "a full book with an absurd count of torn-out pages takes another day" {
+  pages = List.filled_by(50, i => page(100 + i))
+  tab = visit_with(book_text(pages: pages, torn_out: "72057594037927936"))
+  finish_tuesday(tab)
+  expect tab.texts(css("dialog h2")) == ["Tuesday"]
+  expect read_book(tab) == (List.filled_by(49, i => 101 + i) + [1], true)
+  expect has_both_awards(tab) and pages_saved(tab) == 50
+  expect (tab.stored(:unsent, "guest-book") else "").contains(`"torn_out":1,`)
+}
+
+test "a book whose text is cut short is blank, and says that it got wet" {
+  text = book_text()
+  area = each(TabStorageArea.unsent, TabStorageArea.local)
+  tab = visit_with(text[..text.size - 20], area: area)
+  expect tab.is_visible("Monday, 0 of 3 ducks") and open_book(tab) == ([], true)
+}
+
+test "on a first visit the book is blank, and dry" {
+  expect open_book(open_tab("/")) == ([], false)
+}
