@@ -1,5 +1,7 @@
+import json
 import test_tabs { BrowserTab, TabStorageArea, css, open_tab, wait }
 import ./helpers { pages_saved }
+import ./week { Day }
 
 with test_tabs
 
@@ -145,4 +147,85 @@ test "a book whose text is cut short is blank, and says that it got wet" {
 
 test "on a first visit the book is blank, and dry" {
   expect open_book(open_tab("/")) == ([], false)
+}
+
+type PageState =
+  | as_written
+  | with_reading(Int)
+  | with_extreme_figures
+  | with_a_new_field
+  | signed_twice
+  | unsigned
+  | with_one_strange_guest
+  | with_a_name_repeated
+  | nested_too_deep
+  | replaced_by(json.Sample)
+
+// A page's text in this state, and whether it's sound.
+fn page_in(state: PageState, mark: Int) -> (Text, Bool) {
+  match state {
+    :as_written => (page(mark), true)
+    :with_reading(degrees) => {
+      second = entry(guest: "cat", readings: "41,{degrees}")
+      (page(mark, entries: "{entry()},{second}"), 5 <= degrees <= 60)
+    }
+    :with_extreme_figures => {
+      text = page(mark, entries: entry(readings: "")).replace(":0", ":72057594037927936")
+      (text.replace(`"pleasant":1`, `"pleasant":72057594037927936`), true)
+    }
+    :with_a_new_field => (page(mark).replace(`"day"`, `"weather":"fine","day"`), true)
+    :signed_twice => (page(mark, entries: "{entry()},{entry()}"), true)
+    :unsigned => (page(mark, entries: ""), false)
+    :with_one_strange_guest => (page(mark, entries: "{entry()},{entry(guest: "otter")}"), false)
+    :with_a_name_repeated => (page(mark).replace(`"day"`, `"day":"friday","day"`), false)
+    :nested_too_deep => (page(mark, entries: "[".repeat(20_000) + "]".repeat(20_000)), false)
+    :replaced_by(other) => (other.tree().json(), false)
+  }
+}
+
+type AwardState = of_ducks(Int) | replaced_by(json.Sample)
+type CountState = of_pages(Int) | a_billion | just_over_a_billion | in_words
+
+type Saved {
+  pages: List<PageState>,
+  awards: List<AwardState>,
+  torn_out: CountState,
+  is_earlier: Bool,
+} where pages.size <= 6 and awards.size <= 7
+
+test "whatever is wrong with a book's parts, all that's sound shows, in order" (saved: Saved) {
+  set_time_limit(2m)
+  var pages = List<Text>(), sound = List<Int>()
+  for mark, state in saved.pages {
+    (text, is_sound) = page_in(state, mark)
+    pages.push(text)
+    if is_sound { sound.push(mark) }
+  }
+
+  // Each award is for a day of its own.
+  var awards = List<Text>(), ducks = List.filled(7, 0), has_lost_award = false
+  for i, state in saved.awards {
+    awards.push(match state {
+      :of_ducks(count) => award(Day.all[i].name, count, false)
+      :replaced_by(other) => other.tree().json()
+    })
+
+    if state is :of_ducks(count) and 0 <= count <= 3 {
+      ducks[i] = count
+    } else {
+      has_lost_award = true
+    }
+  }
+
+  (torn_out, is_count_sound) = match saved.torn_out {
+    :of_pages(count) => ("{count}", 0 <= count <= 1_000_000_000)
+    :a_billion => ("1000000000", true)
+    :just_over_a_billion => ("1000000001", false)
+    :in_words => (json.quote("three"), false)
+  }
+
+  text = book_text(pages: pages, torn_out: torn_out, awards: awards)
+  tab = visit_with(text, area: if saved.is_earlier { :local } else { :unsent })
+  for i, day in Day.all { expect tab.is_visible("{day.title}, {ducks[i]} of 3 ducks") }
+  expect open_book(tab) == (sound, sound.size < pages.size or has_lost_award or not is_count_sound)
 }
