@@ -11,14 +11,6 @@ It's written in Stet, whose pages are experimental. It has been tried only in Ch
     stet prove          # proves the claims
     stet release        # writes the site to site/dist
 
-## Open questions
-
-The spec doesn't settle these.
-
-- **What should happen to a saved book that's damaged?** If any of it can't be read, the game starts
-  a blank one without a word, and the browser's storage keeps a copy of the old text. It could tell
-  the player, or rescue the ducks and the pages that can be read.
-
 ## How to play
 
 - **Hold the big button, or Space, for hot water.** Let go for cold.
@@ -59,6 +51,14 @@ Enter to press the other buttons.
   window, the picture is smaller until the first press, when the note goes. The big button stays put.
   Only the first screen's note lies over the picture.
 - The browser keeps the guest book's last 50 pages, and each day's best result for good.
+- A damaged book, from this version or the earlier one, keeps each sound page, in order, and each
+  award that can be read. A page is sound if it can be read, somebody has signed it, and all its
+  readings are from 5° to 60°. The pages after a lost one move up, so their remarks may be reworded.
+- A count of torn-out pages that can't be read, or is over a billion, is taken as 0. If the text as a
+  whole can't be read, the book starts blank.
+- After any such damage, the open book says that part of it got wet, for the rest of that visit. The
+  next finished day saves the rescued book, and later visits say nothing of it. The browser's storage
+  keeps a copy of the damaged text, if there's room.
 
 ## What's proved
 
@@ -93,6 +93,11 @@ These hold for any routines and any presses.
 - **Adding a page to the book never takes away an award,** or gives one that the page didn't earn.
   Only a full book loses a page, which is its oldest. A day's ducks are the best of its awards, and
   its gold seal takes three ducks by eye in one game.
+- **Whatever text was saved, the book that's read from it has only sound pages,** and at most a
+  billion torn out. A page that the game writes for one or more bathers is always sound.
+- **A rescue loses only what's damaged.** Of the parts that were found in the text, it keeps every
+  sound page and every award, in order, and marks the book as wet just if something was lost. Finding
+  the parts, and showing the message, are only tested.
 
 ### Where the proofs stop
 
@@ -105,9 +110,8 @@ These hold for any routines and any presses.
   don't assume that any helper returns.
 - Some indexes and sums are checked at run time, and would panic if they were wrong. So is the rule
   that a day's bookings are in their order along the pipe. `stet check -v` lists them all.
-- A book that's read from the browser is checked for its shape, but not for whether it adds up. One
-  that's edited by hand can award any ducks, and a reading or a count of torn-out pages near the
-  limit of its type makes the page panic.
+- Nothing tries to tell whether believable figures were edited. A book that's edited by hand can
+  award any ducks, and its pages needn't add up.
 
 ## What's only tested
 
@@ -123,6 +127,8 @@ These hold for any routines and any presses.
 - The book is saved, in two tabs at once too, in the part of the browser's storage that outlasts a
   crash. Killing the browser was only tried by hand. A day counts as by eye only if the chalk never
   showed after its first press.
+- A sound book opens just as it was saved. Under generated damage to pages, awards and the count of
+  torn-out pages, the page doesn't crash, shows all that's sound, and says when the book got wet.
 - The chalk tells the truth: on generated games, each measure goes where it was marked, and each tub
   gets to where it was heading.
 - Every day can be won. The attendant, who plays the first screen's demo, earns all three ducks with
@@ -139,7 +145,7 @@ It's all in site/src, with each file's tests and styles beside it.
 
 | Part | Files |
 |-|-|
-| The rules | water, pipe, tub, routine, shift, guests, opinion, guest_book, button |
+| The rules | water, pipe, tub, routine, shift, guests, opinion, guest_book, rescue, button |
 | The days | week, forecast, attendant, game, remarks, tune |
 | The page's state | play, commands, overlays, records, settings, speaker |
 | The picture | scene, layout, room, plumbing, chalk, station, portraits, card |

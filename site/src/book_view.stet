@@ -21,6 +21,9 @@ pub view GuestBook(on.close) {
   <dialog.Dialog class="book" aria-label="Guest book" on.close={on.close()}>
     // No button starts with the focus, since the player may still be tapping Space.
     <div class="leaf" tabindex="-1" autofocus>
+      if records.has_seen_damage {
+        <p class="wet">"Part of this book got wet, and couldn't be read."</p>
+      }
       if @sheets.get(@position - 1) is some(sheet) {
         <Writing sheet={sheet} page_number={records.book.torn_out + @position}/>
       } else {
@@ -82,7 +85,7 @@ view Writing(sheet: Sheet, page_number: Int) {
   </header>
   <p class="advice">{advice(sheet)}</p>
   <ul>
-    for entry in sheet.entries key entry.opinion.guest {
+    for i, entry in sheet.entries key i {
       <Signature entry={entry} page_number={page_number}/>
     }
   </ul>

@@ -6,7 +6,7 @@ import ./opinion { Ducks, Opinion }
 import ./pipe
 import ./routine { beats_per_second }
 import ./shift { Bather, Shift }
-import ./water { Heat }
+import ./water { Heat, coldest, degree, hottest }
 import ./week { Day }
 
 // Older pages are dropped, since a browser has only so much room.
@@ -23,9 +23,21 @@ pub data Sheet { day: Day, is_by_eye: Bool, entries: List<Entry>, ledger: Ledger
 
 pub data Award { day: Day, ducks: Ducks, is_by_eye: Bool }
 
-pub data Book { sheets: List<Sheet> = [], torn_out: Size = 0, awards: List<Award> = [] }
+// `got_wet` says that some of the text that this was read from was lost. It isn't saved.
+pub data Book {
+  sheets: List<Sheet> = [],
+  torn_out: Size = 0,
+  awards: List<Award> = [],
+  got_wet: Bool = false,
+}
 
-pub Book is Json
+pub Sheet is Json
+pub Award is Json
+
+pub Book is Json {
+  is_saved = true
+  skip got_wet
+}
 
 pub fn Sheet.of(day: Day, finished: Shift, is_by_eye: Bool) -> Sheet {
   claim result.day == day and result.is_by_eye == is_by_eye
@@ -33,6 +45,9 @@ pub fn Sheet.of(day: Day, finished: Shift, is_by_eye: Bool) -> Sheet {
   // Every bather signs, and for their own tub.
   claim result.entries.size == finished.bathers.size
   claim every i, bather in finished.bathers { is_signed_by(result.entries[i], bather) }
+
+  // A page that the game wrote is never taken for a damaged one.
+  claim if not finished.bathers.is_empty() { result.is_sound() }
 
   // The account balances, and each of its figures counts what it says.
   spec ledger = result.ledger
@@ -85,6 +100,16 @@ fn ledger_for(finished: Shift) -> Ledger {
     to_tubs: draws.count(draw => draw.slot != shift.drain),
     to_fern: draws.count(draw => draw.slot == shift.drain),
   }
+}
+
+pub fn Sheet.is_sound(self) -> Bool {
+  claim result
+    == (@entries.size > 0 and every entry in @entries {
+      every shown in entry.readings { 5 <= shown <= 60 }
+    })
+
+  not @entries.is_empty()
+    and @entries.all(entry => entry.readings.all(it => coldest / degree <= it <= hottest / degree))
 }
 
 pub fn Sheet.ducks(self) -> Ducks {

@@ -2,19 +2,38 @@
 import storage
 import ./game { Game }
 import ./guest_book { Book, Sheet }
+import ./rescue
 
 // A book that an earlier version kept in :local is carried on from there.
-live earlier = storage.slot("guest-book", Book {})
+live earlier = storage.slot("guest-book", Book {}, from_text: from_text)
 
 // Only this area outlasts a browser that's killed just after a day.
-live saved = storage.slot("guest-book", @earlier.value, area: :unsent)
+live saved = storage.slot("guest-book", @earlier.value, from_text: from_text, area: :unsent)
 
 pub live book = @saved.value
+
+// This lasts for the visit, even once the rescued book has been saved.
+pub var has_seen_damage = false
+
+fn from_text(text: Str) -> Book? { rescue.read(text) }
+
+task notice_damage {
+  run while @book.got_wet
+
+  @has_seen_damage = true
+}
 
 pub fn write(finished: Game, is_by_eye: Bool) {
   // This is the only way into the book, so a day that's abandoned earns nothing.
   proved require finished.shift.beat == finished.day.seconds * 4
 
   sheet = Sheet.of(finished.day, finished.shift, is_by_eye)
-  @saved.change(it => it.add(sheet))
+
+  // The change reads the text afresh, and so may be the first to find it damaged.
+  was_wet = @saved.change(it => {
+    it.add(sheet)
+    it.got_wet
+  })
+
+  if was_wet { @has_seen_damage = true }
 }

@@ -46,12 +46,14 @@ fn book_text(
     + "]}"
 }
 
-// This version keeps its book in :unsent, and the earlier one kept it in :local.
+// This version keeps its book in :unsent, and the earlier one kept it in :local. The tab has few
+// frames and no sound, so that a day passes quickly.
 fn visit_with(text: Str, area: TabStorageArea = :unsent) -> BrowserTab {
   tab = open_tab("/")
   tab.store(area, "guest-book", text, is_heard: false)
   tab.reload()
   tab.set_frame_rate(4)
+  tab.click("Sound")
   tab
 }
 
@@ -87,6 +89,7 @@ fn has_both_awards(tab: BrowserTab) -> Bool {
 }
 
 test "a page that can't be read costs nothing else, and the next day saves what was rescued" {
+  set_time_limit(2m)
   text = book_text(pages: [page(1), page(2, entries: entry(guest: "otter")), page(3)])
   tab = visit_with(text, area: each(TabStorageArea.unsent, TabStorageArea.local))
   expect has_both_awards(tab) and open_book(tab) == ([1, 3], true)
@@ -129,6 +132,7 @@ test "an award that can't be read costs nothing else" {
 }
 
 test "a full book with an absurd count of torn-out pages takes another day" {
+  set_time_limit(2m)
   pages = List.filled_by(50, i => page(100 + i))
   tab = visit_with(book_text(pages: pages, torn_out: "72057594037927936"))
   finish_tuesday(tab)
@@ -170,8 +174,8 @@ fn page_in(state: PageState, mark: Int) -> (Text, Bool) {
       (page(mark, entries: "{entry()},{second}"), 5 <= degrees <= 60)
     }
     :with_extreme_figures => {
-      text = page(mark, entries: entry(readings: "")).replace(":0", ":72057594037927936")
-      (text.replace(`"pleasant":1`, `"pleasant":72057594037927936`), true)
+      most = ":72057594037927936"
+      (page(mark, entries: entry(readings: "").replace(":0", most).replace(":1", most)), true)
     }
     :with_a_new_field => (page(mark).replace(`"day"`, `"weather":"fine","day"`), true)
     :signed_twice => (page(mark, entries: "{entry()},{entry()}"), true)
@@ -193,10 +197,10 @@ type Saved {
   is_earlier: Bool,
 } where pages.size <= 6 and awards.size <= 7
 
-test "whatever is wrong with a book's parts, all that's sound shows, in order" (saved: Saved) {
+test "whatever is wrong with a book's parts, all that's sound shows, in order" (kept: Saved) {
   set_time_limit(2m)
   var pages = List<Text>(), sound = List<Int>()
-  for mark, state in saved.pages {
+  for mark, state in kept.pages {
     (text, is_sound) = page_in(state, mark)
     pages.push(text)
     if is_sound { sound.push(mark) }
@@ -204,7 +208,7 @@ test "whatever is wrong with a book's parts, all that's sound shows, in order" (
 
   // Each award is for a day of its own.
   var awards = List<Text>(), ducks = List.filled(7, 0), has_lost_award = false
-  for i, state in saved.awards {
+  for i, state in kept.awards {
     awards.push(match state {
       :of_ducks(count) => award(Day.all[i].name, count, false)
       :replaced_by(other) => other.tree().json()
@@ -217,7 +221,7 @@ test "whatever is wrong with a book's parts, all that's sound shows, in order" (
     }
   }
 
-  (torn_out, is_count_sound) = match saved.torn_out {
+  (torn_out, is_count_sound) = match kept.torn_out {
     :of_pages(count) => ("{count}", 0 <= count <= 1_000_000_000)
     :a_billion => ("1000000000", true)
     :just_over_a_billion => ("1000000001", false)
@@ -225,7 +229,61 @@ test "whatever is wrong with a book's parts, all that's sound shows, in order" (
   }
 
   text = book_text(pages: pages, torn_out: torn_out, awards: awards)
-  tab = visit_with(text, area: if saved.is_earlier { :local } else { :unsent })
+  tab = visit_with(text, area: if kept.is_earlier { :local } else { :unsent })
   for i, day in Day.all { expect tab.is_visible("{day.title}, {ducks[i]} of 3 ducks") }
   expect open_book(tab) == (sound, sound.size < pages.size or has_lost_award or not is_count_sound)
+}
+
+test "damage to the whole list of pages or of awards costs only that list" {
+  (sound, damaged) = each(
+    (`"sheets"`, `"sheats"`),
+    (`"sheets":`, `"sheets":7,"spare":`),
+    (`"awards"`, `"awords"`),
+    (`"awards":`, `"awards":null,"spare":`),
+  )
+
+  has_pages = not sound.contains("sheets")
+  tab = visit_with(book_text().replace(sound, damaged))
+  expect has_both_awards(tab) == not has_pages
+  expect open_book(tab) == (if has_pages { [1, 2, 3] } else { [] }, true)
+}
+
+test "once this version has a book, the earlier one's counts for nothing" {
+  (older, own, shown) = each(
+    ("?", book_text(), (List.filled_by(3, i => i + 1), false)),
+    (book_text(), "?", (List<Int>(), true)),
+  )
+
+  tab = visit_with(older, area: :local)
+  tab.store(:unsent, "guest-book", own)
+  tab.reload()
+  expect open_book(tab) == shown
+}
+
+test "a book that's damaged during a day is rescued, whether or not the tab hears of it" {
+  set_time_limit(2m)
+  tab = visit_with(book_text())
+  damaged = book_text(pages: [page(1), "null", page(3)])
+  tab.store(:unsent, "guest-book", damaged, is_heard: each(true, false))
+  finish_tuesday(tab)
+  expect has_both_awards(tab) and read_book(tab) == ([1, 3, 1], true)
+}
+
+test "two tabs that rescue a book together both sign it, and both say that it got wet" {
+  set_time_limit(2m)
+  first = visit_with(book_text(pages: [page(2), "null"]))
+  second = open_tab("/")
+  second.set_frame_rate(4)
+  first.click(css("nav button:nth-child(2)"))
+  first.press("space")
+  finish_tuesday(second)
+  expect read_book(first) == ([2, 1, 1], true) and read_book(second) == ([2, 1, 1], true)
+}
+
+test "when a rescued book is saved, the browser keeps a copy of the damaged text" {
+  set_time_limit(2m)
+  text = each("?", book_text(pages: [page(2), "null"]))
+  tab = visit_with(text)
+  finish_tuesday(tab)
+  expect tab.stored(:unsent, "guest-book.replaced") == text
 }
