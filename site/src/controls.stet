@@ -57,6 +57,7 @@ view ClosingButton() {
     class="big"
     aria-disabled="true"
     tabindex="-1"
+    data-allow-double-press=""
     on.pointerdown={if event.button == 0 { overlays.put_off_the_book() }}
   >
     "Closing time"

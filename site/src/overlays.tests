@@ -171,3 +171,19 @@ test "a finished day gets one page, whichever key is pressed as it ends" {
   wait(5s)
   expect pages_saved(tab) == Int(not is_abandoned)
 }
+
+test "a click that comes as the button turns to Closing time delays the book like any other" {
+  set_time_limit(2m)
+  pointer = each(Pointer.all)
+  tab = open_game()
+  finish_monday(tab, linger: 125ms)
+  for pause in [250ms, 1150ms] {
+    put_down(tab, pointer)
+    lift(tab, pointer)
+    wait(pause)
+    expect open_dialog(tab) is none
+  }
+
+  wait(100ms)
+  expect open_dialog(tab) == "Guest book"
+}
