@@ -41,10 +41,10 @@ Enter to press the other buttons.
 - A day is recorded as its clock reaches 0:00. One that's abandoned before then isn't.
 - The big button says "Closing time" once the last beat's water has run, a quarter of a second after
   0:00. A dialog or a lost focus in between brings that forward, and doesn't pause the day.
-- The book opens once 1.2 seconds have passed both since then and since the last click or tap on the
-  big button began. Until it does, those do nothing else. Keys and a button that's only held down
-  don't delay it, and letting go doesn't shut it.
-- The book also waits for the help to be shut. If the player has opened it since 0:00, it doesn't
+- The book opens once 1.2 seconds have passed both since that closing time and since the last click
+  or tap on the big button began. Until it does, those do nothing else. Keys and a button that's only
+  held down don't delay it, and letting go doesn't shut it.
+- The book also waits for the help to be shut. A book that the player has opened since 0:00 doesn't
   open again by itself.
 - However long a frame takes, it plays at most one beat, and the day doesn't race to catch up.
 - At any window size, a day's note can be read in full, and covers none of the picture. In an upright
