@@ -25,6 +25,9 @@ There are seven days, of 45 to 80 seconds, in any order. P pauses, R starts agai
 chalk, M mutes, G opens the guest book and ? explains. Space always pours during a day, so use
 Enter to press the other buttons.
 
+To see which pour went wrong, choose **Watch this day** on its page of the book. From any moment of
+the replay, you can take over and practise the rest.
+
 ## The rules
 
 - The pipe always holds 40 whole measures, and starts cold. Hot water is 60° and cold is 5°.
@@ -59,6 +62,42 @@ Enter to press the other buttons.
 - After any such damage, the open book says that part of it got wet, for the rest of that visit. The
   next finished day saves the rescued book, and later visits say nothing of it. The browser's storage
   keeps a copy of the damaged text, if there's room.
+- The yellow frame holds a face for each measure of the next water to enter.
+- In the book, a chart is labelled with its pleasant band's degrees and the times at both ends. A
+  guest who complains of both heat and cold has a face of their own.
+- At 360 by 640, no text on a card is under 10 pixels in play.
+
+### Watching
+
+"Beat N" is the moment when N beats have been played.
+
+- A page keeps what was poured in each beat. It can be watched just if those pours lead to all its
+  figures. An older page can't, and nor can one whose pours are damaged, but that alone never loses
+  a page or makes the book wet.
+- Watching shuts the book, abandons any day in play, and shows the day paused at beat 0. At every
+  beat, however it was reached, it's exactly the day that was played. The chalk is as the player has
+  it now.
+- The slider, the arrow keys and the buttons at the slider's ends move through the beats, and R goes
+  to beat 0. Each move pauses the replay, and makes no sound.
+- P and Space play and pause it, with the day's drips. Whatever pauses a day pauses it too. It stops
+  at the last beat, where they do nothing, and opens no book. Choosing a day leaves it.
+- The strip shows when hot water entered, and when each guest was too hot or too cold. A beat in
+  which no water entered doesn't break a stretch of hot.
+- Each guest's latest measure is traced to the beat that poured it. Choosing it goes to just before
+  that beat, and the time that it gives is the clock's there.
+
+### Practising
+
+- Taking over, at any beat but the last, counts 3, 2, 1, and then the day goes on from that beat.
+  Whatever pauses a day pauses the count. R starts the count again from the same beat.
+- A button that's held as the count ends pours hot, even if it has been held since before R. Presses
+  that ended earlier pour nothing, and nor do the original day's.
+- At closing time, with the book's usual waits, a loose page covers the whole day, and gives each
+  guest's original share beside the new one. G still opens the book itself, and the loose page waits
+  for that as it does for the help. Once it's shut, it's gone.
+- Watching and practising never change the book, its ducks or its seals.
+- Both work by keys and by touch, down to 360 by 640, and no control covers the picture. The picture
+  is smaller in a replay, and as large in practice as in an ordinary day.
 
 ## What's proved
 
