@@ -13,6 +13,8 @@ pub type Game {
   pub readonly day: Day,
   pub readonly route: Route,
   pub readonly shift: Shift,
+  // The kind of water that was fed in each beat so far, whether or not any entered.
+  pub readonly feeds: List<Heat>,
   // The pipe as it was before the water last moved, and the beat in which it did.
   earlier: Pipe,
   moved_in: Beat,
@@ -28,7 +30,16 @@ pub fn Move.place(self, glide: F64) -> F64 { F64(@from) + F64(@to - @from) * gli
 pub fn Game.new(day: Day) -> Game {
   claim result.day == day and result.shift == day.shift()
 
-  Game { day, route: Route(day), shift: day.shift(), earlier: Pipe(), moved_in: 0 }
+  Game { day, route: Route(day), shift: day.shift(), feeds: [], earlier: Pipe(), moved_in: 0 }
+}
+
+// The day as it stands after a beat of each of these kinds of water.
+pub fn Game.rerun(day: Day, feeds: [Heat]) -> Game {
+  require feeds.size <= day.beats()
+
+  var game = Game(day)
+  for feed in feeds { game.pour(feed) }
+  game
 }
 
 pub fn Game.is_over(self) -> Bool {
@@ -66,14 +77,22 @@ pub fn Game.step(edit self, edit button: Button) {
   if @is_over() { return }
 
   // A press isn't used up by a beat in which no water enters.
-  var feed = Heat.cold
-  if @shift.open_taps() > 0 or @shift.is_draining() {
+  @pour(if @is_flowing() { button.take_feed() } else { :cold })
+}
+
+// Whether any water enters in the next beat.
+fn Game.is_flowing(self) -> Bool { @shift.open_taps() > 0 or @shift.is_draining() }
+
+fn Game.pour(edit self, feed: Heat) {
+  proved require not @is_over()
+
+  if @is_flowing() {
     @earlier = copy @shift.pipe
     @moved_in = @shift.beat
-    feed = button.take_feed()
   }
 
   @shift.step(feed)
+  @feeds.push(feed)
 }
 
 // Who will get a measure, if anyone will.

@@ -18,8 +18,15 @@ pub data Entry { opinion: Opinion, readings: List<Int> }
 // The measures that the player poured, and those that came out.
 pub data Ledger { hot: Int, cold: Int, to_tubs: Int, to_fern: Int }
 
-// A day is played by eye if the chalk marks never showed once it had begun.
-pub data Sheet { day: Day, is_by_eye: Bool, entries: List<Entry>, ledger: Ledger }
+// A day is played by eye if the chalk marks never showed once it had begun. `pours` is for
+// replay.stet, and an older page has none.
+pub data Sheet {
+  day: Day,
+  is_by_eye: Bool,
+  entries: List<Entry>,
+  ledger: Ledger,
+  pours: Text? = none,
+}
 
 pub data Award { day: Day, ducks: Ducks, is_by_eye: Bool }
 

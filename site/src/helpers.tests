@@ -1,8 +1,11 @@
 import json
 import test_tabs { BrowserTab, css, open_tab, wait }
 import ./attendant
+import ./button { Button }
 import ./forecast { Route }
-import ./guest_book { Book }
+import ./game { Game }
+import ./guest_book { Book, Sheet }
+import ./replay
 import ./water { Heat }
 import ./week { Day }
 
@@ -50,3 +53,17 @@ pub fn play_like_the_attendant(tab: BrowserTab, day: Day) {
   if feed == :hot { tab.key_up("space") }
   wait(2s)
 }
+
+// The page of a day on which the button is held for this many beats, and never after.
+pub fn held_for(day: Day, beats: Int) -> Sheet {
+  var game = Game(day), button = Button()
+  button.press(:pointer(1))
+  while not game.is_over() {
+    if game.shift.beat == beats { button.release(:pointer(1)) }
+    game.step(edit button)
+  }
+
+  replay.page_for(game, false)
+}
+
+pub fn sample_page() -> Sheet { held_for(:tuesday, 80) }

@@ -1,7 +1,8 @@
 // The guest book, as the browser keeps it.
 import storage
 import ./game { Game }
-import ./guest_book { Book, Sheet }
+import ./guest_book { Book }
+import ./replay
 import ./rescue
 
 // A book that an earlier version kept in :local is carried on from there.
@@ -27,7 +28,7 @@ pub fn write(finished: Game, is_by_eye: Bool) {
   // This is the only way into the book, so a day that's abandoned earns nothing.
   proved require finished.shift.beat == finished.day.seconds * 4
 
-  sheet = Sheet.of(finished.day, finished.shift, is_by_eye)
+  sheet = replay.page_for(finished, is_by_eye)
 
   // The change reads the text afresh, and so may be the first to find it damaged.
   was_wet = @saved.change(it => {

@@ -1,5 +1,5 @@
 // Reads a saved guest book a part at a time, so that damage to one part costs no other.
-import json { Json }
+import json
 import ./guest_book { Award, Book, Sheet }
 
 const max_torn_out = 1_000_000_000
@@ -51,8 +51,8 @@ fn remains_of(text: Str) -> Remains {
   var found = Remains { sheets: [], torn_out: 0, awards: [] }
   for member in doc.root().entries() {
     match member.name {
-      "sheets" => found.sheets.append(parts_of<Sheet>(member.value))
-      "awards" => found.awards.append(parts_of<Award>(member.value))
+      "sheets" => found.sheets.append(parts_of(member.value, sheet_of))
+      "awards" => found.awards.append(parts_of(member.value, award_of))
       "torn_out" => found.torn_out = member.value.as_int()
       // A strange name may be what's left of one that's missing.
       else => if not is_whole { found.sheets.push(none) }
@@ -63,7 +63,27 @@ fn remains_of(text: Str) -> Remains {
 }
 
 // Something that isn't a list counts as one part that can't be read.
-fn parts_of<T: Json + Owned>(list: json.Node) -> List<T?> {
+fn parts_of<T: Owned>(list: json.Node, part_of: fn(json.Node) -> T?) -> List<T?> {
   items = list.as_list() else return [none]
-  items.map(item => some(item.decode<T>()) catch _ { none })
+  items.map(item => part_of(item))
+}
+
+fn award_of(item: json.Node) -> Award? {
+  some(item.decode<Award>()) catch _ { none }
+}
+
+// Pours that can't be read cost the page only its replay.
+fn sheet_of(item: json.Node) -> Sheet? {
+  some(item.decode<Sheet>()) catch _ {
+    json.try_decode<Sheet>(without_pours(item) catch _ { return none })
+  }
+}
+
+fn without_pours(page: json.Node) -> Text {
+  var kept = List<Text>()
+  for member in page.entries() {
+    if member.name != "pours" { kept.push("{json.quote(member.name)}:{member.value.json()}") }
+  }
+
+  "\{{kept.join(",")}}"
 }

@@ -7,14 +7,14 @@ type Signatures = List<(Opinion, List<Reading>)> where it.size >= 1
 type TornOut = Int where 0 <= it <= 1_000_000_000
 
 test "a sound book opens just as it was saved" (
-  pages: List<(Day, Bool, Signatures, Ledger)>,
+  pages: List<(Day, Bool, Signatures, Ledger, Text?)>,
   torn_out: TornOut,
   awards: List<Award>,
 ) {
-  sheets = pages.map(((day, is_by_eye, signatures, ledger)) => {
+  sheets = pages.map(((day, is_by_eye, signatures, ledger, pours)) => {
     entries =
       signatures.map(((opinion, shown)) => Entry { opinion, readings: shown.map(it => Int(it)) })
-    Sheet { day, is_by_eye, entries, ledger }
+    Sheet { day, is_by_eye, entries, ledger, pours }
   })
 
   book = Book { sheets, torn_out, awards }
@@ -49,4 +49,23 @@ test "wherever its text is cut short, a book is blank and wet" {
 
 test "a text that isn't a book at all gives one that's blank and wet" {
   expect read(each("null", "[]", "7", `{"shelves":[]}`)) == Book { got_wet: true }
+}
+
+fn expect_to_survive(pours: Str) {
+  week = played_book()
+  book = Book { ..week, sheets: week.sheets[..2] }
+  var found = read(json.encode(book).replace(`"ledger"`, `"pours":` + pours + `,"ledger"`))
+  for edit sheet in found.sheets { sheet.pours = none }
+  expect found == book
+}
+
+test "whatever stands for a page's pours, no page is lost and the book is dry" (
+  pours: json.Sample,
+) {
+  expect_to_survive(pours.tree().json())
+}
+
+test "nor do pours that are repeated, too deep, too large or half a character cost a page" {
+  deep = "[".repeat(20_000) + "]".repeat(20_000)
+  expect_to_survive(each(`"h","pours":"c"`, `{"a":1,"a":2}`, deep, "1e999999", `"\ud800"`))
 }
