@@ -12,6 +12,8 @@ main {
 
 header { display: flex; align-items: center; justify-content: space-between; gap: 1rem }
 h1 { margin: 0; color: var(--paper); font-size: clamp(1.2rem, 3vw, 2.1rem) }
+.mode { padding: 0 0.45em; border-radius: 0.3em; background: var(--brass); color: var(--ink) }
+.is-watching { grid-template-rows: auto minmax(0, max-content) auto auto }
 .stage { position: relative; min-height: 0 }
 
 @media (orientation: portrait) {
@@ -28,6 +30,9 @@ h1 { margin: 0; color: var(--paper); font-size: clamp(1.2rem, 3vw, 2.1rem) }
   /* The picture has the note's row too, except while a day waits for its first press. */
   .stage { grid-area: stage / stage / note }
   .stage.makes-room { grid-area: stage }
+
+  .is-watching { grid-template: "header header" auto "stage side" minmax(0, 1fr) "timeline timeline" auto "button button" auto / minmax(0, 1fr) auto }
+  .is-watching .stage { grid-area: stage }
 }
 
 @media (orientation: landscape) and (max-height: 32rem) {

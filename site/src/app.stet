@@ -6,6 +6,7 @@ import ./controls { Controls }
 import ./layout
 import ./overlays { Overlays }
 import ./play
+import ./replay_view { ReplayControls }
 import ./scene { Scene }
 import ./speaker { Audio, BrowserAudio }
 
@@ -26,14 +27,29 @@ task follow_window {
 }
 
 view Page() {
-  <main on.keydown={commands.key_down(event)} on.keyup={commands.key_up(event)}>
+  <main
+    class.is-watching={play.is_watching}
+    on.keydown={commands.key_down(event)}
+    on.keyup={commands.key_up(event)}
+  >
     <header>
-      <h1>"The Long Bathhouse Pipe"</h1>
+      <Title/>
       <Calendar/>
     </header>
     <div class="stage" class.makes-room={play.phase == :ready}><Scene plan={@plan}/></div>
+    if play.mode is :watching(replay) { <ReplayControls replay={replay}/> }
     <Controls/>
     <Overlays/>
     <tooltips.Tooltips/>
   </main>
+}
+
+// The mark stands in for the game's name, so it takes no room from the picture.
+view Title() {
+  <h1>
+    match play.mode {
+      :ordinary => "The Long Bathhouse Pipe"
+      :watching(_) => { <span class="mode">"Replay"</span> " {play.game.day.title}" }
+    }
+  </h1>
 }

@@ -35,7 +35,7 @@ li {
 }
 
 blockquote { margin: 0; padding: 0; border: 0; color: #22355e; font: italic 1.2rem/1.25 var(--font-heading) }
-.signed, .ledger { margin-top: 0.2rem; color: #75665a; font-size: 0.85rem }
+.signed, .ledger, .unwatchable { margin-top: 0.2rem; color: #75665a; font-size: 0.85rem }
 .ledger { margin-top: 0.75rem }
 
 .chart { width: 100%; height: 3.2rem; border-radius: 6px; background: #d9ebf7 }

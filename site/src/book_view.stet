@@ -10,6 +10,7 @@ import ./play
 import ./portraits { Cameo }
 import ./records
 import ./remarks
+import ./replay { Replay }
 
 pub view GuestBook(on.close) {
   // It's none until the reader turns back from the latest page.
@@ -33,6 +34,9 @@ pub view GuestBook(on.close) {
         </p>
       }
       <footer>
+        if @sheets.get(@position - 1) is some(sheet) {
+          <Watch sheet={sheet} on.choose={on.close()}/>
+        }
         if @sheets.size > 1 {
           <pagination.Pagination
             page={@position}
@@ -47,6 +51,24 @@ pub view GuestBook(on.close) {
       </button>
     </div>
   </dialog.Dialog>
+}
+
+view Watch(sheet: Sheet, on.choose) {
+  live replay = Replay.of(sheet)
+
+  if @replay is some(found) {
+    <button
+      on.click={
+        play.watch(found)
+        on.choose()
+      }
+    >
+      <Icon name={icons.play}/>
+      "Watch this day"
+    </button>
+  } else {
+    <p class="unwatchable">"This day can't be watched."</p>
+  }
 }
 
 view WhatNext(on.choose) {

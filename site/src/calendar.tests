@@ -84,5 +84,5 @@ test "Sunday can be won from the keyboard, and is the end of the week" {
   tab.click("Sunday, 0 of 3 ducks")
   play_like_the_attendant(tab, :sunday)
   expect tab.name_of(css("dialog .ducks")) == "3 of 3 ducks" and tab.count(css("blockquote")) == 5
-  expect tab.texts(css("dialog footer button")) == ["Play Sunday again"]
+  expect tab.texts(css("dialog footer button")) == ["Watch this day", "Play Sunday again"]
 }

@@ -5,7 +5,7 @@ import ./play
 import ./settings
 import ./speaker
 
-pub type Order = pause | restart | chalk | sound | guest_book | help
+pub type Order = pause | restart | chalk | sound | guest_book | help | back | forward
 
 pub const commands: List<Command<Order>> = [
   Command { id: Order.pause, label: "Pause, or carry on", keys: "p" },
@@ -16,9 +16,25 @@ pub const commands: List<Command<Order>> = [
   Command { id: Order.help, label: "How to play", keys: "?" },
 ]
 
+// These two go on acting while their key is held.
+pub const replay_commands: List<Command<Order>> = [
+  Command { id: Order.back, label: "Back a beat, in a replay", keys: "left" },
+  Command { id: Order.forward, label: "Forward a beat, in a replay", keys: "right" },
+]
+
 var listener = shortcuts.Listener()
 
 pub fn key_down(event: KeyEvent) {
+  if play.is_watching {
+    if event.key == " " {
+      event.prevent_default()
+      if not event.repeat { play.toggle_pause() }
+      return
+    }
+
+    if @listener.press(event, replay_commands) is some(step) { return run(step) }
+  }
+
   // Space pours wherever the focus is, so that a click on another control doesn't take it away.
   // At closing time it does nothing, or a last press might land on that control.
   if event.key == " " and play.phase is not :demo | :closed { return hold(event) }
@@ -42,5 +58,7 @@ fn run(order: Order) {
     :sound => speaker.toggle()
     :guest_book => overlays.show(:guest_book)
     :help => overlays.show(:help)
+    :back => play.move_by(-1)
+    :forward => play.move_by(1)
   }
 }

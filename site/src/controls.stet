@@ -26,7 +26,7 @@ pub view Controls() {
       :demo => <TakeOver/>
       :closing => <ClosingButton/>
       :closed => <button class="big" on.click={play.restart()}>"Play again"</button>
-      else => <PourButton/>
+      else => if play.is_watching { <ReplayButton/> } else { <PourButton/> }
     }
     <div class="side">
       <p class="clock" role="timer" aria-label="Time to closing">
@@ -48,6 +48,12 @@ view TakeOver() {
   >
     <strong>"Take over on {@day.title}"</strong>
     <small>"The attendant is showing how it's done"</small>
+  </button>
+}
+
+view ReplayButton() {
+  <button class="big" disabled>
+    <small>"Beat {play.game.shift.beat} of {play.game.day.beats()}"</small>
   </button>
 }
 

@@ -15,6 +15,8 @@ pub type Game {
   pub readonly shift: Shift,
   // The kind of water that was fed in each beat so far, whether or not any entered.
   pub readonly feeds: List<Heat>,
+  // A day that's been played again, in whole or in part, earns nothing.
+  pub readonly is_rerun: Bool = false,
   // The pipe as it was before the water last moved, and the beat in which it did.
   earlier: Pipe,
   moved_in: Beat,
@@ -37,7 +39,7 @@ pub fn Game.new(day: Day) -> Game {
 pub fn Game.rerun(day: Day, feeds: [Heat]) -> Game {
   require feeds.size <= day.beats()
 
-  var game = Game(day)
+  var game = Game { ..Game(day), is_rerun: true }
   for feed in feeds { game.pour(feed) }
   game
 }

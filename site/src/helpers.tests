@@ -1,5 +1,5 @@
 import json
-import test_tabs { BrowserTab, css, open_tab, wait }
+import test_tabs { BrowserTab, css, open_tab, role, wait }
 import ./attendant
 import ./button { Button }
 import ./forecast { Route }
@@ -67,3 +67,21 @@ pub fn held_for(day: Day, beats: Int) -> Sheet {
 }
 
 pub fn sample_page() -> Sheet { held_for(:tuesday, 80) }
+
+// A tab that's at the start of the replay of the last of these pages.
+pub fn open_replay(sheets: [Sheet]) -> BrowserTab {
+  tab = open_game()
+  tab.store(:unsent, "guest-book", json.encode(Book { sheets }))
+  tab.click("Guest book")
+  tab.click("Watch this day")
+  tab
+}
+
+pub fn go_to(tab: BrowserTab, beat: Int) { tab.type("Beat", "{beat}") }
+
+pub fn is_paused_at(tab: BrowserTab, beat: Int) -> Bool {
+  wait(1s)
+  tab.value("Beat") == "{beat}" and tab.is_visible("Play")
+}
+
+pub fn clock(tab: BrowserTab) -> Text { tab.texts(role(:timer))[0] }

@@ -1,5 +1,5 @@
 import test_tabs { BrowserTab, css, role, wait }
-import ./helpers { open_game, pages_saved }
+import ./helpers { clock, open_game, pages_saved }
 
 with test_tabs
 
@@ -17,8 +17,6 @@ fn put_down(tab: BrowserTab, pointer: Pointer) {
 fn lift(tab: BrowserTab, pointer: Pointer) {
   if pointer == :finger { tab.finger_up() } else { tab.pointer_up() }
 }
-
-fn clock(tab: BrowserTab) -> Text { tab.texts(role(:timer))[0] }
 
 // The name of the dialog that's open, if one is.
 fn open_dialog(tab: BrowserTab) -> Text? {

@@ -3,6 +3,7 @@ import ./attendant
 import ./button { Button, Holder }
 import ./game { Game }
 import ./records
+import ./replay { Replay }
 import ./routine { beats_per_second }
 import ./settings
 import ./speaker
@@ -12,12 +13,16 @@ import ./week { Day }
 // In the demo, the attendant is playing.
 pub type Phase = demo | ready | playing | paused | closing | closed
 
+// A replay is only ever playing or paused.
+pub type Mode = ordinary | watching(Replay)
+
 const beat_ms = 1000.0 / F64(beats_per_second)
 
 // The demo skips the start of the day, when little is happening.
 const demo_start = 17 * beats_per_second
 
 pub var phase = Phase.demo
+pub var mode = Mode.ordinary
 pub var game = demo_game()
 var button = Button()
 var has_seen_chalk = false
@@ -25,10 +30,19 @@ var has_seen_chalk = false
 // The time that the picture shows, in beats. Each beat is played as this reaches its start.
 pub var time = F64(demo_start)
 
-pub live is_pouring_hot = @button.is_down() and @phase != :paused
+pub live is_watching = @mode is :watching(_)
+
+// Nobody holds the button in a replay, so the valve shows the last water to enter.
+pub live is_pouring_hot = if @is_watching {
+  @game.shift.pipe.measures[0].heat == :hot
+} else {
+  @button.is_down() and @phase != :paused
+}
+
 pub live glide = @game.glide(@time)
 
 pub fn choose_day(day: Day) {
+  @mode = :ordinary
   @game = Game(day)
   @time = 0.0
   @button = Button()
@@ -37,13 +51,40 @@ pub fn choose_day(day: Day) {
   Window.focus("pour")
 }
 
+pub fn watch(replay: Replay, beat: Int = 0) {
+  @mode = :watching(replay)
+  @button = Button()
+  move_to(beat)
+  Window.focus("beat")
+}
+
+pub fn move_to(beat: Int) {
+  :watching(replay) = @mode else return
+  if not (0 <= beat <= replay.last_beat()) { return pause() }
+  @game = replay.at(beat)
+  hold_still()
+}
+
+pub fn move_by(beats: Int) { move_to(@game.shift.beat + beats) }
+
+// A paused replay looks the same however it came to its beat. It shows that beat's last instant, in
+// which the taps that drew are still running.
+fn hold_still() {
+  is_running = @game.shift.beat > 0 and not @game.is_over()
+  @time = F64(@game.shift.beat) - (if is_running { 1.0 / 64.0 } else { 0.0 })
+  @phase = :paused
+}
+
 pub fn restart() {
-  if @phase != :demo { choose_day(@game.day) }
+  match @mode {
+    :ordinary => if @phase != :demo { choose_day(@game.day) }
+    :watching(_) => move_to(0)
+  }
 }
 
 // A press also starts the day, or carries on with it.
 pub fn press(holder: Holder) {
-  if @phase is not :ready | :playing | :paused { return }
+  if @is_watching or @phase is not :ready | :playing | :paused { return }
   @phase = :playing
   @button.press(holder)
   speaker.wake()
@@ -57,7 +98,7 @@ pub fn release(holder: Holder) {
 }
 
 fn pause() {
-  if @phase == :playing { @phase = :paused }
+  if @is_watching { hold_still() } else if @phase == :playing { @phase = :paused }
 }
 
 // A key or a finger that's lifted in another window, or behind a dialog, may never be reported. So
@@ -69,8 +110,16 @@ pub fn step_away() {
   if @phase is :playing | :paused and @game.is_over() { close() } else { pause() }
 }
 
+pub live can_toggle_pause =
+  @phase == :playing or (@phase == :paused and not (@is_watching and @game.is_over()))
+
 pub fn toggle_pause() {
-  if @phase == :paused { @phase = :playing } else { pause() }
+  if not @can_toggle_pause { return }
+  if @phase == :playing { return pause() }
+  @phase = :playing
+
+  // On a later visit, no press of the button may have allowed sound yet.
+  if @is_watching { speaker.wake() }
 }
 
 // Nobody should come back to a scalded penguin.
@@ -123,14 +172,20 @@ fn demo_game() -> Game {
 }
 
 fn play_beat() {
-  @game.step(edit @button)
+  if @mode is :watching(replay) {
+    @game = replay.at(@game.shift.beat + 1)
+  } else {
+    @game.step(edit @button)
+  }
 
   // The last beat's water is still moving, but the clock says 0:00 and the player may leave.
-  if @game.is_over() { records.write(@game, not @has_seen_chalk) }
+  if @game.is_over() and not @game.is_rerun { records.write(@game, not @has_seen_chalk) }
   speaker.sound(tune.notes(@game))
 }
 
 fn close() {
+  // A replay just stops.
+  if @is_watching { return hold_still() }
   @time = F64(@game.shift.beat)
   @button = Button()
   @phase = :closing

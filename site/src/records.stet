@@ -25,8 +25,10 @@ task notice_damage {
 }
 
 pub fn write(finished: Game, is_by_eye: Bool) {
-  // This is the only way into the book, so a day that's abandoned earns nothing.
+  // This is the only way into the book, so a day that's abandoned, watched or practised earns
+  // nothing.
   proved require finished.shift.beat == finished.day.seconds * 4
+  proved require not finished.is_rerun
 
   sheet = replay.page_for(finished, is_by_eye)
 

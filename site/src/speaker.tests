@@ -1,5 +1,5 @@
 import test_tabs { open_tab, wait }
-import ./helpers { open_game, start }
+import ./helpers { go_to, open_game, open_replay, sample_page, start }
 
 // A browser drops the notes that come before it has allowed sound, so those fail the test.
 shared type Ear { is_allowed: Bool = false }
@@ -53,4 +53,16 @@ test "however the switch is worked, each beat of an open tap is heard just if it
     wait(250ms)
     expect (Audio.play.calls.size > before) == is_on
   }
+}
+
+test "a replay drips as it plays, but moving through it is silent" {
+  tab = open_replay([sample_page()])
+  tab.press("m")
+  for beat in [200, 60, 12] { go_to(tab, beat) }
+  for key in ["right", "right", "left"] { tab.press(key) }
+  wait(1s)
+  expect Audio.play.calls.size == 0
+  tab.press("p")
+  wait(875ms)
+  expect Audio.play.calls.size == 4
 }

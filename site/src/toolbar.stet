@@ -8,9 +8,11 @@ import ./speaker
 pub view Toolbar() {
   <div class="tools">
     <Tool
-      label={if play.phase == :paused { "Carry on" } else { "Pause" }}
+      label={
+        if play.phase != :paused { "Pause" } else if play.is_watching { "Play" } else { "Carry on" }
+      }
       keys="P"
-      disabled={play.phase is not :playing | :paused}
+      disabled={not play.can_toggle_pause}
       on.click={play.toggle_pause()}
     >
       <Icon name={if play.phase == :paused { icons.play } else { icons.pause }}/>
