@@ -31,8 +31,18 @@ h1 { margin: 0; color: var(--paper); font-size: clamp(1.2rem, 3vw, 2.1rem) }
   .stage { grid-area: stage / stage / note }
   .stage.makes-room { grid-area: stage }
 
-  .is-watching { grid-template: "header header" auto "stage side" minmax(0, 1fr) "timeline timeline" auto "button button" auto / minmax(0, 1fr) auto }
+  .is-watching {
+    grid-template-areas: "header header header" "sources stage side" "timeline timeline timeline" "button button button";
+    grid-template-rows: auto minmax(0, 1fr) auto auto;
+    grid-template-columns: auto minmax(0, 1fr) auto;
+  }
+
   .is-watching .stage { grid-area: stage }
+}
+
+/* Here the tools are taller than a replay's picture. */
+@media (orientation: portrait) and (max-height: 37rem) {
+  .is-watching { grid-template-areas: "header header header" "sources stage side" "timeline timeline side" "button button button" }
 }
 
 @media (orientation: landscape) and (max-height: 32rem) {

@@ -69,6 +69,7 @@ p { margin: 0 }
 @media (orientation: landscape) and (max-width: 50rem) {
   .controls { grid-template-columns: minmax(0, 1fr) auto; gap: 0.4rem 0.75rem }
   .note { grid-column: 1 / -1 }
+  .note.is-spare { display: none }
   .side { gap: 0.5rem }
 }
 

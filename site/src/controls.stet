@@ -3,6 +3,7 @@ import ./commands
 import ./overlays
 import ./play
 import ./records
+import ./routine { clock_time }
 import ./toolbar { Toolbar }
 
 pub view Controls() {
@@ -10,6 +11,7 @@ pub view Controls() {
     <div
       class="note"
       class.is-welcome={play.phase == :demo}
+      class.is-spare={play.is_watching}
       class.is-read={play.phase is not :demo | :ready}
     >
       if play.phase == :demo {
@@ -30,7 +32,7 @@ pub view Controls() {
     }
     <div class="side">
       <p class="clock" role="timer" aria-label="Time to closing">
-        {clock(play.game.seconds_left())}
+        {clock_time(play.game.seconds_left())}
       </p>
       <Toolbar/>
     </div>
@@ -69,8 +71,6 @@ view ClosingButton() {
     "Closing time"
   </button>
 }
-
-fn clock(seconds: Int) -> Text { "{seconds / 60}:{(seconds % 60).zero_pad(2)}" }
 
 view PourButton() {
   <button

@@ -4,7 +4,7 @@ import ./button { Button }
 import ./forecast { Route }
 import ./guests { Guest }
 import ./pipe { Draw, Pipe }
-import ./routine { Beat, beats_per_second }
+import ./routine { Beat }
 import ./shift { Shift }
 import ./water { Heat, Measure }
 import ./week { Day }
@@ -50,7 +50,7 @@ pub fn Game.is_over(self) -> Bool {
   @shift.beat >= @day.beats()
 }
 
-pub fn Game.seconds_left(self) -> Int { (@day.beats() - @shift.beat).ceil_div(beats_per_second) }
+pub fn Game.seconds_left(self) -> Int { @day.seconds_left(@shift.beat) }
 
 // The beat that the picture is showing, which is the last that was played.
 pub fn Game.shown_beat(self) -> Beat { max(@shift.beat - 1, 0) }

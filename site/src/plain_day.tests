@@ -15,11 +15,15 @@ pub data PlainTub {
   beats_to_turn: Int,
   // What the thermometer has shown at the end of each beat.
   shown: List<Int> = [],
+  // The last measure that the tap drew, and how many beats had been played when it was poured.
+  latest: (Heat, Int?)? = none,
 }
 
 pub data PlainDay {
   tubs: List<PlainTub>,
   pipe: List<Heat>,
+  // For each slot. It's none for water that was there at opening.
+  poured_at: List<Int?>,
   beat: Int = 0,
   is_held: Bool = false,
   owes_hot: Bool = false,
@@ -36,7 +40,7 @@ pub fn PlainDay.new(day: Day) -> PlainDay {
     beats_to_turn: booking.routine.first * 4,
   })
 
-  PlainDay { tubs, pipe: List.filled(40, Heat.cold) }
+  PlainDay { tubs, pipe: List.filled(40, Heat.cold), poured_at: List<Int?>.filled(40, none) }
 }
 
 pub fn PlainDay.play(edit self, touch: Touch) {
@@ -46,7 +50,11 @@ pub fn PlainDay.play(edit self, touch: Touch) {
   // All the taps draw at once, and only then does the water move.
   var gaps = List<Int>()
   for edit tub in @tubs {
-    if tub.soak(@pipe[tub.booking.slot]) { gaps.push(tub.booking.slot) }
+    slot = tub.booking.slot
+    if tub.soak(@pipe[slot]) {
+      gaps.push(slot)
+      tub.latest = (@pipe[slot], @poured_at[slot])
+    }
   }
 
   @to_tubs += gaps.size
@@ -56,12 +64,14 @@ pub fn PlainDay.play(edit self, touch: Touch) {
   }
 
   feed: Heat = if @is_held or @owes_hot { :hot } else { :cold }
-  var moved = List.filled(gaps.size, feed)
+  var moved = List.filled(gaps.size, feed), dates = List.filled(gaps.size, some(@beat))
   for slot, heat in @pipe {
-    if not gaps.has(slot) { moved.push(heat) }
+    if gaps.has(slot) { continue }
+    moved.push(heat)
+    dates.push(@poured_at[slot])
   }
 
-  @pipe = moved
+  (@pipe, @poured_at) = (moved, dates)
   if feed == :hot { @hot += gaps.size } else { @cold += gaps.size }
   if not gaps.is_empty() { @owes_hot = false }
   @beat += 1

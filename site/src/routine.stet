@@ -5,6 +5,8 @@ pub const beats_per_second = 4
 pub type Beat = Int where it >= 0
 pub type Seconds = Int where 1 <= it <= 600
 
+pub fn clock_time(seconds: Int) -> Text { "{seconds / 60}:{(seconds % 60).zero_pad(2)}" }
+
 // The tap first opens after `first` seconds. Then it's `open` and `shut` by turns.
 pub data Routine { first: Seconds, open: Seconds, shut: Seconds }
 

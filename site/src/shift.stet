@@ -76,6 +76,12 @@ pub fn Shift.is_draining(self) -> Bool {
   @open_taps() == 0 and @beat % 2 == 0
 }
 
+// How many measures enter in a beat, past or to come. The routines alone settle that.
+pub fn Shift.inflow(self, beat: Beat) -> Int {
+  open = @bathers.count(bather => bather.booking.routine.is_open(beat))
+  if open == 0 and beat % 2 == 0 { 1 } else { open }
+}
+
 // Plays one beat, in which all the water that enters is of the kind `feed`.
 pub fn Shift.step(edit self, feed: Heat) {
   claim @follows(old self, feed)

@@ -1,6 +1,6 @@
 // The seven days, and who comes on each.
 import ./guests { Guest }
-import ./routine { Routine, Seconds, beats_per_second }
+import ./routine { Beat, Routine, Seconds, beats_per_second }
 import ./shift { Booking, Shift, TapSlot }
 
 // Where the five taps are along the pipe.
@@ -17,6 +17,8 @@ pub table Day | title: Str  | seconds: Int | note: Str {
 }
 
 pub fn Day.beats(self) -> Int { @seconds * beats_per_second }
+
+pub fn Day.seconds_left(self, beat: Beat) -> Int { (@beats() - beat).ceil_div(beats_per_second) }
 
 pub fn Day.next(self) -> Day? { Day.all.get(Int(self) + 1) }
 
