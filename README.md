@@ -90,8 +90,8 @@ the replay, you can take over and practise the rest.
 
 - Taking over, at any beat but the last, counts 3, 2, 1, and then the day goes on from that beat.
   Whatever pauses a day pauses the count. R starts the count again from the same beat.
-- A button that's held as the count ends pours hot, even if it has been held since before R. Presses
-  that ended earlier pour nothing, and nor do the original day's.
+- A button that's held as the count ends pours hot, and R doesn't let go of it. Presses that ended
+  earlier pour nothing, and nor do the original day's.
 - At closing time, with the book's usual waits, a loose page covers the whole day, and gives each
   guest's original share beside the new one. G still opens the book itself, and the loose page waits
   for that as it does for the help. Once it's shut, it's gone.

@@ -47,9 +47,13 @@ view Page() {
 // The mark stands in for the game's name, so it takes no room from the picture.
 view Title() {
   <h1>
-    match play.mode {
-      :ordinary => "The Long Bathhouse Pipe"
-      :watching(_) => { <span class="mode">"Replay"</span> " {play.game.day.title}" }
+    if play.mode is :ordinary {
+      "The Long Bathhouse Pipe"
+    } else {
+      <span class="mode">
+        if play.is_watching { "Replay" } else { "Practice" }
+      </span>
+      " {play.game.day.title}"
     }
   </h1>
 }

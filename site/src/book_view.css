@@ -9,6 +9,9 @@
   color: var(--ink);
 }
 
+.book.is-loose { border-left: 0; border-radius: 6px }
+.is-loose .leaf { box-shadow: none }
+
 .leaf { position: relative; padding: 1.5rem 2rem; outline: none; box-shadow: inset 14px 0 14px -12px #0004 }
 .close { position: absolute; top: 0.5rem; right: 0.5rem }
 

@@ -5,12 +5,13 @@ import widgets/dialog
 import ./ducks { DuckRow }
 import ./guest_book { Entry, Ledger, Sheet }
 import ./guests { Feeling, Guest }
-import ./opinion { Verdict }
+import ./opinion { Opinion, Percent, Verdict }
 import ./play
 import ./portraits { Cameo }
 import ./records
 import ./remarks
 import ./replay { Replay }
+import ./routine { Beat, clock_time }
 
 pub view GuestBook(on.close) {
   // It's none until the reader turns back from the latest page.
@@ -46,11 +47,63 @@ pub view GuestBook(on.close) {
         }
         if play.phase == :closed { <WhatNext on.choose={on.close()}/> }
       </footer>
-      <button class="close ghost icon" aria-label="Close" on.click={on.close()}>
-        <Icon name={icons.x}/>
-      </button>
+      <CloseButton on.close={on.close()}/>
     </div>
   </dialog.Dialog>
+}
+
+// What the guests sign after practice. It's worked out from the game, and kept nowhere.
+pub view LoosePage(original: Replay, from: Beat, on.close) {
+  live day = play.game.day
+  live sheet = Sheet.of(@day, play.game.shift, false)
+
+  <dialog.Dialog class="book is-loose" aria-label="Practice" on.close={on.close()}>
+    <div class="leaf" tabindex="-1" autofocus>
+      <p class="eyebrow">"A loose page"</p>
+      <h2>"Practice"</h2>
+      <p class="advice">
+        "All of {@day.title}, taken over at {clock_time(@day.seconds_left(from))}. This page isn't kept, and earns no ducks."
+      </p>
+      <ul>
+        for i, entry in @sheet.entries key i {
+          <Signature
+            entry={entry}
+            page_number={1}
+            originally={Opinion.of(original.whole.shift.bathers[i]).comfort()}
+          />
+        }
+      </ul>
+      <p class="ledger">{account(@sheet.ledger)}</p>
+      <footer>
+        <div class="row end">
+          <button
+            on.click={
+              play.watch(original, beat: from)
+              on.close()
+            }
+          >
+            "Back to the replay"
+          </button>
+          <button
+            class="primary"
+            on.click={
+              play.restart()
+              on.close()
+            }
+          >
+            "Try again"
+          </button>
+        </div>
+      </footer>
+      <CloseButton on.close={on.close()}/>
+    </div>
+  </dialog.Dialog>
+}
+
+view CloseButton(on.close) {
+  <button class="close ghost icon" aria-label="Close" on.click={on.close()}>
+    <Icon name={icons.x}/>
+  </button>
 }
 
 view Watch(sheet: Sheet, on.choose) {
@@ -75,7 +128,7 @@ view WhatNext(on.choose) {
   <div class="row end">
     <button
       on.click={
-        play.restart()
+        play.choose_day(play.game.day)
         on.choose()
       }
     >
@@ -137,14 +190,17 @@ table face_for(verdict: Verdict) -> Feeling {
   :seesawed              => :stuffy
 }
 
-view Signature(entry: Entry, page_number: Int) {
+view Signature(entry: Entry, page_number: Int, originally: Percent? = none) {
   guest = entry.opinion.guest
 
   <li>
     <Cameo guest={guest} feeling={face_for(entry.opinion.verdict())}/>
     <div>
       <blockquote>{remarks.remark(entry.opinion, page_number)}</blockquote>
-      <p class="signed">"{guest.title}, happy {entry.opinion.comfort()}% of the time"</p>
+      <p class="signed">
+        "{guest.title}, happy {entry.opinion.comfort()}% of the time"
+        if originally is some(share) { " " <b>"(originally {share}%)"</b> }
+      </p>
     </div>
     if not entry.readings.is_empty() { <Chart guest={guest} readings={entry.readings}/> }
   </li>

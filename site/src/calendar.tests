@@ -1,5 +1,10 @@
 import test_tabs { css, open_tab, role, wait }
-import ./helpers { hot_measures, is_held, open_game, play_like_the_attendant, start }
+import ./game { Game }
+import ./helpers {
+  go_to, hot_measures, is_held, open_game, open_replay, play_like_the_attendant, start,
+}
+import ./replay
+import ./water { Heat }
 
 with test_tabs
 
@@ -85,4 +90,33 @@ test "Sunday can be won from the keyboard, and is the end of the week" {
   play_like_the_attendant(tab, :sunday)
   expect tab.name_of(css("dialog .ducks")) == "3 of 3 ducks" and tab.count(css("blockquote")) == 5
   expect tab.texts(css("dialog footer button")) == ["Watch this day", "Play Sunday again"]
+}
+
+test "practice with the chalk wiped earns no seal for a day that was won with it" {
+  set_time_limit(2m)
+  tab = open_game()
+  play_like_the_attendant(tab, :monday)
+  saved = tab.stored(:unsent, "guest-book")
+  tab.click("Watch this day")
+  tab.press("c")
+  go_to(tab, 179)
+  tab.click("Take over from here")
+  wait(6s)
+  expect tab.texts(css(".signed")) == ["Mr. Yuzu, happy 100% of the time (originally 100%)"]
+  tab.click("Close")
+  expect tab.is_visible("Monday, 3 of 3 ducks") and tab.count(css("nav .is-mastered")) == 0
+  expect tab.stored(:unsent, "guest-book") == saved
+}
+
+test "a perfect practice of a whole day earns no ducks" {
+  set_time_limit(2m)
+  two_presses = List.filled_by(180, beat => if beat is 0 | 6 { Heat.hot } else { Heat.cold })
+  tab = open_replay([replay.page_for(Game.rerun(:monday, two_presses), false)])
+  saved = tab.stored(:unsent, "guest-book")
+  tab.click("Take over from here")
+  wait(3s)
+  play_like_the_attendant(tab, :monday)
+  expect tab.texts(css(".signed")) == ["Mr. Yuzu, happy 100% of the time (originally 20%)"]
+  tab.click("Close")
+  expect tab.count(css("nav .is-earned")) == 0 and tab.stored(:unsent, "guest-book") == saved
 }

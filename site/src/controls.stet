@@ -27,8 +27,15 @@ pub view Controls() {
     match play.phase {
       :demo => <TakeOver/>
       :closing => <ClosingButton/>
-      :closed => <button class="big" on.click={play.restart()}>"Play again"</button>
+      :closed => <button class="big" on.click={play.restart()}>
+        if play.is_practising { "Practise again" } else { "Play again" }
+      </button>
       else => if play.is_watching { <ReplayButton/> } else { <PourButton/> }
+    }
+    if play.is_practising {
+      <p class="sr-only" role="status">
+        if play.count > 0 { "Starting in {play.count}" }
+      </p>
     }
     <div class="side">
       <p class="clock" role="timer" aria-label="Time to closing">
@@ -54,7 +61,13 @@ view TakeOver() {
 }
 
 view ReplayButton() {
-  <button class="big" disabled>
+  <button
+    class="big"
+    aria-label="Take over from here"
+    disabled={play.game.is_over()}
+    on.click={play.take_over()}
+  >
+    <strong>"Take over from here"</strong>
     <small>"Beat {play.game.shift.beat} of {play.game.day.beats()}"</small>
   </button>
 }
@@ -79,6 +92,8 @@ view PourButton() {
     aria-label="Hot water"
     aria-pressed={play.is_pouring_hot}
     autofocus
+    // A player may begin to hold it straight after the tap that took over.
+    data-allow-double-press={if play.is_practising { some("") } else { none }}
     on.pointerdown={if event.button == 0 { play.press(:pointer(event.id)) }}
     // With a handler for moves, the button still hears a pointer that has slid off it.
     on.pointermove={}
@@ -88,13 +103,19 @@ view PourButton() {
     on.contextmenu.prevent={}
   >
     <strong>
-      if play.is_pouring_hot { "Pouring hot" } else { "Hold for hot" }
+      if play.count > 0 {
+        "{play.count}"
+      } else if play.is_pouring_hot {
+        "Pouring hot"
+      } else {
+        "Hold for hot"
+      }
     </strong>
     <small>
       match play.phase {
         :ready => "Your first press starts the day"
         :paused => "Paused. Press to carry on"
-        else => "Let go for cold"
+        else => if play.count > 0 { "Hold now to begin with hot" } else { "Let go for cold" }
       }
     </small>
   </button>

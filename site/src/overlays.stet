@@ -1,19 +1,22 @@
 // The dialogs. The day stands still while one is open.
-import ./book_view { GuestBook }
+import ./book_view { GuestBook, LoosePage }
 import ./help { Help }
 import ./play
 
-pub type Overlay = guest_book | help
+pub type Overlay = guest_book | loose_page | help
 
 var shown: Overlay? = none
 var late_clicks = 0
+
+// What the guests sign at closing time.
+live signed = if play.is_practising { Overlay.loose_page } else { Overlay.guest_book }
 
 pub fn show(overlay: Overlay) {
   play.step_away()
   @shown = overlay
 
   // The book opens once for each day, whether or not it's the player who opens it.
-  if overlay == :guest_book and play.phase == :closing { play.lock_up() }
+  if overlay == @signed and play.phase == :closing { play.lock_up() }
 }
 
 // A player who's still clicking would shut the book unread, so it waits for them.
@@ -26,10 +29,13 @@ task sign_the_book {
 
   await sleep(1200ms)
   await until @shown is none
-  show(:guest_book)
+  show(@signed)
 }
 
 pub view Overlays() {
   if @shown == :guest_book { <GuestBook on.close={@shown = none}/> }
+  if @shown == :loose_page and play.mode is :practising(replay, from) {
+    <LoosePage original={replay} from={from} on.close={@shown = none}/>
+  }
   if @shown == :help { <Help on.close={@shown = none}/> }
 }

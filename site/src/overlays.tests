@@ -1,5 +1,5 @@
 import test_tabs { BrowserTab, css, role, wait }
-import ./helpers { clock, open_game, pages_saved }
+import ./helpers { clock, go_to, open_game, open_replay, pages_saved, sample_page }
 
 with test_tabs
 
@@ -184,4 +184,52 @@ test "a click that comes as the button turns to Closing time delays the book lik
 
   wait(100ms)
   expect open_dialog(tab) == "Guest book"
+}
+
+// Stops as the button turns to Closing time.
+fn finish_practice() -> BrowserTab {
+  tab = open_replay([sample_page()])
+  go_to(tab, 199)
+  tab.click("Take over from here")
+  while not tab.is_visible("Closing time") { wait(125ms) }
+  tab
+}
+
+test "the loose page waits for a late click, and once it's shut it stays shut" {
+  tab = finish_practice()
+  wait(1s)
+  tab.hover(css(".big"))
+  tab.pointer_down()
+  tab.pointer_up()
+  wait(1150ms)
+  expect open_dialog(tab) is none
+  wait(100ms)
+  expect open_dialog(tab) == "Practice"
+  tab.press("escape")
+  wait(5s)
+  expect open_dialog(tab) is none and tab.texts(css(".big")) == ["Practise again"]
+
+  // The book's own button starts a real day.
+  tab.press("g")
+  tab.click("Play Tuesday again")
+  expect clock(tab) == "0:50" and tab.is_visible("Your first press starts the day")
+}
+
+test "the loose page waits for the help, and for the book" {
+  (key, name) = each(("?", "How to play"), ("g", "Guest book"))
+  tab = finish_practice()
+  tab.press(key)
+  wait(5s)
+  expect open_dialog(tab) == name
+  tab.press("escape")
+  expect open_dialog(tab) == "Practice" and pages_saved(tab) == 1
+}
+
+test "watching a day while the loose page waits abandons that page" {
+  tab = finish_practice()
+  tab.press("g")
+  wait(5s)
+  tab.click("Watch this day")
+  wait(5s)
+  expect open_dialog(tab) is none and tab.is_visible("Beat 0 of 200")
 }

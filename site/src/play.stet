@@ -4,7 +4,7 @@ import ./button { Button, Holder }
 import ./game { Game }
 import ./records
 import ./replay { Replay }
-import ./routine { beats_per_second }
+import ./routine { Beat, beats_per_second }
 import ./settings
 import ./speaker
 import ./tune
@@ -13,13 +13,16 @@ import ./week { Day }
 // In the demo, the attendant is playing.
 pub type Phase = demo | ready | playing | paused | closing | closed
 
-// A replay is only ever playing or paused.
-pub type Mode = ordinary | watching(Replay)
+// A replay is only ever playing or paused. Practice goes on from the beat where it took over.
+pub type Mode = ordinary | watching(Replay) | practising(Replay, from: Beat)
 
 const beat_ms = 1000.0 / F64(beats_per_second)
 
 // The demo skips the start of the day, when little is happening.
 const demo_start = 17 * beats_per_second
+
+// Practice begins with a count of this many beats.
+const count_in = F64(3 * beats_per_second)
 
 pub var phase = Phase.demo
 pub var mode = Mode.ordinary
@@ -30,7 +33,15 @@ var has_seen_chalk = false
 // The time that the picture shows, in beats. Each beat is played as this reaches its start.
 pub var time = F64(demo_start)
 
+// What's left of the count. It runs on the day's clock, so whatever pauses a day pauses it.
+var count_left = 0.0
+
 pub live is_watching = @mode is :watching(_)
+pub live is_practising = @mode is :practising(_, _)
+
+// This is 3, 2 or 1 during the count, and otherwise 0.
+pub live count =
+  (@count_left / F64(beats_per_second)).ceil().to_int() else panic("it's from 0 to 3")
 
 // Nobody holds the button in a replay, so the valve shows the last water to enter.
 pub live is_pouring_hot = if @is_watching {
@@ -45,6 +56,7 @@ pub fn choose_day(day: Day) {
   @mode = :ordinary
   @game = Game(day)
   @time = 0.0
+  @count_left = 0.0
   @button = Button()
   @has_seen_chalk = false
   @phase = :ready
@@ -53,6 +65,7 @@ pub fn choose_day(day: Day) {
 
 pub fn watch(replay: Replay, beat: Int = 0) {
   @mode = :watching(replay)
+  @count_left = 0.0
   @button = Button()
   move_to(beat)
   Window.focus("beat")
@@ -75,10 +88,26 @@ fn hold_still() {
   @phase = :paused
 }
 
+pub fn take_over() {
+  if @mode is :watching(replay) and not @game.is_over() { practise(replay, @game.shift.beat) }
+}
+
+// This leaves the button as it is, since the player may hold it all through a new count.
+fn practise(replay: Replay, from: Beat) {
+  @mode = :practising(replay, from)
+  @game = replay.at(from)
+  hold_still()
+  @count_left = count_in
+  @phase = :playing
+  speaker.wake()
+  Window.focus("pour")
+}
+
 pub fn restart() {
   match @mode {
     :ordinary => if @phase != :demo { choose_day(@game.day) }
     :watching(_) => move_to(0)
+    :practising(replay, from) => practise(replay, from)
   }
 }
 
@@ -155,6 +184,7 @@ task keep_time {
 }
 
 fn advance(beats: F64) {
+  if @count_left > 0.0 { return count_down(beats) }
   @time += beats
   if @time < F64(@game.shift.beat) { return }
   match (@phase, @game.is_over()) {
@@ -163,6 +193,13 @@ fn advance(beats: F64) {
     (_, false) => play_beat()
     (_, true) => close()
   }
+}
+
+fn count_down(beats: F64) {
+  @count_left = max(@count_left - beats, 0.0)
+
+  // A press that ends before the count does pours nothing.
+  if not @button.is_down() { @button = Button() }
 }
 
 fn demo_game() -> Game {

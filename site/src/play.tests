@@ -1,5 +1,8 @@
 import test_tabs { BrowserTab, css, open_tab, role, wait }
-import ./helpers { hot_measures, is_held, open_game, start }
+import ./helpers {
+  clock, go_to, held_for, hot_measures, is_held, is_paused_at, open_game, open_replay, pages_saved,
+  sample_page, start,
+}
 import ./plain_day { PlainDay, Touch }
 
 with test_tabs
@@ -236,4 +239,122 @@ test "the valve shows hot just while the button is down" {
   expect tab.count(css(".valve.is-hot")) == 0
   start(tab)
   expect tab.count(css(".valve.is-hot")) == 1
+}
+
+fn take_over_at(tab: BrowserTab, beat: Int) {
+  go_to(tab, beat)
+  tab.click("Take over from here")
+}
+
+fn big_button(tab: BrowserTab) -> Text { tab.texts(css(".big strong"))[0] }
+
+fn wait_for_the_loose_page(tab: BrowserTab, time: Duration) {
+  tab.set_frame_rate(4)
+  wait(time)
+  tab.set_frame_rate(8)
+  expect tab.texts(css("dialog h2")) == ["Practice"]
+}
+
+test "the sample day can be practised from beat 40, tried again, and watched again" {
+  set_time_limit(3m)
+  tab = open_replay([sample_page()])
+  saved = tab.stored(:unsent, "guest-book")
+  take_over_at(tab, 40)
+  expect tab.texts(css("h1")) == ["Practice Tuesday"] and tab.is_focused("Hot water")
+  for number in ["3", "2", "1"] {
+    expect big_button(tab) == number
+    wait(875ms)
+    expect big_button(tab) == number and clock(tab) == "0:40"
+    if number == "2" { tab.press("space") }
+    wait(125ms)
+  }
+
+  expect big_button(tab) == "Hold for hot"
+  wait_for_the_loose_page(tab, 43s)
+  expect tab.texts(css(".signed")) == [
+    "Granny Momo, happy 38% of the time (originally 41%)",
+    "Admiral Pip, happy 61% of the time (originally 29%)",
+  ]
+  expect tab.has_text(css(".ledger"), "Measures in: 30 hot and 128 cold.")
+  expect tab.texts(css("dialog footer button")) == ["Back to the replay", "Try again"]
+  expect tab.count(css("dialog .ducks")) == 0
+
+  tab.click("Try again")
+  expect big_button(tab) == "3" and clock(tab) == "0:40" and tab.is_focused("Hot water")
+  wait(1s)
+  tab.key_down("space")
+  wait(12s)
+  tab.key_up("space")
+  wait_for_the_loose_page(tab, 33s)
+  expect tab.texts(css(".signed")) == [
+    "Granny Momo, happy 41% of the time (originally 41%)",
+    "Admiral Pip, happy 29% of the time (originally 29%)",
+  ]
+  expect tab.has_text(css(".ledger"), "62 hot and 96 cold. Measures out: 116 to the tubs and 42")
+
+  tab.click("Back to the replay")
+  expect is_paused_at(tab, 40) and tab.texts(css("h1")) == ["Replay Tuesday"]
+  go_to(tab, 118)
+  expect tab.texts(css(".dial, .comfort"))[..2] == ["41°", "69%"]
+  expect tab.texts(css(".source"))[0] == "Momo Cold, poured at 0:26"
+  tab.reload()
+  expect tab.stored(:unsent, "guest-book") == saved and pages_saved(tab) == 1
+}
+
+test "every beat can be taken over but the last" {
+  tab = open_replay([sample_page()])
+  for beat in [0, 199, 200] {
+    go_to(tab, beat)
+    expect tab.is_disabled("Take over from here") == (beat == 200)
+  }
+}
+
+// At beat 5 of this Monday, one hot measure has entered, and no water enters in the next beat.
+fn take_over_a_cold_monday() -> BrowserTab {
+  tab = open_replay([held_for(:monday, 1)])
+  take_over_at(tab, 5)
+  tab
+}
+
+test "a press pours just if it's still held as the count ends" {
+  (held_for_ms, poured) = each((2875, 0), (3000, 1))
+  tab = take_over_a_cold_monday()
+  tab.key_down("space")
+  wait(Duration.from_ms(held_for_ms))
+  tab.key_up("space")
+  wait(2s)
+  expect hot_measures(tab) == 1 + poured and clock(tab) == "0:42"
+}
+
+test "whatever pauses a day pauses the count" {
+  rest = each(Break.all[1..])
+  tab = take_over_a_cold_monday()
+  wait(1500ms)
+
+  // The break takes a second.
+  take_a_break(tab, rest)
+  expect big_button(tab) == "2"
+  wait(1375ms)
+  expect big_button(tab) == "1"
+  wait(125ms)
+  expect big_button(tab) == "Hold for hot" and clock(tab) == "0:44"
+}
+
+test "R starts the count again from the same beat, and a button that's held stays held" {
+  tab = take_over_a_cold_monday()
+  tab.key_down("space")
+  wait(each(2s, 5s))
+  tab.press("r")
+  wait(2875ms)
+  expect big_button(tab) == "1" and clock(tab) == "0:44" and hot_measures(tab) == 1
+  wait(1125ms)
+  expect is_held(tab) and hot_measures(tab) == 3
+}
+
+test "choosing a day during the count gives an ordinary day, with no count" {
+  tab = take_over_a_cold_monday()
+  tab.click("Monday, 0 of 3 ducks")
+  start(tab)
+  wait(1s)
+  expect tab.texts(css("h1")) == ["The Long Bathhouse Pipe"] and clock(tab) == "0:44"
 }
