@@ -1,7 +1,7 @@
 // The attendant's chalk marks: who will get each measure, and where each tub is heading.
 import ./forecast
 import ./guests { Guest }
-import ./layout { Layout, along }
+import ./layout { Layout, along, slot_size }
 import ./pipe
 import ./play
 import ./portraits { Portrait }
@@ -31,8 +31,16 @@ pub view Rail(turn: Int) {
         <Tag guest={@game.guest_for(move.serial)} turn={turn}/>
       </g>
     }
-    <path class="gate" d="M-33 19V-17h30V19"/>
+    <Gate measures={if @game.is_over() { 1 } else { @game.next_inflow() }}/>
   </g>
+}
+
+// The yellow frame, round the measures that enter next. For just one, it stands over the valve.
+view Gate(measures: Int) {
+  right = if measures == 1 { -3.0 } else { 3.0 }
+  width = F64(measures) * slot_size + 6.0
+
+  <path class="gate" d="M{right - width} 19V-17h{width}V19"/>
 }
 
 view Tag(guest: Guest?, turn: Int) {

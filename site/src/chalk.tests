@@ -1,5 +1,5 @@
 import test_tabs { BrowserTab, css, wait }
-import ./helpers { open_game, start }
+import ./helpers { go_to, held_for, open_game, open_replay, start }
 
 with test_tabs
 
@@ -88,4 +88,35 @@ fn needle(tab: BrowserTab, guest: Str) -> F64 {
   style = tab.attribute(css(".gauge[data-guest={guest}] .needle"), "style") else ""
   (pixels, _) = (style.strip_prefix("translate: ") else "").cut('p')
   pixels.to_float() else panic("the needle's style is {style}")
+}
+
+// Which of Thursday's guests have the middle of a face in the yellow frame, once for each face.
+fn framed(tab: BrowserTab) -> List<Text> {
+  frame = tab.bounding_box(css(".gate"))
+  var found = List<Text>()
+  for guest in ["penguin", "monkey", "frog"] {
+    for face in tab.bounding_boxes(css(".tag [data-guest={guest}]")) {
+      (x, y) = (face.x + face.width / 2.0, face.y + face.height / 2.0)
+      if frame.x < x < frame.x + frame.width and frame.y < y < frame.y + frame.height {
+        found.push(guest)
+      }
+    }
+  }
+
+  found
+}
+
+test "the yellow frame holds both faces when two measures will enter together, and otherwise one" {
+  set_time_limit(2m)
+  tab = open_replay([held_for(:thursday, 30)])
+  if each(false, true) { tab.resize(360, 640) }
+  go_to(tab, 52)
+  expect framed(tab) == ["penguin", "frog"]
+
+  // No water enters in the beat before, while the two faces are still sliding in.
+  frame = tab.bounding_box(css(".gate"))
+  go_to(tab, 51)
+  expect tab.bounding_box(css(".gate")) == frame
+  go_to(tab, 60)
+  expect framed(tab).size == 1
 }

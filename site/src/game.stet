@@ -102,6 +102,9 @@ pub fn Game.guest_for(self, serial: Int) -> Guest? {
   @route.taker(serial).map(taker => @shift.bathers[taker].booking.guest)
 }
 
+// How many measures the next water to enter has. After a dry beat, some always does.
+pub fn Game.next_inflow(self) -> Int { @shift.inflow(@shift.beat + Int(not @is_flowing())) }
+
 // The measures that left the pipe when the water last moved.
 pub fn Game.leaving(self) -> List<Draw> { @shift.pipe.draws[@earlier.draws.size..] }
 
