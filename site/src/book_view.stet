@@ -4,7 +4,7 @@ import extra/data_table/pagination
 import widgets/dialog
 import ./ducks { DuckRow }
 import ./guest_book { Entry, Ledger, Sheet }
-import ./guests { Feeling, Guest }
+import ./guests { Guest }
 import ./opinion { Opinion, Percent, Verdict }
 import ./play
 import ./portraits { Cameo }
@@ -183,18 +183,20 @@ fn account(ledger: Ledger) -> Text {
   "Measures in: {ledger.hot} hot and {ledger.cold} cold. Measures out: {ledger.to_tubs} to the tubs and {ledger.to_fern} to the fern."
 }
 
-table face_for(verdict: Verdict) -> Feeling {
-  :delighted or :content => :pleasant
-  :chilled               => :freezing
-  :cooked                => :scalded
-  :seesawed              => :stuffy
+view Face(guest: Guest, verdict: Verdict) {
+  match verdict {
+    :delighted | :content => <Cameo guest={guest}/>
+    :chilled => <Cameo guest={guest} feeling={:freezing}/>
+    :cooked => <Cameo guest={guest} feeling={:scalded}/>
+    :seesawed => <Cameo guest={guest} is_dizzy={true}/>
+  }
 }
 
 view Signature(entry: Entry, page_number: Int, originally: Percent? = none) {
   guest = entry.opinion.guest
 
   <li>
-    <Cameo guest={guest} feeling={face_for(entry.opinion.verdict())}/>
+    <Face guest={guest} verdict={entry.opinion.verdict()}/>
     <div>
       <blockquote>{remarks.remark(entry.opinion, page_number)}</blockquote>
       <p class="signed">

@@ -1,7 +1,7 @@
 import json
 import test_tabs { BrowserTab, css, open_blank_tab, role, wait }
 import ./guest_book { Award, Book }
-import ./helpers { open_game, pages_saved, play_like_the_attendant, start }
+import ./helpers { held_for, open_game, pages_saved, play_like_the_attendant, start }
 import ./opinion { Opinion }
 
 with test_tabs
@@ -251,4 +251,20 @@ test "a book that an earlier version saved is carried on, and its own copy is le
   tab.reload()
   expect tab.is_visible("Friday, 3 of 3 ducks, gold seal") and pages_saved(tab) == 2
   expect tab.stored(:local, "guest-book") == earlier
+}
+
+fn open_page(sheet: Sheet) -> BrowserTab {
+  tab = open_game()
+  tab.store(:unsent, "guest-book", json.encode(Book { sheets: [sheet] }))
+  tab.click("Guest book")
+  tab
+}
+
+test "a guest who was both too hot and too cold has a face of their own" {
+  tab = open_page(held_for(:monday, 80))
+  expect tab.texts(css(".signed")) == ["Mr. Yuzu, happy 34% of the time"]
+  expect tab.count(css("dialog .dizzy")) == 1
+  expect tab.count(css("dialog .cheek")) == 2
+  expect tab.count(css("dialog .cheek.frozen")) == 1
+    and tab.count(css("dialog .cheek.flushed")) == 1
 }

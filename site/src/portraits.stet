@@ -18,7 +18,8 @@ table eye(guest: Guest) -> (Int, Int) {
   else      => (12, -4)
 }
 
-pub view Portrait(guest: Guest, feeling: Feeling = Feeling.pleasant) {
+// A guest who's dizzy from both heat and cold shows that in place of a feeling.
+pub view Portrait(guest: Guest, feeling: Feeling = Feeling.pleasant, is_dizzy: Bool = false) {
   <g class="portrait" fill={fur(guest)}>
     match guest {
       :capybara => <Capybara/>
@@ -28,14 +29,14 @@ pub view Portrait(guest: Guest, feeling: Feeling = Feeling.pleasant) {
       :walrus => <Walrus/>
       :cat => <Cat/>
     }
-    <Expression guest={guest} feeling={feeling}/>
+    if is_dizzy { <Dizziness guest={guest}/> } else { <Expression guest={guest} feeling={feeling}/> }
   </g>
 }
 
 // A portrait that stands by itself, outside the scene.
-pub view Cameo(guest: Guest, feeling: Feeling = Feeling.pleasant) {
+pub view Cameo(guest: Guest, feeling: Feeling = Feeling.pleasant, is_dizzy: Bool = false) {
   <svg class="cameo" viewBox="-46 -54 92 96" aria-hidden="true">
-    <Portrait guest={guest} feeling={feeling}/>
+    <Portrait guest={guest} feeling={feeling} is_dizzy={is_dizzy}/>
   </svg>
 }
 
@@ -50,6 +51,20 @@ view Expression(guest: Guest, feeling: Feeling) {
   }
   if guest is not :penguin | :walrus { <path class="line" d={mouth_shape(feeling)}/> }
   if feeling.is_too_hot() { <path fill="#a5dcff" d="M31 -27q8 11 0 13q-8 -2 0 -13"/> }
+}
+
+// One cheek is frozen and the other flushed, and the eyes spin.
+view Dizziness(guest: Guest) {
+  (x, y) = eye(guest)
+
+  <g class="dizzy">
+    <ellipse class="cheek frozen" cx="-22" cy="8" rx="7" ry="5"/>
+    <ellipse class="cheek flushed" cx="22" cy="8" rx="7" ry="5"/>
+    for side in [-1, 1] {
+      <path class="spiral" d="M{side * x} {y}a1.5 1.5 0 0 1 3 0a3.2 3.2 0 0 1 -6.4 0a4.9 4.9 0 0 1 9.8 0a6.5 6.5 0 0 1 -6.5 6.5"/>
+    }
+    if guest is not :penguin | :walrus { <path class="line" d="M-9 20q4.5 -7 9 -1t9 -1"/> }
+  </g>
 }
 
 table eye_shape(feeling: Feeling) -> Str {
