@@ -29,7 +29,7 @@ ul { margin: 0; padding: 0; border-top: 1px solid #e2d5ba; list-style: none }
 
 li {
   display: grid;
-  grid-template-columns: 3.8rem 1fr 10rem;
+  grid-template-columns: 3.8rem 1fr 11.5rem;
   align-items: center;
   gap: 0.4rem 1rem;
   margin: 0;
@@ -40,6 +40,22 @@ li {
 blockquote { margin: 0; padding: 0; border: 0; color: #22355e; font: italic 1.2rem/1.25 var(--font-heading) }
 .signed, .ledger, .unwatchable { margin-top: 0.2rem; color: #75665a; font-size: 0.85rem }
 .ledger { margin-top: 0.75rem }
+
+.figure { display: grid; grid-template-columns: 2em minmax(0, 1fr); gap: 0.2em; color: #75665a; font-size: 0.7rem; line-height: 1 }
+.scale { position: relative }
+.times { grid-column: 2; display: flex; justify-content: space-between }
+
+/* Each label is level with its end of the band, unless the band is too thin for both. */
+.band-ends {
+  position: absolute;
+  right: 0;
+  display: grid;
+  align-content: space-between;
+  justify-items: end;
+  min-height: 2em;
+  color: #22703f;
+  translate: 0 -50%;
+}
 
 .chart { width: 100%; height: 3.2rem; border-radius: 6px; background: #d9ebf7 }
 .hot { fill: #fbdccf }
@@ -54,7 +70,7 @@ footer:empty { display: none }
   .leaf { padding: 1.1rem 1rem }
   h2 { font-size: 1.5rem }
   .score { font-size: 1.8rem }
-  li { grid-template-columns: 2.6rem 1fr 4.5rem; gap: 0.6rem }
+  li { grid-template-columns: 2.6rem 1fr 5.8rem; gap: 0.6rem }
   blockquote { font-size: 1rem }
   .signed, .ledger { font-size: 0.75rem }
 }

@@ -12,6 +12,7 @@ import ./records
 import ./remarks
 import ./replay { Replay }
 import ./routine { Beat, clock_time }
+import ./week { Day }
 
 pub view GuestBook(on.close) {
   // It's none until the reader turns back from the latest page.
@@ -67,6 +68,7 @@ pub view LoosePage(original: Replay, from: Beat, on.close) {
       <ul>
         for i, entry in @sheet.entries key i {
           <Signature
+            day={@day}
             entry={entry}
             page_number={1}
             originally={Opinion.of(original.whole.shift.bathers[i]).comfort()}
@@ -161,7 +163,7 @@ view Writing(sheet: Sheet, page_number: Int) {
   <p class="advice">{advice(sheet)}</p>
   <ul>
     for i, entry in sheet.entries key i {
-      <Signature entry={entry} page_number={page_number}/>
+      <Signature day={sheet.day} entry={entry} page_number={page_number}/>
     }
   </ul>
   <p class="ledger">{account(sheet.ledger)}</p>
@@ -192,7 +194,7 @@ view Face(guest: Guest, verdict: Verdict) {
   }
 }
 
-view Signature(entry: Entry, page_number: Int, originally: Percent? = none) {
+view Signature(day: Day, entry: Entry, page_number: Int, originally: Percent? = none) {
   guest = entry.opinion.guest
 
   <li>
@@ -204,30 +206,46 @@ view Signature(entry: Entry, page_number: Int, originally: Percent? = none) {
         if originally is some(share) { " " <b>"(originally {share}%)"</b> }
       </p>
     </div>
-    if not entry.readings.is_empty() { <Chart guest={guest} readings={entry.readings}/> }
+    if not entry.readings.is_empty() {
+      <Chart day={day} guest={guest} readings={entry.readings}/>
+    }
   </li>
 }
 
 // The tub's temperature through the day, over the band that its guest likes.
-view Chart(guest: Guest, readings: [Int]) {
+view Chart(day: Day, guest: Guest, readings: [Int]) {
   (low, high) = (readings.min() else guest.favorite, readings.max() else guest.favorite)
   (bottom, top) = (min(low, guest.favorite - 10) - 2, max(high, guest.favorite + 10) + 2)
   points = List.filled_by(readings.size, second => "{second},{top - readings[second]}")
+  percent_per_degree = 100.0 / F64(top - bottom)
 
-  <svg
-    class="chart"
-    viewBox="0 0 {readings.size - 1} {top - bottom}"
-    preserveAspectRatio="none"
-    role="img"
-    aria-label="Read once a second, the tub ranged from {low}° to {high}°"
-  >
-    <rect class="hot" width="100%" height={top - guest.favorite}/>
-    <rect
-      class="band"
-      y={F64(top - guest.highest()) - 0.5}
-      width="100%"
-      height={2 * guest.leeway + 1}
-    />
-    <polyline points={points.join(" ")}/>
-  </svg>
+  <div class="figure">
+    <div class="scale">
+      <div
+        class="band-ends"
+        style.top="{F64(top - guest.favorite) * percent_per_degree}%"
+        style.height="calc({F64(2 * guest.leeway) * percent_per_degree}% + 1em)"
+      >
+        <span>"{guest.highest()}°"</span>
+        <span>"{guest.lowest()}°"</span>
+      </div>
+    </div>
+    <svg
+      class="chart"
+      viewBox="0 0 {readings.size - 1} {top - bottom}"
+      preserveAspectRatio="none"
+      role="img"
+      aria-label="Read once a second, the tub ranged from {low}° to {high}°"
+    >
+      <rect class="hot" width="100%" height={top - guest.favorite}/>
+      <rect
+        class="band"
+        y={F64(top - guest.highest()) - 0.5}
+        width="100%"
+        height={2 * guest.leeway + 1}
+      />
+      <polyline points={points.join(" ")}/>
+    </svg>
+    <div class="times"><span>{clock_time(day.seconds)}</span><span>{clock_time(0)}</span></div>
+  </div>
 }
