@@ -27,13 +27,23 @@ pub view Help(on.close) {
         <b>"Please everyone."</b>
         " You earn a duck if every guest is happy {duck_marks[0]}% of the time, two for {duck_marks[1]}% and three for {duck_marks[2]}%. Three with no chalk earn a gold seal."
       </li>
+      <li>
+        <b>"Watch a day again."</b>
+        " Choose “Watch this day” in the guest book. Drag the slider or use the arrow keys, and P or Space plays the replay. The strip is red where hot water entered or a guest was too hot, and blue where one was too cold. Choose a guest's latest measure to see it poured."
+      </li>
+      <li>
+        <b>"Practise from any moment."</b>
+        " In a replay, choose “Take over from here”. After a count of three, the day goes on under your button, and R starts the count again. Practice isn't kept, and earns no ducks or seal."
+      </li>
     </ol>
     <ul aria-label="The regulars">
       for guest in Guest.all.sorted_by(it => it.favorite) {
         <li><Cameo guest={guest}/><b>{guest.nickname}</b>" {guest.lowest()}–{guest.highest()}°"</li>
       }
     </ul>
-    <div class="wide-only"><shortcuts.Sheet commands={commands.commands}/></div>
+    <div class="wide-only">
+      <shortcuts.Sheet commands={commands.commands + commands.replay_commands}/>
+    </div>
     <footer><button class="primary" on.click={on.close()}>"Got it"</button></footer>
   </dialog.Dialog>
 }

@@ -28,3 +28,11 @@ test "on Monday, the slate says what to do" {
   tab.click("Tuesday, 0 of 3 ducks")
   expect tab.count(css(".lesson")) == 0
 }
+
+test "help explains watching and practising, and lists their keys" {
+  tab = open_game()
+  tab.press("?")
+  expect tab.texts(css("dialog ol b"))[4..] == ["Watch a day again.", "Practise from any moment."]
+  expect tab.is_visible("Back a beat, in a replay")
+    and tab.is_visible("Forward a beat, in a replay")
+}
