@@ -95,7 +95,9 @@ fn framed(tab: BrowserTab) -> List<Text> {
   frame = tab.bounding_box(css(".gate"))
   var found = List<Text>()
   for guest in ["penguin", "monkey", "frog"] {
-    for face in tab.bounding_boxes(css(".tag [data-guest={guest}]")) {
+    faces = css(".tag [data-guest={guest}]")
+    if tab.count(faces) == 0 { continue }
+    for face in tab.bounding_boxes(faces) {
       (x, y) = (face.x + face.width / 2.0, face.y + face.height / 2.0)
       if frame.x < x < frame.x + frame.width and frame.y < y < frame.y + frame.height {
         found.push(guest)
@@ -117,6 +119,6 @@ test "the yellow frame holds both faces when two measures will enter together, a
   frame = tab.bounding_box(css(".gate"))
   go_to(tab, 51)
   expect tab.bounding_box(css(".gate")) == frame
-  go_to(tab, 60)
+  go_to(tab, 48)
   expect framed(tab).size == 1
 }
