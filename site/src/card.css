@@ -6,6 +6,11 @@ text { fill: var(--ink); font-size: 15px }
 .comfort { font-size: 18px; font-weight: 700; text-anchor: end }
 .caption { font-size: 13px; text-anchor: end; fill: #75665a }
 
+/* On a small upright phone, these come to just over 10 pixels, and only just fit. */
+@media (orientation: portrait) {
+  text, .caption { font-size: 17px; letter-spacing: -0.3px }
+}
+
 .track { fill: #ebe0c8 }
 .opening { fill: #56706e }
 .opening.is-now { fill: var(--happy) }

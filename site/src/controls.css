@@ -35,6 +35,7 @@ p { margin: 0 }
 }
 
 .big:focus-visible { outline: 2px solid #fff8e988; outline-offset: 7px }
+.count { font-size: 1.6em; line-height: 1 }
 .big small { color: inherit; font-size: 0.85rem; font-weight: 400 }
 
 /* However fast or long it's pressed, the browser doesn't zoom or select. */

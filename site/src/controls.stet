@@ -104,7 +104,7 @@ view PourButton() {
   >
     <strong>
       if play.count > 0 {
-        "{play.count}"
+        <span class="count">"{play.count}"</span>
       } else if play.is_pouring_hot {
         "Pouring hot"
       } else {

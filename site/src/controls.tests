@@ -1,4 +1,7 @@
-import test_tabs { BoundingBox, BrowserTab, css, open_tab, wait }
+import json
+import test_tabs { BoundingBox, BrowserTab, css, open_blank_tab, open_tab, wait }
+import ./guest_book { Book }
+import ./helpers { clock, go_to, held_for, is_held, is_paused_at, open_replay }
 import ./week { Day }
 
 with test_tabs
@@ -68,4 +71,91 @@ test "in any window, a day's note is all in view, and lies over nothing" {
     expect tab.bounding_boxes(css("button")) == controls
     expect is_inside(picture, tab.bounding_box(css(".stage svg")))
   }
+}
+
+// Lines are whole pixels high. Text of 10 pixels takes 11, and text of 9 takes 10.
+fn lowest_card_line(tab: BrowserTab) -> F64 {
+  tab.bounding_boxes(css(".tub-card text")).map(box => box.height.round()).min()
+    else panic("there's no card")
+}
+
+test "on a phone, a Sunday can be watched, traced and taken over by touch alone" {
+  set_time_limit(3m)
+  (width, height) = each((360, 640), (390, 800))
+  tab = open_blank_tab()
+  tab.add_touch_screen()
+  tab.visit("/")
+  tab.store(:unsent, "guest-book", json.encode(Book { sheets: [held_for(:sunday, 120)] }))
+  tab.set_frame_rate(4)
+  tab.resize(width, height)
+  tab.tap("Sunday, 0 of 3 ducks")
+  tab.tap("Hot water")
+  ordinary = tab.bounding_box(css(".stage svg"))
+  tab.tap("Guest book")
+  tab.tap("Watch this day")
+  for guest in ["walrus", "monkey", "cat", "penguin", "capybara"] {
+    slider = tab.bounding_box("Beat")
+    tab.finger_down("Beat", 8.0, slider.height / 2.0)
+    tab.finger_move("Beat", slider.width / 2.0, slider.height / 2.0)
+    tab.finger_up()
+    expect is_paused_at(tab, 160)
+    expect_a_clear_picture(tab, width, height)
+    source = css(".source[data-guest={guest}]")
+    said = tab.texts(source)[0]
+    tab.tap(source)
+    beat = tab.value("Beat").to_int() else panic("it's a number")
+    expect beat < 160
+      and said.ends_with("poured at {clock(tab)}")
+      and tab.is_visible("Beat {beat} of 320")
+  }
+
+  // A finger that comes straight down again holds the button.
+  tab.tap("Take over from here")
+  tab.finger_down("Hot water", 170.0, 25.0)
+  for _ in 0..2 {
+    expect tab.bounding_box(css(".stage svg")) == ordinary and is_held(tab)
+    expect_a_clear_picture(tab, width, height)
+    expect lowest_card_line(tab) >= 11.0
+    wait(4s)
+  }
+}
+
+fn expect_a_clear_picture(tab: BrowserTab, width: Int, height: Int) {
+  picture = tab.bounding_box(css(".stage svg"))
+  parts = tab.bounding_boxes(css("button, input, .lane, .clock, h1"))
+  for i, part in parts {
+    expect is_inside(part, window(width, height)) and not part.overlaps(picture)
+    expect not parts[..i].any(other => other.overlaps(part))
+  }
+}
+
+test "in any window from a phone's up, a replay covers nothing, and practice has the whole picture" {
+  set_time_limit(3m)
+  tab = open_replay([held_for(:sunday, 120)])
+  tab.set_frame_rate(1)
+  sizes = [(360, 560), (360, 640), (640, 360), (844, 390), (768, 1024), (1024, 700), (1920, 1080)]
+  go_to(tab, 160)
+  for (width, height) in sizes {
+    tab.resize(width, height)
+    expect_a_clear_picture(tab, width, height)
+  }
+
+  tab.click("Take over from here")
+  for (width, height) in sizes {
+    tab.press("r")
+    tab.resize(width, height)
+    expect_a_clear_picture(tab, width, height)
+  }
+
+  in_practice = pictures(tab, sizes)
+  tab.click("Sunday, 0 of 3 ducks")
+  tab.press("space")
+  expect pictures(tab, sizes) == in_practice
+}
+
+fn pictures(tab: BrowserTab, sizes: [(Int, Int)]) -> List<BoundingBox> {
+  sizes.map(((width, height)) => {
+    tab.resize(width, height)
+    tab.bounding_box(css(".stage svg"))
+  })
 }

@@ -1,9 +1,7 @@
 .replay { display: grid; grid-template-columns: minmax(0, 2fr) minmax(0, 3fr); align-items: center; gap: 1rem; color: var(--paper) }
 
 .timeline { display: grid; grid-template-columns: 3rem minmax(0, 1fr) 2.25rem; align-items: center }
-input { width: 100%; height: 2.25rem; min-height: 0; margin: 0; touch-action: none }
-input::-webkit-slider-thumb { background: var(--brass) }
-input::-moz-range-thumb { background: var(--brass) }
+input { width: 100%; height: 2.25rem; min-height: 0; margin: 0; --ring: var(--brass); touch-action: none }
 
 button {
   height: auto;

@@ -257,3 +257,35 @@ test "older pages and damaged pours can't be watched, and cost the book nothing"
     expect watchable(tab) == [false, false, false, false]
   }
 }
+
+test "after a real drag, the slider still follows the keys and the replay" {
+  set_time_limit(2m)
+  tab = open_replay([sample_page()])
+  slider = tab.bounding_box("Beat")
+  tab.point_at("Beat", 8.0, slider.height / 2.0)
+  tab.pointer_down()
+  tab.point_at("Beat", slider.width / 2.0, slider.height / 2.0)
+  expect tab.is_visible("Beat 100 of 200")
+  tab.pointer_up()
+  tab.press("right")
+  expect is_paused_at(tab, 101)
+  tab.press("space")
+  wait(875ms)
+  expect tab.value("Beat") == "105"
+
+  // The keys go on working when the button that has the focus is disabled.
+  tab.press("end")
+  tab.press("left")
+  tab.press_in("Take over from here", "right")
+  expect is_paused_at(tab, 200)
+  tab.press("left")
+  expect is_paused_at(tab, 199)
+}
+
+test "nothing that's pressed at random from a replay breaks the page" {
+  set_time_limit(2m)
+  tab = open_replay([held_for(:sunday, 120)])
+  go_to(tab, 310)
+  if each(false, true) { tab.click("Take over from here") }
+  tab.run_random_steps(40)
+}
