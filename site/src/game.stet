@@ -23,6 +23,19 @@ pub type Game {
 }
   // Nobody bathes after closing time.
   claim @shift.beat <= @day.beats()
+  // The feeds alone settle the pipe and every tub.
+  claim @feeds.size == @shift.beat
+  claim identical(@shift, shift_after(@day, @feeds))
+
+pub spec fn shift_after(day: Day, feeds: [Heat]) -> Shift {
+  last = feeds.last() else return day.shift()
+  stepped(shift_after(day, feeds[..feeds.size - 1]), last)
+}
+
+fn stepped(take now: Shift, feed: Heat) -> Shift {
+  now.step(feed)
+  now
+}
 
 // A measure on its way from one slot to another. Slots below 0 are before the pipe's mouth.
 pub data Move { key serial: Int, from: Int, to: Int }
@@ -30,7 +43,7 @@ pub data Move { key serial: Int, from: Int, to: Int }
 pub fn Move.place(self, glide: F64) -> F64 { F64(@from) + F64(@to - @from) * glide }
 
 pub fn Game.new(day: Day) -> Game {
-  claim result.day == day and result.shift == day.shift()
+  claim result.day == day and result.shift == day.shift() and not result.is_rerun
 
   Game { day, route: Route(day), shift: day.shift(), feeds: [], earlier: Pipe(), moved_in: 0 }
 }
@@ -38,9 +51,15 @@ pub fn Game.new(day: Day) -> Game {
 // The day as it stands after a beat of each of these kinds of water.
 pub fn Game.rerun(day: Day, feeds: [Heat]) -> Game {
   require feeds.size <= day.beats()
+  claim result.day == day and result.feeds == feeds and result.is_rerun
 
   var game = Game { ..Game(day), is_rerun: true }
-  for feed in feeds { game.pour(feed) }
+  for beat, feed in feeds {
+    invariant game.day == day and game.feeds == feeds[..beat] and game.is_rerun
+
+    game.pour(feed)
+  }
+
   game
 }
 
@@ -66,6 +85,9 @@ pub fn Game.step(edit self, edit button: Button) {
   }
 
   claim @day == old @day and identical(@route, old @route)
+
+  // What has been poured stays poured, and practice never turns into a real day.
+  claim @feeds[..old @feeds.size] == old @feeds and @is_rerun == old @is_rerun
 
   // No hot water enters that the player didn't ask for, and no cold while the button is down.
   claim if not is_hot { @shift.pipe.poured(:hot) == old @shift.pipe.poured(:hot) }

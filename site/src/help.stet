@@ -7,6 +7,8 @@ import ./opinion { duck_marks }
 import ./portraits { Cameo }
 import ./water { coldest, degree, hottest }
 
+const every_key = commands.commands + commands.replay_commands
+
 pub view Help(on.close) {
   <dialog.Dialog class="help" aria-label="How to play" on.close={on.close()}>
     <h2 tabindex="-1" autofocus>"How to play"</h2>
@@ -42,7 +44,7 @@ pub view Help(on.close) {
       }
     </ul>
     <div class="wide-only">
-      <shortcuts.Sheet commands={commands.commands + commands.replay_commands}/>
+      <shortcuts.Sheet commands={every_key}/>
     </div>
     <footer><button class="primary" on.click={on.close()}>"Got it"</button></footer>
   </dialog.Dialog>

@@ -1,5 +1,6 @@
 // Looking back over a day: where a tub's water came from, and when things went wrong.
 import ./game { Game }
+import ./guests { reading }
 import ./pipe
 import ./routine { Beat }
 import ./shift { Bather, Shift }
@@ -28,6 +29,8 @@ fn entry_beat(now: Shift, serial: Int) -> Beat {
 // The beats from `start` up to, but not including, `end`.
 pub data Stretch { key start: Int, end: Int }
 
+spec fn covers(found: [Stretch], beat: Int) -> Bool { found.any(it => it.start <= beat < it.end) }
+
 // Creeping water enters only in every other beat, and the beats between don't break a stretch.
 pub fn hot_pours(game: Game) -> List<Stretch> {
   is_dry = List.filled_by(game.feeds.size, beat => game.shift.inflow(beat) == 0)
@@ -38,16 +41,32 @@ pub fn hot_pours(game: Game) -> List<Stretch> {
 }
 
 pub fn too_hot(bather: Bather) -> List<Stretch> {
+  claim every beat, tub in bather.history {
+    covers(result, beat) == (reading(tub) > bather.booking.guest.highest())
+  }
+
   stretches(bather.history.map(tub => bather.booking.guest.feeling(tub).is_too_hot()))
 }
 
 pub fn too_cold(bather: Bather) -> List<Stretch> {
+  claim every beat, tub in bather.history {
+    covers(result, beat) == (reading(tub) < bather.booking.guest.lowest())
+  }
+
   stretches(bather.history.map(tub => bather.booking.guest.feeling(tub).is_too_cold()))
 }
 
 fn stretches(is_marked: [Bool]) -> List<Stretch> {
+  claim every beat, is_wanted in is_marked { covers(result, beat) == is_wanted }
+
   var found = List<Stretch>(), start = 0
   for beat in 0..is_marked.size {
+    invariant 0 <= start <= beat and every it in found { it.end <= beat }
+    invariant every past in start..beat { is_marked[past] }
+    invariant every past in 0..beat {
+      (covers(found, past) or (past >= start and is_marked.get(beat) == true)) == is_marked[past]
+    }
+
     if not is_marked[beat] {
       start = beat + 1
     } else if is_marked.get(beat + 1) != true {

@@ -4,7 +4,7 @@ import ./week { Day }
 
 type Beats = Int where 1 <= it <= 12
 
-fn covers(found: [Stretch], beat: Int) -> Bool { found.any(it => it.start <= beat < it.end) }
+fn is_within(found: [Stretch], beat: Int) -> Bool { found.any(it => it.start <= beat < it.end) }
 
 test "on any day, each latest measure and each stretch is as the plain rules say" (
   day: Day,
@@ -32,14 +32,14 @@ test "on any day, each latest measure and each stretch is as the plain rules say
   for beat, heat in entering {
     is_between =
       0 < beat < entering.size - 1 and entering[beat - 1] == :hot and entering[beat + 1] == :hot
-    expect covers(poured, beat) == (heat == :hot or (heat is none and is_between))
+    expect is_within(poured, beat) == (heat == :hot or (heat is none and is_between))
   }
 
   for i, tub in plain.tubs {
     (hot, cold) = (too_hot(game.shift.bathers[i]), too_cold(game.shift.bathers[i]))
     for beat, degrees in tub.shown {
-      expect covers(hot, beat) == (degrees > tub.guest().favorite + tub.guest().leeway)
-      expect covers(cold, beat) == (degrees < tub.guest().favorite - tub.guest().leeway)
+      expect is_within(hot, beat) == (degrees > tub.guest().favorite + tub.guest().leeway)
+      expect is_within(cold, beat) == (degrees < tub.guest().favorite - tub.guest().leeway)
     }
   }
 }

@@ -29,7 +29,11 @@ pub view Portrait(guest: Guest, feeling: Feeling = Feeling.pleasant, is_dizzy: B
       :walrus => <Walrus/>
       :cat => <Cat/>
     }
-    if is_dizzy { <Dizziness guest={guest}/> } else { <Expression guest={guest} feeling={feeling}/> }
+    if is_dizzy {
+      <Dizziness guest={guest}/>
+    } else {
+      <Expression guest={guest} feeling={feeling}/>
+    }
   </g>
 }
 
@@ -61,7 +65,10 @@ view Dizziness(guest: Guest) {
     <ellipse class="cheek frozen" cx="-22" cy="8" rx="7" ry="5"/>
     <ellipse class="cheek flushed" cx="22" cy="8" rx="7" ry="5"/>
     for side in [-1, 1] {
-      <path class="spiral" d="M{side * x} {y}a1.5 1.5 0 0 1 3 0a3.2 3.2 0 0 1 -6.4 0a4.9 4.9 0 0 1 9.8 0a6.5 6.5 0 0 1 -6.5 6.5"/>
+      <path
+        class="spiral"
+        d="M{side * x} {y}a1.5 1.5 0 0 1 3 0a3.2 3.2 0 0 1 -6.4 0a4.9 4.9 0 0 1 9.8 0a6.5 6.5 0 0 1 -6.5 6.5"
+      />
     }
     if guest is not :penguin | :walrus { <path class="line" d="M-9 20q4.5 -7 9 -1t9 -1"/> }
   </g>

@@ -78,6 +78,10 @@ pub fn Shift.is_draining(self) -> Bool {
 
 // How many measures enter in a beat, past or to come. The routines alone settle that.
 pub fn Shift.inflow(self, beat: Beat) -> Int {
+  claim if beat == @beat {
+    result == (if @is_draining() { 1 } else { @open_taps() })
+  }
+
   open = @bathers.count(bather => bather.booking.routine.is_open(beat))
   if open == 0 and beat % 2 == 0 { 1 } else { open }
 }
@@ -88,6 +92,11 @@ pub fn Shift.step(edit self, feed: Heat) {
 
   is_draining = @is_draining()
   serve(edit @bathers, edit @pipe, @beat, feed)
+  prove every bather in old @bathers { @bathers.any(it => it.booking.slot == bather.booking.slot) }
+  prove every draw in tapped(old @bathers, old @pipe, @beat) {
+    (old @bathers).any(bather => bather.booking.slot == draw.slot)
+  }
+
   if is_draining { _ = @pipe.draw(drain, feed) }
   @beat += 1
 }
