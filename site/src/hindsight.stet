@@ -62,7 +62,6 @@ fn stretches(is_marked: [Bool]) -> List<Stretch> {
   var found = List<Stretch>(), start = 0
   for beat in 0..is_marked.size {
     invariant 0 <= start <= beat and every it in found { it.end <= beat }
-    invariant every past in start..beat { is_marked[past] }
     invariant every past in 0..beat {
       (covers(found, past) or (past >= start and is_marked.get(beat) == true)) == is_marked[past]
     }

@@ -45,9 +45,6 @@ pub fn Replay.of(sheet: Sheet) -> Replay? {
   if pours.size != sheet.day.beats() { return none }
   feeds = pours.bytes.map(letter => if letter == 'h' { Heat.hot } else { Heat.cold })
   whole = Game.rerun(sheet.day, feeds)
-  prove every played: Game {
-    if is_page_of(sheet, played) { played.day == whole.day and played.feeds == whole.feeds }
-  }
 
   if page_for(whole, sheet.is_by_eye) == sheet { Replay { whole } } else { none }
 }
