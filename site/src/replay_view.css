@@ -25,7 +25,8 @@ button:enabled:hover { background: #ffffff2a }
 .cold { fill: var(--cold) }
 .cursor { stroke: var(--paper); stroke-width: 2; stroke-linecap: square; vector-effect: non-scaling-stroke }
 
-.sources { display: grid; grid-template-columns: repeat(auto-fit, minmax(8.5rem, 1fr)); gap: 0.3rem }
+.sources { display: grid; grid-template-columns: repeat(auto-fill, minmax(8.5rem, 1fr)); gap: 0.3rem }
+.heading { grid-column: 1 / -1; margin: 0; color: var(--faded); font-size: 0.75rem; line-height: 1.2 }
 
 .source {
   display: grid;
@@ -56,6 +57,7 @@ button:enabled:hover { background: #ffffff2a }
 @media (orientation: landscape) and (max-height: 32rem) {
   .replay { grid-template-columns: 1fr 1fr; gap: 0.5rem }
   .sources { grid-template-columns: repeat(3, 1fr) }
+  .heading { display: none }
   .source { min-height: 3rem; padding-block: 0 }
 }
 
@@ -63,6 +65,6 @@ button:enabled:hover { background: #ffffff2a }
 @media (orientation: portrait) {
   .replay { display: contents }
   .sources { grid-area: sources; grid-template-columns: 5.6rem; align-content: safe center; overflow: hidden auto }
-  .source { min-height: 3.3rem }
+  .source { min-height: 3.1rem }
   .timeline { grid-area: timeline }
 }

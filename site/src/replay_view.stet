@@ -11,6 +11,7 @@ import ./week { Day }
 pub view ReplayControls(replay: Replay) {
   <section class="replay" aria-label="Replay controls">
     <div class="sources" role="group" aria-label="Each guest's latest measure">
+      <p class="heading" aria-hidden="true">"Latest measure"</p>
       for bather in play.game.shift.bathers key bather.booking.guest {
         <LatestMeasure bather={bather}/>
       }

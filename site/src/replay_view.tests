@@ -280,6 +280,12 @@ test "after a real drag, the slider still follows the keys and the replay" {
   expect is_paused_at(tab, 200)
   tab.press("left")
   expect is_paused_at(tab, 199)
+
+  // A new slider starts where practice took over.
+  tab.press_in("Take over from here", "enter")
+  wait(6s)
+  tab.press_in("Back to the replay", "enter")
+  expect is_paused_at(tab, 199) and tab.is_focused("Beat")
 }
 
 test "nothing that's pressed at random from a replay breaks the page" {
