@@ -137,20 +137,29 @@ These hold for any routines and any presses.
 - **A rescue loses only what's damaged.** Of the parts that were found in the text, it keeps every
   sound page and every award, in order, and marks the book as wet just if something was lost. Finding
   the parts, and showing the message, are only tested.
+- **A replay is the day that was played.** Every page that the game writes can be replayed, and at
+  each beat the replay has just the pipe and the tubs that the player had. Saving the page and reading
+  it back, and going to the beat that the player asked for, are only tested.
+- **No replay ends in other figures than its page has.**
+- **No game that comes from a replay is written in the book,** however it's played on. That watching
+  and practising always use such a game is only tested.
+- **A guest's stretches on the strip are just the beats** in which their reading was over or under
+  their range. Drawing them is only tested, as are the hot water's stretches and the latest measures.
 
 ### Where the proofs stop
 
 - They're about the rules, and not the page that calls them and draws their answers. Only two are
-  about the page: that it records no unfinished day, and that the task that pauses the day listens
-  for the tab being hidden. Both rest on Stet's experimental model of pages.
+  about the page: that it records no unfinished or replayed day, and that the task that pauses the
+  day listens for the tab being hidden. Both rest on Stet's experimental model of pages.
 - They take the guests' tastes, the days' bookings, the temperatures of the two waters and the size
   of a tub as they're written.
 - They say nothing of a call that panics or never ends, and take it that memory doesn't run out. They
-  don't assume that any helper returns.
+  assume that just one helper returns, which is the one that plays a beat.
 - Some indexes and sums are checked at run time, and would panic if they were wrong. So is the rule
   that a day's bookings are in their order along the pipe. `stet check -v` lists them all.
 - Nothing tries to tell whether believable figures were edited. A book that's edited by hand can
-  award any ducks, and its pages needn't add up.
+  award any ducks, and its pages needn't add up. Pours that are edited and still lead to the page's
+  figures are watched as they stand.
 
 ## What's only tested
 
@@ -168,6 +177,12 @@ These hold for any routines and any presses.
   showed after its first press.
 - A sound book opens just as it was saved. Under generated damage to pages, awards and the count of
   torn-out pages, the page doesn't crash, shows all that's sound, and says when the book got wet.
+- Whatever is saved in place of a page's pours, so long as it's JSON, no page is lost and the book
+  stays dry. Making any one hot beat of a sample day cold leaves it unwatchable.
+- Watching: on generated days, the strip and each latest measure agree with the plain model. A beat
+  looks the same whether it's dragged to, played to or stepped back to, and moving is silent.
+- Practising: the count, its pauses and its presses, the loose page and its waits, and that the saved
+  book is the same afterward. Both are tried by touch in Chromium, at two phones' sizes.
 - The chalk tells the truth: on generated games, each measure goes where it was marked, and each tub
   gets to where it was heading.
 - Every day can be won. The attendant, who plays the first screen's demo, earns all three ducks with
@@ -185,12 +200,13 @@ It's all in site/src, with each file's tests and styles beside it.
 | Part | Files |
 |-|-|
 | The rules | water, pipe, tub, routine, shift, guests, opinion, guest_book, rescue, button |
-| The days | week, forecast, attendant, game, remarks, tune |
+| The days | week, forecast, attendant, game, replay, hindsight, remarks, tune |
 | The page's state | play, commands, overlays, records, settings, speaker |
 | The picture | scene, layout, room, plumbing, chalk, station, portraits, card |
-| Around it | app, calendar, controls, toolbar, book_view, ducks, help |
+| Around it | app, calendar, controls, toolbar, replay_view, book_view, ducks, help |
 
-It uses Stet's look, icons, dialogs, tooltips, shortcuts and pagination. It leaves two parts that
+It uses Stet's look, icons, dialogs, tooltips, shortcuts and pagination. It leaves three parts that
 might have fit. The days aren't widgets/tabs, whose arrow keys select as they move, since choosing a
 day abandons the one in play and moves the focus to the big button. A page of the guest book isn't an
-extra/data_table, since it's a few handwritten remarks with no columns to sort or filter.
+extra/data_table, since it's a few handwritten remarks with no columns to sort or filter. The
+replay's slider is the browser's own, since widgets/range_slider has two thumbs.
