@@ -18,6 +18,8 @@ It's written in Stet, whose pages are experimental. It has been tried only in Ch
   get there.
 - **Read the chalk.** The faces beside the pipe show who will get each measure, and the slate shows
   where each tub is heading. Keep its needles in the green.
+- **Pull the fern's chain, once a day,** with F or its small button, to hurry a wrong stretch past a
+  tap.
 - **Please everyone.** A day earns a duck if every guest is happy for 60% of it, two for 80% and
   three for 95%. Three with the chalk wiped off earn a gold seal.
 
@@ -67,13 +69,30 @@ the replay, you can take over and practise the rest.
   guest who complains of both heat and cold has a face of their own.
 - At 360 by 640, no text on a card is under 10 pixels in play.
 
-### Watching
+### The chain
 
 "Beat N" is the moment when N beats have been played.
 
-- A page keeps what was poured in each beat. It can be watched just if those pours lead to all its
-  figures. An older page can't, and nor can one whose pours are damaged, but that alone never loses
-  a page or makes the book wet.
+- A pull at beat N opens the drain for beats N + 1 to N + 12. In each, it draws just the measure at
+  the far end, whether or not a tap is open. The extra water is hot or cold like any other.
+- There's one pull a day, which costs no ducks and no seal. Starting a day afresh gives it back.
+- It works only while the clock is running and the player has the big button: not in the demo, before
+  the first press, in a pause, a replay or a count, or from 0:00. At those times its button is
+  disabled, and F does nothing and isn't remembered.
+- A pause stops a pull along with the day, and 0:00 ends it.
+- The small button pulls as a finger or the mouse comes down on it. That neither presses the big
+  button nor lets go of it.
+- The chalk never counts on a pull that hasn't been made, and is redrawn as soon as one is.
+- The chain is down from the pull until its last measure has run, or 0:00, and then looks used.
+- A replay shows a pull at beat N from beat N + 1. So practice that takes over at N or earlier has a
+  pull of its own, which R gives back, and the original's doesn't happen. From any later beat, the
+  chain is used, and what's left of the original's pull still drains.
+
+### Watching
+
+- A page keeps what was poured in each beat, and when the chain was pulled. It can be watched just if
+  those pours lead to all its figures. A page from before replays can't, and nor can one whose pours
+  are damaged, but that alone never loses a page or makes the book wet.
 - Watching shuts the book, abandons any day in play, and shows the day paused at beat 0. At every
   beat, however it was reached, it's exactly the day that was played. The chalk is as the player has
   it now.
