@@ -138,6 +138,7 @@ These hold for any routines and any presses.
   keeps it through a pause, is only tested.
 - **Each step of a game plays exactly one beat** by those rules, until closing time. After that, it
   changes nothing.
+- **Working out a beat's water and tubs always ends, and never panics.**
 - **Mixing is a true average,** rounded down to a thousandth of a degree. Hot water never chills a
   tub, and cold water never warms one. A tub drifts a six-hundredth of the way to 22° in each beat,
   and never past it.
@@ -173,7 +174,7 @@ These hold for any routines and any presses.
 - They take the guests' tastes, the days' bookings, the temperatures of the two waters and the size
   of a tub as they're written.
 - They say nothing of a call that panics or never ends, and take it that memory doesn't run out. They
-  assume that just one helper returns, which is the one that plays a beat.
+  don't assume that any helper returns.
 - Some indexes and sums are checked at run time, and would panic if they were wrong. So is the rule
   that a day's bookings are in their order along the pipe. `stet check -v` lists them all.
 - Nothing tries to tell whether believable figures were edited. A book that's edited by hand can

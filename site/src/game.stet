@@ -20,19 +20,32 @@ pub type Game {
   // The pipe as it was before the water last moved, and the beat in which it did.
   earlier: Pipe,
   moved_in: Beat,
+  // The shift at opening, and after each beat since.
+  past: ProofOnly<List<Shift>>,
 }
   // Nobody bathes after closing time.
   claim @shift.beat <= @day.beats()
-  // The feeds alone settle the pipe and every tub.
+  // Each beat follows from the last and its feed. Saying that the call returns has that proved,
+  // where it would otherwise be assumed.
   claim @feeds.size == @shift.beat
-  claim identical(@shift, shift_after(@day, @feeds))
+  claim @past.size == @feeds.size + 1
+  claim identical(@past[0], @day.shift()) and identical(@past[@feeds.size], @shift)
+  claim every beat, feed in @feeds {
+    stepped(@past[beat], feed) returns _ and identical(@past[beat + 1], stepped(@past[beat], feed))
+  }
 
-pub spec fn shift_after(day: Day, feeds: [Heat]) -> Shift {
-  last = feeds.last() else return day.shift()
-  stepped(shift_after(day, feeds[..feeds.size - 1]), last)
+// The feeds alone settle the pipe and every tub.
+pub proof fn go_alike(one: Game, other: Game, beats: Beat) {
+  require one.day == other.day and one.feeds == other.feeds and beats <= one.feeds.size
+  claim identical(one.past[beats], other.past[beats])
+
+  if beats > 0 { go_alike(one, other, beats - 1) }
 }
 
 fn stepped(take now: Shift, feed: Heat) -> Shift {
+  claim never panics
+  claim terminates
+
   now.step(feed)
   now
 }
@@ -45,7 +58,15 @@ pub fn Move.place(self, glide: F64) -> F64 { F64(@from) + F64(@to - @from) * gli
 pub fn Game.new(day: Day) -> Game {
   claim result.day == day and result.shift == day.shift() and not result.is_rerun
 
-  Game { day, route: Route(day), shift: day.shift(), feeds: [], earlier: Pipe(), moved_in: 0 }
+  Game {
+    day,
+    route: Route(day),
+    shift: day.shift(),
+    feeds: [],
+    earlier: Pipe(),
+    moved_in: 0,
+    past: proof_only([day.shift()]),
+  }
 }
 
 // The day as it stands after a beat of each of these kinds of water.
@@ -117,6 +138,7 @@ fn Game.pour(edit self, feed: Heat) {
 
   @shift.step(feed)
   @feeds.push(feed)
+  @past = proof_only(@past + [@shift])
 }
 
 // Who will get a measure, if anyone will.

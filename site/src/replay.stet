@@ -34,19 +34,22 @@ spec fn is_page_of(sheet: Sheet, played: Game) -> Bool {
 pub fn Replay.of(sheet: Sheet) -> Replay? {
   claim if result is some(found) { is_page_of(sheet, found.whole) }
 
-  // No page that the game wrote is refused, or taken for another day's.
-  claim every played: Game {
-    if played.is_over() and is_page_of(sheet, played) {
-      result is some(found) and found.whole.day == played.day and found.whole.feeds == played.feeds
-    }
-  }
-
   pours = try sheet.pours
   if pours.size != sheet.day.beats() { return none }
   feeds = pours.bytes.map(letter => if letter == 'h' { Heat.hot } else { Heat.cold })
   whole = Game.rerun(sheet.day, feeds)
 
   if page_for(whole, sheet.is_by_eye) == sheet { Replay { whole } } else { none }
+}
+
+// No page that the game wrote is refused, or taken for another day's.
+pub proof fn is_never_refused(sheet: Sheet, played: Game) {
+  require played.is_over() and is_page_of(sheet, played)
+  claim Replay.of(sheet) is some(found)
+    and found.whole.day == played.day
+    and found.whole.feeds == played.feeds
+
+  game.go_alike(Game.rerun(played.day, played.feeds), played, played.shift.beat)
 }
 
 pub fn Replay.last_beat(self) -> Beat { @whole.shift.beat }
@@ -66,4 +69,7 @@ pub proof fn shows_what_was_played(moment: Game, finished: Game, is_by_eye: Bool
   require moment.feeds == finished.feeds[..moment.shift.beat]
   claim Replay.of(page_for(finished, is_by_eye)) is some(found)
     and identical(found.at(moment.shift.beat).shift, moment.shift)
+
+  is_never_refused(page_for(finished, is_by_eye), finished)
+  game.go_alike(Game.rerun(moment.day, moment.feeds), moment, moment.shift.beat)
 }

@@ -32,6 +32,8 @@ pub type Shift {
   }
   // Every bather has lived through every beat.
   claim every bather in @bathers { bather.history.size == @beat }
+  // The water never stands still for long. This also keeps the count of beats from overflowing.
+  claim @beat <= 2 * @pipe.draws.size
 
 // Whether each booking is further along the pipe than those before it.
 pub fn is_in_order(bookings: [Booking]) -> Bool {
