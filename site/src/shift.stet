@@ -8,6 +8,9 @@ import ./water { Heat, Temperature, degree }
 // The pipe's last slot drains into the fern.
 pub const drain: Slot = pipe.length - 1
 
+// A pull of the fern's chain holds the drain open for this many beats.
+pub const pull_beats = 12
+
 pub type TapSlot = Int where 0 <= it < drain
 
 // A guest's place in the row, and when they use the tap there.
@@ -22,6 +25,8 @@ pub type Shift {
   pub readonly pipe: Pipe,
   pub readonly bathers: List<Bather>,
   pub readonly beat: Beat,
+  // How many beats had been played when the chain was pulled, if it has been.
+  pub readonly pulled_at: Beat? = none,
 }
   claim every far in 0..@bathers.size {
     every near in 0..far { @bathers[near].booking.slot < @bathers[far].booking.slot }
@@ -53,7 +58,7 @@ pub fn is_in_order(bookings: [Booking]) -> Bool {
 // Each tub starts just as its guest likes it.
 pub fn Shift.new(bookings: [Booking]) -> Shift {
   require is_in_order(bookings)
-  claim result.beat == 0 and result.pipe.draws.is_empty()
+  claim result.beat == 0 and result.pipe.draws.is_empty() and result.pulled_at is none
   claim result.pipe.measures.all(measure => measure.heat == :cold)
   claim result.bathers.map(bather => bather.booking) == bookings
   claim every bather in result.bathers { bather.feeling() == :pleasant }
@@ -69,23 +74,35 @@ pub fn Shift.open_taps(self) -> Int {
   @bathers.count(bather => bather.booking.routine.is_open(@beat))
 }
 
-// While every tap is shut, the drain keeps the water creeping at half of one tap's speed.
+// Only a day's first pull does anything.
+pub fn Shift.pull(edit self) {
+  claim @pulled_at == (old @pulled_at else @beat)
+  claim identical(@pipe, old @pipe) and identical(@bathers, old @bathers) and @beat == old @beat
+
+  if @pulled_at is none { @pulled_at = @beat }
+}
+
+fn Shift.is_pulled_open(self, beat: Beat) -> Bool {
+  @pulled_at is some(start) and 0 <= beat - start < pull_beats
+}
+
+// While every tap is shut, the drain keeps the water creeping at half of one tap's speed. During a
+// pull, it draws in every beat.
 pub fn Shift.is_draining(self) -> Bool {
   claim never panics
   spec all_shut = every bather in @bathers { not bather.booking.routine.is_open(@beat) }
-  claim result == (all_shut and @beat % 2 == 0)
+  spec is_pulled = @pulled_at is some(start) and start <= @beat < start + 12
+  claim result == (is_pulled or (all_shut and @beat % 2 == 0))
 
-  @open_taps() == 0 and @beat % 2 == 0
+  @is_pulled_open(@beat) or (@open_taps() == 0 and @beat % 2 == 0)
 }
 
-// How many measures enter in a beat, past or to come. The routines alone settle that.
+// How many measures enter in a beat, past or to come. The routines and the chain settle that.
 pub fn Shift.inflow(self, beat: Beat) -> Int {
-  claim if beat == @beat {
-    result == (if @is_draining() { 1 } else { @open_taps() })
-  }
+  claim if beat == @beat { result == @open_taps() + Int(@is_draining()) }
 
   open = @bathers.count(bather => bather.booking.routine.is_open(beat))
-  if open == 0 and beat % 2 == 0 { 1 } else { open }
+  open + Int(@is_pulled_open(beat) or (open == 0 and beat % 2 == 0))
 }
 
 // Plays one beat, in which all the water that enters is of the kind `feed`.
@@ -111,20 +128,18 @@ pub spec fn Shift.follows(self, was: Shift, feed: Heat) -> Bool {
     is_a_beat_later(@bathers[i], was.bathers[i], was.pipe, was.beat)
   }
 
-  // No water leaves but by an open tap, or by the drain while they're all shut.
-  drawn = if was.is_draining() {
-    [beside(was.pipe, drain)]
-  } else {
-    tapped(was.bathers, was.pipe, was.beat)
-  }
+  // No water leaves but by an open tap, or by the drain, which takes just what was at the far end.
+  by_taps = tapped(was.bathers, was.pipe, was.beat)
+  drawn = if was.is_draining() { by_taps + [beside(was.pipe, drain)] } else { by_taps }
 
-  // One measure enters for each open tap, and all that enters is what the player chose.
-  entering = if was.is_draining() { 1 } else { was.open_taps() }
+  // One measure enters for each that's drawn, and all that enters is what the player chose.
+  entering = was.open_taps() + Int(was.is_draining())
   is_chosen = every slot in 0..pipe.length {
     @pipe.measures[slot].serial < was.pipe.entered or @pipe.measures[slot].heat == feed
   }
 
   @beat == was.beat + 1
+    and @pulled_at == was.pulled_at
     and tubs_are_served
     and @pipe.draws == was.pipe.draws + drawn
     and @pipe.entered == was.pipe.entered + entering

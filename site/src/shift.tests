@@ -39,3 +39,17 @@ test "a tub gets the water that's beside its tap, and not the water that's being
   shift.step(:cold)
   expect shift.bathers[0].tub == 13_739
 }
+
+test "a pull drains the far end in each of twelve beats, whatever the taps do, and only once" {
+  var shift = two_bathers(), entering = List<Int>()
+  for beat in 0..20 {
+    if beat is 1 | 6 | 17 { shift.pull() }
+    before = shift.pipe.entered
+    shift.step(:hot)
+    entering.push(shift.pipe.entered - before)
+  }
+
+  expect entering == [1, 1, 1, 1, 2, 2, 2, 2, 3, 3, 3, 3, 2, 1, 1, 1, 1, 0, 1, 0]
+  expect List.filled_by(20, beat => shift.inflow(beat)) == entering
+  expect serials_drawn(shift, drain) == List.filled_by(15, serial => serial)
+}
