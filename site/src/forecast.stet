@@ -1,5 +1,6 @@
 // Looking ahead. The routines never change, so where each measure will end up is settled before the
-// day begins, and only its heat is the player's choice.
+// day begins, and only a pull of the chain can change it. Nothing here counts on a pull to come.
+import ./routine { Beat }
 import ./shift { Shift }
 import ./water { Temperature }
 import ./week { Day }
@@ -7,9 +8,13 @@ import ./week { Day }
 // For each measure of a day, by its serial, the position in the row of the bather who gets it.
 pub type Route { takers: Map<Int, Int> }
 
-pub fn Route.new(day: Day) -> Route {
+pub fn Route.new(day: Day, pulled_at: Beat? = none) -> Route {
   var rehearsal = day.shift(), takers = Map<Int, Int>()
-  while rehearsal.beat < day.beats() { rehearsal.step(:cold) }
+  while rehearsal.beat < day.beats() {
+    if pulled_at == rehearsal.beat { rehearsal.pull() }
+    rehearsal.step(:cold)
+  }
+
   for draw in rehearsal.pipe.draws {
     taker = rehearsal.bathers.find_where(bather => bather.booking.slot == draw.slot) else continue
     takers[draw.measure.serial] = taker
@@ -28,7 +33,7 @@ pub fn Route.has_more_for(self, bather: Int, from: Int) -> Bool {
 
 // The bathers who get the measures that enter next.
 pub fn Route.next_takers(self, now: Shift) -> List<Int> {
-  entering = List.filled_by(max(now.open_taps(), 1), i => now.pipe.entered + i)
+  entering = List.filled_by(max(now.inflow(now.beat), 1), i => now.pipe.entered + i)
   entering.filter_map(serial => @taker(serial))
 }
 

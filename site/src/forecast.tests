@@ -28,10 +28,15 @@ test "whatever is poured, each measure goes where the route says" (day: Day, cho
 test "whatever is poured next, each tub gets to where it was heading" (
   day: Day,
   asked_at: u8,
+  beats_since_pull: u8?,
   choices: List<Heat>,
 ) {
   var now = day.shift()
-  while now.beat < min(Int(asked_at), day.beats()) { now.step(feed_at(now.beat, choices)) }
+  for beats_left in reverse 0..=min(Int(asked_at), day.beats()) {
+    if beats_since_pull is some(since) and since == beats_left { now.pull() }
+    if beats_left > 0 { now.step(feed_at(now.beat, choices)) }
+  }
+
   heading = outlook(now, day.beats())
   first_new = now.pipe.entered
 

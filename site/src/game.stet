@@ -125,6 +125,15 @@ pub fn Game.step(edit self, edit button: Button) {
   @pour(if @is_flowing() { button.take_feed() } else { :cold })
 }
 
+// Pulls the fern's chain, unless it has been pulled already or the day is over.
+pub fn Game.pull(edit self) {
+  if not @has_pull_left() { return }
+  @shift.pull()
+  @route = Route(@day, pulled_at: @shift.pulled_at)
+}
+
+pub fn Game.has_pull_left(self) -> Bool { @shift.pulled_at is none and not @is_over() }
+
 // Whether any water enters in the next beat.
 fn Game.is_flowing(self) -> Bool { @shift.open_taps() > 0 or @shift.is_draining() }
 
@@ -153,9 +162,9 @@ pub fn Game.next_inflow(self) -> Int { @shift.inflow(@shift.beat + Int(not @is_f
 pub fn Game.leaving(self) -> List<Draw> { @shift.pipe.draws[@earlier.draws.size..] }
 
 // How far through that move the picture should be, from 0 to 1, at a `time` that's counted in
-// beats. The drain takes two beats over each measure.
+// beats. A move that's followed by a dry beat takes that one too.
 pub fn Game.glide(self, time: F64) -> F64 {
-  beats = if @leaving().any(draw => draw.slot == shift.drain) { 2.0 } else { 1.0 }
+  beats = if @shift.inflow(@moved_in + 1) == 0 { 2.0 } else { 1.0 }
   ((time - F64(@moved_in)) / beats).clamp(0.0, 1.0)
 }
 

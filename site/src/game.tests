@@ -1,5 +1,5 @@
 import ./guest_book { Ledger, Sheet }
-import ./plain_day { PlainDay, Touch }
+import ./plain_day { PlainDay, Touch, Tugs }
 
 fn played(day: Day, beats: Int) -> Game {
   var game = Game(day), button = Button()
@@ -31,8 +31,57 @@ test "when a tap draws, the water behind it moves in one beat, and the water bey
 }
 
 test "nothing happens after closing time" {
-  game = played(:monday, 500)
+  var game = played(:monday, 500)
   expect game.is_over() and game.shift.beat == 180 and game.seconds_left() == 0
+  game.pull()
+  expect game.shift.pulled_at is none
+}
+
+test "during a pull, the water finishes each move within its beat" {
+  beat = each(20, 21, 33)
+  var game = played(:monday, beat), button = Button()
+  game.pull()
+  game.step(edit button)
+  expect game.glide(F64(beat) + 0.5) == 0.5
+}
+
+test "on Thursday, a pull at beat 52 lets in three measures a beat, and then two" {
+  var game = Game(:thursday), button = Button(), entering = List<Int>()
+  button.press(:pointer(1))
+  for beat in 0..240 {
+    if beat == 52 { game.pull() }
+    if beat == 64 { button.release(:pointer(1)) }
+    before = game.shift.pipe.entered
+    game.step(edit button)
+    entering.push(game.shift.pipe.entered - before)
+  }
+
+  expect entering[52..64] == [3, 3, 3, 3, 3, 3, 3, 3, 2, 2, 2, 2]
+  expect Sheet.of(:thursday, game.shift, false).ledger
+    == Ledger { hot: 62, cold: 168, to_tubs: 176, to_fern: 54 }
+}
+
+test "from the moment of a pull, the chalk shows who will get each measure" (day: Day, stop: u16) {
+  var game = played(day, stop % day.beats()), button = Button()
+  game.pull()
+  marked = copy game
+  while not game.is_over() {
+    before = copy game
+    game.step(edit button)
+    first = before.shift.pipe.entered
+    entering = List.filled_by(game.shift.pipe.entered - first, i => first + i)
+    if entering.is_empty() { continue }
+    expect before.next_inflow() == entering.size
+    expect before.route.next_takers(before.shift)
+      == entering.filter_map(it => marked.route.taker(it))
+  }
+
+  for draw in game.shift.pipe.draws {
+    taker = day.bookings().first_where(booking => booking.slot == draw.slot)
+    expect marked.guest_for(draw.measure.serial) == taker?.guest
+  }
+
+  for measure in game.shift.pipe.measures { expect marked.guest_for(measure.serial) is none }
 }
 
 type Beats = Int where 1 <= it <= 12
@@ -41,6 +90,7 @@ type Beats = Int where 1 <= it <= 12
 test "any day, however it's played, goes as the plain rules say" (
   day: Day,
   habits: List<(Touch, Beats)>,
+  tugs: Tugs,
 ) {
   touches = habits.flat_map(((touch, beats)) => List.filled(beats, touch)) + [Touch.let_go]
   var game = Game(day), button = Button(), plain = PlainDay(day)
@@ -48,6 +98,11 @@ test "any day, however it's played, goes as the plain rules say" (
     touch = touches[beat % touches.size]
     if touch == :tap or (touch == :hold and not plain.is_held) { button.press(:pointer(1)) }
     if touch != :hold { button.release(:pointer(1)) }
+    if tugs.has(beat) {
+      game.pull()
+      plain.pull()
+    }
+
     game.step(edit button)
     plain.play(touch)
     expect game.shift.pipe.measures.map(measure => measure.heat) == plain.pipe

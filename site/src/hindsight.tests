@@ -1,5 +1,5 @@
 import ./button { Button }
-import ./plain_day { PlainDay, Touch }
+import ./plain_day { PlainDay, Touch, Tugs }
 import ./week { Day }
 
 type Beats = Int where 1 <= it <= 12
@@ -9,6 +9,7 @@ fn is_within(found: [Stretch], beat: Int) -> Bool { found.any(it => it.start <= 
 test "on any day, each latest measure and each stretch is as the plain rules say" (
   day: Day,
   habits: List<(Touch, Beats)>,
+  tugs: Tugs,
 ) {
   touches = habits.flat_map(((touch, beats)) => List.filled(beats, touch)) + [Touch.let_go]
   var game = Game(day), button = Button(), plain = PlainDay(day), entering = List<Heat?>()
@@ -16,6 +17,11 @@ test "on any day, each latest measure and each stretch is as the plain rules say
     touch = touches[beat % touches.size]
     if touch == :tap or (touch == :hold and not plain.is_held) { button.press(:pointer(1)) }
     if touch != :hold { button.release(:pointer(1)) }
+    if tugs.has(beat) {
+      game.pull()
+      plain.pull()
+    }
+
     game.step(edit button)
     plain.play(touch)
     entering.push(if plain.poured_at[0] == beat { plain.pipe[0] } else { none })

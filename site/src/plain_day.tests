@@ -8,6 +8,10 @@ import ./week { Day }
 // What the player does in a beat. A tap is over before the beat is played.
 pub type Touch = hold | let_go | tap
 
+// The beats at which the player tries the chain. The longest day has 320.
+pub type Tug = Int where 0 <= it < 320
+pub type Tugs = List<Tug>
+
 pub data PlainTub {
   booking: Booking,
   thousandths: Int,
@@ -27,6 +31,8 @@ pub data PlainDay {
   beat: Int = 0,
   is_held: Bool = false,
   owes_hot: Bool = false,
+  has_pulled: Bool = false,
+  drains_owed: Int = 0,
   hot: Int = 0,
   cold: Int = 0,
   to_tubs: Int = 0,
@@ -41,6 +47,11 @@ pub fn PlainDay.new(day: Day) -> PlainDay {
   })
 
   PlainDay { tubs, pipe: List.filled(40, Heat.cold), poured_at: List<Int?>.filled(40, none) }
+}
+
+pub fn PlainDay.pull(edit self) {
+  if not @has_pulled { @drains_owed = 12 }
+  @has_pulled = true
 }
 
 pub fn PlainDay.play(edit self, touch: Touch) {
@@ -58,11 +69,12 @@ pub fn PlainDay.play(edit self, touch: Touch) {
   }
 
   @to_tubs += gaps.size
-  if gaps.is_empty() and @beat % 2 == 0 {
+  if @drains_owed > 0 or (gaps.is_empty() and @beat % 2 == 0) {
     gaps.push(39)
     @to_fern += 1
   }
 
+  if @drains_owed > 0 { @drains_owed -= 1 }
   feed: Heat = if @is_held or @owes_hot { :hot } else { :cold }
   var moved = List.filled(gaps.size, feed), dates = List.filled(gaps.size, some(@beat))
   for slot, heat in @pipe {
