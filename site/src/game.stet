@@ -69,8 +69,9 @@ pub fn Game.new(day: Day) -> Game {
   }
 }
 
-// The day as it stands after a beat of each of these kinds of water.
-pub fn Game.rerun(day: Day, feeds: [Heat]) -> Game {
+// The day as it stands after a beat of each of these kinds of water. The pull is made only if it
+// drains in one of those beats.
+pub fn Game.rerun(day: Day, feeds: [Heat], pulled_at: Beat? = none) -> Game {
   require feeds.size <= day.beats()
   claim result.day == day and result.feeds == feeds and result.is_rerun
 
@@ -78,6 +79,7 @@ pub fn Game.rerun(day: Day, feeds: [Heat]) -> Game {
   for beat, feed in feeds {
     invariant game.day == day and game.feeds == feeds[..beat] and game.is_rerun
 
+    if pulled_at == beat { game.pull() }
     game.pour(feed)
   }
 

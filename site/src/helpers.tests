@@ -55,11 +55,12 @@ pub fn play_like_the_attendant(tab: BrowserTab, day: Day) {
 }
 
 // The page of a day on which the button is held for this many beats, and never after.
-pub fn held_for(day: Day, beats: Int) -> Sheet {
+pub fn held_for(day: Day, beats: Int, pulled_at: Int? = none) -> Sheet {
   var game = Game(day), button = Button()
   button.press(:pointer(1))
   while not game.is_over() {
     if game.shift.beat == beats { button.release(:pointer(1)) }
+    if pulled_at == game.shift.beat { game.pull() }
     game.step(edit button)
   }
 

@@ -1,5 +1,5 @@
 // Playing a day over again from its page. The routines never change, so all that a page has to keep
-// is the kind of water that was fed in each beat.
+// is the kind of water that was fed in each beat, and when the chain was pulled.
 import ./game { Game }
 import ./guest_book { Sheet }
 import ./routine { Beat }
@@ -8,17 +8,24 @@ import ./water { Heat }
 pub type Replay { pub readonly whole: Game }
   claim @whole.is_over()
 
-// The page for a finished day, with a letter for each beat's water.
+// The page for a finished day, with a letter for each beat's water. A pull's first beat has a
+// capital.
 pub fn page_for(finished: Game, is_by_eye: Bool) -> Sheet {
   claim is_page_of(result, finished) and result.is_by_eye == is_by_eye
 
   var pours = ""
-  for feed in finished.feeds { pours.push(letter_for(feed)) }
+  for beat, feed in finished.feeds {
+    pours.push(letter_for(feed, finished.shift.pulled_at == beat))
+  }
+
   Sheet { ..Sheet.of(finished.day, finished.shift, is_by_eye), pours }
 }
 
-fn letter_for(feed: Heat) -> u8 {
-  if feed == :hot { 'h' } else { 'c' }
+table letter_for(feed: Heat, begins_pull: Bool) -> u8 {
+  :hot  | false => 'h'
+  :cold | false => 'c'
+  :hot  | true  => 'H'
+  :cold | true  => 'C'
 }
 
 // Whether the page has just this day's figures and its pours.
@@ -27,7 +34,10 @@ spec fn is_page_of(sheet: Sheet, played: Game) -> Bool {
     and Sheet.of(played.day, played.shift, sheet.is_by_eye) returns _
     and Sheet.of(played.day, played.shift, sheet.is_by_eye) == Sheet { ..sheet, pours: none }
     and sheet.pours is some(letters)
-    and letters.bytes == played.feeds.map(letter_for)
+    and letters.size == played.feeds.size
+    and every beat, feed in played.feeds {
+      letters[beat] == letter_for(feed, played.shift.pulled_at == beat)
+    }
 }
 
 // It's none unless the page's pours, played again, write that very page.
@@ -36,8 +46,9 @@ pub fn Replay.of(sheet: Sheet) -> Replay? {
 
   pours = try sheet.pours
   if pours.size != sheet.day.beats() { return none }
-  feeds = pours.bytes.map(letter => if letter == 'h' { Heat.hot } else { Heat.cold })
-  whole = Game.rerun(sheet.day, feeds)
+  feeds = pours.bytes.map(letter => if letter is 'h' | 'H' { Heat.hot } else { Heat.cold })
+  pulled_at = pours.bytes.find_where(letter => letter is 'H' | 'C')
+  whole = Game.rerun(sheet.day, feeds, pulled_at: pulled_at)
 
   if page_for(whole, sheet.is_by_eye) == sheet { Replay { whole } } else { none }
 }
@@ -54,12 +65,13 @@ pub proof fn is_never_refused(sheet: Sheet, played: Game) {
 
 pub fn Replay.last_beat(self) -> Beat { @whole.shift.beat }
 
-// The day as it was when this many beats had been played.
+// The day as it was when this many beats had been played. A pull at this very beat is still to
+// come, so whoever takes over here has the chain.
 pub fn Replay.at(self, beat: Beat) -> Game {
   require beat <= @last_beat()
   claim result.day == @whole.day and result.feeds == @whole.feeds[..beat] and result.is_rerun
 
-  Game.rerun(@whole.day, @whole.feeds[..beat])
+  Game.rerun(@whole.day, @whole.feeds[..beat], pulled_at: @whole.shift.pulled_at)
 }
 
 // Every finished day can be watched from its page, and at any earlier moment of that day, the

@@ -2,7 +2,7 @@ import json
 import ./button { Button }
 import ./guest_book { Book, Ledger }
 import ./helpers { held_for, sample_page }
-import ./plain_day { Touch }
+import ./plain_day { Touch, Tugs }
 import ./rescue
 import ./week { Day }
 
@@ -16,17 +16,32 @@ test "the sample day's page has its figures, and its pours" {
   expect pours.starts_with("hchchchchchchhhh") and pours.ends_with("hh" + "c".repeat(120))
 }
 
+test "a pull is saved as a capital, in the first beat that it drains" {
+  pours = held_for(:monday, 4, pulled_at: 3).pours else ""
+  expect pours == "hchH" + "c".repeat(176)
+  expect held_for(:monday, 1, pulled_at: 179).pours == "h" + "c".repeat(178) + "C"
+}
+
+test "a page can't be watched if its pull is lost, moved or made twice" {
+  sheet = held_for(:tuesday, 20, pulled_at: 36)
+  pours = sheet.pours else ""
+  expect Replay.of(sheet) is not none
+  damaged = pours.replace("Cc", each("cc", "cC", "CC"))
+  expect Replay.of(Sheet { ..sheet, pours: damaged }) is none
+}
+
 type Beats = Int where 1 <= it <= 12
 type Habits = List<(Touch, Beats)>
 
 // Each moment of a day on which the player does each thing for some beats, and then starts over.
-fn moments(day: Day, habits: Habits) -> List<Game> {
+fn moments(day: Day, habits: Habits, tugs: Tugs) -> List<Game> {
   touches = habits.flat_map(((touch, beats)) => List.filled(beats, touch)) + [Touch.let_go]
   var game = Game(day), button = Button(), seen: List<Game> = [Game(day)]
   for beat in 0..day.seconds * 4 {
     touch = touches[beat % touches.size]
     if touch == :tap or (touch == :hold and not button.is_down()) { button.press(:pointer(1)) }
     if touch != :hold { button.release(:pointer(1)) }
+    if tugs.has(beat) { game.pull() }
     game.step(edit button)
     seen.push(game)
   }
@@ -37,16 +52,18 @@ fn moments(day: Day, habits: Habits) -> List<Game> {
 test "any day that's saved and read back replays as it was played" (
   day: Day,
   habits: Habits,
+  tugs: Tugs,
   stop: u16,
 ) {
-  played = moments(day, habits)
+  played = moments(day, habits, tugs)
   last = played.size - 1
   book = rescue.read(json.encode(Book { sheets: [page_for(played[last], false)] }))
   replay = Replay.of(book.sheets[0]) else panic("it can't be watched")
   expect replay.last_beat() == last
-  for beat in [0, stop % last, last] {
+  pull = played[last].shift.pulled_at else 0
+  for beat in [0, stop % last, pull, pull + 1, last] {
     (seen, was) = (replay.at(beat), played[beat])
-    expect seen.shift == was.shift and seen.leaving() == was.leaving()
+    expect seen.shift == was.shift and seen.leaving() == was.leaving() and seen.route == was.route
     expect seen.glide(F64(beat) - 0.5) == was.glide(F64(beat) - 0.5)
   }
 }

@@ -295,3 +295,16 @@ test "nothing that's pressed at random from a replay breaks the page" {
   if each(false, true) { tab.click("Take over from here") }
   tab.run_random_steps(40)
 }
+
+test "a replay has the day's pull, and until then looks like a day without one" {
+  tab = open_replay([held_for(:tuesday, 20)])
+  go_to(tab, 36)
+  unpulled = picture(tab)
+  tab.close()
+
+  pulled = open_replay([held_for(:tuesday, 20, pulled_at: 36)])
+  go_to(pulled, 200)
+  expect pulled.texts(css(".comfort")) == ["20%", "100%"]
+  go_to(pulled, 36)
+  expect picture(pulled) == unpulled
+}
