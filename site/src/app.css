@@ -41,7 +41,7 @@ h1 { margin: 0; color: var(--paper); font-size: clamp(1.2rem, 3vw, 2.1rem) }
 }
 
 /* Here the tools are taller than a replay's picture. */
-@media (orientation: portrait) and (max-height: 37rem) {
+@media (orientation: portrait) and (max-height: 39.5rem) {
   .is-watching { grid-template-areas: "header header header" "sources stage side" "timeline timeline side" "button button button" }
 }
 

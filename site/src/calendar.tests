@@ -73,11 +73,13 @@ test "a day shows its ducks, and the next visit starts on the day after" {
   expect tab.is_visible("Take over on Tuesday")
 }
 
-test "three ducks without the chalk earn a gold seal" {
+test "three ducks without the chalk earn a gold seal, with a pull of the chain or without" {
   set_time_limit(2m)
   tab = open_game()
   tab.press("c")
-  play_like_the_attendant(tab, :monday)
+  has_pull = each(false, true)
+  play_like_the_attendant(tab, :monday, pulled_at: if has_pull { 20 } else { none })
+  expect tab.has_text(css(".ledger"), "{if has_pull { 56 } else { 50 }} to the fern")
   tab.click("Close")
   expect tab.is_visible("Monday, 3 of 3 ducks, gold seal")
   expect tab.count(css("nav .is-mastered")) == 1

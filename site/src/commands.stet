@@ -5,9 +5,10 @@ import ./play
 import ./settings
 import ./speaker
 
-pub type Order = pause | restart | chalk | sound | guest_book | help | back | forward
+pub type Order = pull | pause | restart | chalk | sound | guest_book | help | back | forward
 
 pub const commands: List<Command<Order>> = [
+  Command { id: Order.pull, label: "Pull the fern's chain", keys: "f" },
   Command { id: Order.pause, label: "Pause, or carry on", keys: "p" },
   Command { id: Order.restart, label: "Start the day again", keys: "r" },
   Command { id: Order.chalk, label: "Show or wipe the chalk marks", keys: "c" },
@@ -52,6 +53,7 @@ pub fn hold(event: KeyEvent) {
 
 fn run(order: Order) {
   match order {
+    :pull => play.pull()
     :pause => play.toggle_pause()
     :restart => play.restart()
     :chalk => settings.toggle_chalk()

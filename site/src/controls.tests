@@ -120,6 +120,43 @@ test "on a phone, a Sunday can be watched, traced and taken over by touch alone"
   }
 }
 
+test "on a phone, one thumb can hold the big button all day while the other pulls the chain" {
+  set_time_limit(5m)
+  tab = open_blank_tab()
+  tab.add_touch_screen()
+  tab.visit("/")
+  tab.set_frame_rate(4)
+  tab.resize(360, 640)
+  tab.tap("Sunday, 0 of 3 ducks")
+  tab.finger_down("Hot water", 60.0, 25.0)
+  wait(39750ms)
+  tab.finger_down("Pull the chain", 20.0, 20.0, finger: 2)
+  if each(false, true) { tab.finger_move(css(".tools"), 20.0, 240.0, finger: 2) }
+  tab.finger_up(finger: 2)
+  wait(1500ms)
+  expect is_held(tab) and tab.is_disabled("Pull the chain")
+  expect_a_clear_picture(tab, 360, 640)
+  picture = tab.bounding_box(css(".stage svg"))
+  expect (picture.width.round(), picture.height.round()) == (294.0, 478.0)
+  wait(41s)
+  expect tab.texts(css(".ledger"))
+    == ["Measures in: 384 hot and 0 cold. Measures out: 336 to the tubs and 48 to the fern."]
+}
+
+test "on the smallest phones, the chain's button has room, and leaves the big one its words" {
+  set_time_limit(2m)
+  tab = open_tab("/")
+  tab.set_frame_rate(1)
+  tab.click("Saturday, 0 of 3 ducks")
+  for (width, height) in [(320, 480), (320, 545), (480, 320), (568, 320)] {
+    tab.resize(width, height)
+    expect_a_clear_picture(tab, width, height)
+    for words in tab.bounding_boxes(css(".big strong, .big small")) {
+      expect is_inside(words, tab.bounding_box("Hot water"))
+    }
+  }
+}
+
 fn expect_a_clear_picture(tab: BrowserTab, width: Int, height: Int) {
   picture = tab.bounding_box(css(".stage svg"))
   parts = tab.bounding_boxes(css("button, input, .lane, .clock, h1"))
@@ -133,7 +170,10 @@ test "in any window from a phone's up, a replay covers nothing, and practice has
   set_time_limit(3m)
   tab = open_replay([held_for(:sunday, 120)])
   tab.set_frame_rate(1)
-  sizes = [(360, 560), (360, 640), (640, 360), (844, 390), (768, 1024), (1024, 700), (1920, 1080)]
+  sizes = [
+    (360, 560), (360, 600), (360, 640), (640, 360), (844, 390), (768, 1024), (1024, 700),
+    (1920, 1080),
+  ]
   go_to(tab, 160)
   for (width, height) in sizes {
     tab.resize(width, height)

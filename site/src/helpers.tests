@@ -35,12 +35,18 @@ pub fn pages_saved(tab: BrowserTab) -> Int {
 
 // Plays a day that's ready to start, by pressing Space as the attendant would, until the book
 // opens.
-pub fn play_like_the_attendant(tab: BrowserTab, day: Day) {
-  route = Route(day)
+pub fn play_like_the_attendant(tab: BrowserTab, day: Day, pulled_at: Int? = none) {
+  var route = Route(day)
   var now = day.shift(), feed = Heat.hot
   start(tab)
   while now.beat < day.beats() {
     now.step(feed)
+    if pulled_at == now.beat {
+      tab.press("f")
+      now.pull()
+      route = Route(day, pulled_at: now.beat)
+    }
+
     next = attendant.choose(now, route, day.beats(), feed)
     if next != feed {
       if next == :hot { tab.key_down("space") } else { tab.key_up("space") }

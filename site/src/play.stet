@@ -126,6 +126,14 @@ pub fn release(holder: Holder) {
   if holder is :pointer(_) { speaker.wake() }
 }
 
+// The clock has to be running, and the big button the player's.
+pub live can_pull =
+  @phase == :playing and @count == 0 and not @is_watching and @game.has_pull_left()
+
+pub fn pull() {
+  if @can_pull { @game.pull() }
+}
+
 fn pause() {
   if @is_watching { hold_still() } else if @phase == :playing { @phase = :paused }
 }

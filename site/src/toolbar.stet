@@ -42,7 +42,22 @@ pub view Toolbar() {
     <Tool label="How to play" keys="?" on.click={overlays.show(:help)}>
       <Icon name={icons.circle_question_mark}/>
     </Tool>
+    <ChainButton/>
   </div>
+}
+
+view ChainButton() {
+  <Tool
+    class="pull"
+    label="Pull the chain"
+    keys="F"
+    disabled={not play.can_pull}
+    on.click={play.pull()}
+    // A tap makes no click while another finger is holding the big button.
+    on.pointerdown.prevent={if event.button == 0 { play.pull() }}
+  >
+    <Icon name={icons.link}/>
+  </Tool>
 }
 
 pub view Tool(label: Str, keys: Str, children: view(), ...button) {
