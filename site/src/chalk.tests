@@ -122,3 +122,23 @@ test "the yellow frame holds both faces when two measures will enter together, a
   go_to(tab, 48)
   expect framed(tab).size == 1
 }
+
+test "a pull redraws the rail and the slate at once" {
+  tab = open_game()
+  tab.click("Tuesday, 0 of 3 ducks")
+  start(tab)
+  wait(4750ms)
+  tab.key_up("space")
+  wait(4s)
+  (faces, heading) = (tab.count(css(".tag .face")), tab.texts(css(".degrees")))
+  tab.press("f")
+  expect tab.count(css(".tag .face")) < faces and tab.texts(css(".degrees")) != heading
+}
+
+test "during a pull, the yellow frame has room for the extra measure" {
+  tab = open_replay([held_for(:thursday, 64, pulled_at: 52)])
+  for (beat, measures) in [(53, 3), (59, 3), (60, 2), (63, 2), (64, 1)] {
+    go_to(tab, beat)
+    expect (tab.attribute(css(".gate"), "d") else "").contains("h{measures * 24 + 6}V")
+  }
+}

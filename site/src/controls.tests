@@ -135,6 +135,7 @@ test "on a phone, one thumb can hold the big button all day while the other pull
   tab.finger_up(finger: 2)
   wait(1500ms)
   expect is_held(tab) and tab.is_disabled("Pull the chain")
+  expect tab.is_visible(css(".chain.down"))
   expect_a_clear_picture(tab, 360, 640)
   picture = tab.bounding_box(css(".stage svg"))
   expect (picture.width.round(), picture.height.round()) == (294.0, 478.0)

@@ -50,6 +50,8 @@ fn stepped(take now: Shift, feed: Heat) -> Shift {
   now
 }
 
+pub type ChainLook = ready | down | used
+
 // A measure on its way from one slot to another. Slots below 0 are before the pipe's mouth.
 pub data Move { key serial: Int, from: Int, to: Int }
 
@@ -159,6 +161,12 @@ pub fn Game.guest_for(self, serial: Int) -> Guest? {
 
 // How many measures the next water to enter has. After a dry beat, some always does.
 pub fn Game.next_inflow(self) -> Int { @shift.inflow(@shift.beat + Int(not @is_flowing())) }
+
+// The chain stays down while the picture shows the pull's last beat.
+pub fn Game.chain_look(self) -> ChainLook {
+  start = @shift.pulled_at else return :ready
+  if @shown_beat() - start < shift.pull_beats and not @is_over() { :down } else { :used }
+}
 
 // The measures that left the pipe when the water last moved.
 pub fn Game.leaving(self) -> List<Draw> { @shift.pipe.draws[@earlier.draws.size..] }

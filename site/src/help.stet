@@ -5,6 +5,8 @@ import ./commands
 import ./guests { Guest }
 import ./opinion { duck_marks }
 import ./portraits { Cameo }
+import ./routine { beats_per_second }
+import ./shift { pull_beats }
 import ./water { coldest, degree, hottest }
 
 const every_key = commands.commands + commands.replay_commands
@@ -24,6 +26,10 @@ pub view Help(on.close) {
       <li>
         <b>"Read the chalk."</b>
         " The faces over the pipe show who will get each measure, and the yellow frame is what you're pouring now. The slate shows where each tub is heading. Keep its needles in the green."
+      </li>
+      <li>
+        <b>"Pull the fern's chain, once a day."</b>
+        " While the clock runs, press F or the small chain button to hurry a wrong stretch past a tap. For {pull_beats / beats_per_second} seconds the fern drains the far end, even with taps open, and the chalk is redrawn to match. The extra water is hot or cold by the big button. It costs no ducks and no seal."
       </li>
       <li>
         <b>"Please everyone."</b>

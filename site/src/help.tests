@@ -32,7 +32,14 @@ test "on Monday, the slate says what to do" {
 test "help explains watching and practising, and lists their keys" {
   tab = open_game()
   tab.press("?")
-  expect tab.texts(css("dialog ol b"))[4..] == ["Watch a day again.", "Practise from any moment."]
+  expect tab.texts(css("dialog ol b"))[5..] == ["Watch a day again.", "Practise from any moment."]
   expect tab.is_visible("Back a beat, in a replay")
     and tab.is_visible("Forward a beat, in a replay")
+}
+
+test "help explains the chain, and lists its key" {
+  tab = open_game()
+  tab.press("?")
+  expect tab.has_text(css("dialog ol"), "For 3 seconds the fern drains the far end")
+  expect tab.is_visible("Pull the fern's chain")
 }

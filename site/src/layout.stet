@@ -18,6 +18,7 @@ pub data Layout {
   slate: Text,
   boiler: Text,
   fern: Text,
+  chain: Text,
   // These are SVG paths, which end at the valve.
   cold_supply: Text,
   hot_supply: Text,
@@ -33,6 +34,7 @@ pub const wide = Layout {
   slate: "translate(8 94)",
   boiler: "translate(96 492) scale(1.2)",
   fern: "translate(1164 118)",
+  chain: "translate(1172 212)",
   cold_supply: "M0 76H198",
   hot_supply: "M96 340V300H186V112L198 96V76",
 }
@@ -47,6 +49,7 @@ pub const tall = Layout {
   slate: "translate(268 10) scale(1.33)",
   boiler: "translate(130 246) scale(1.1)",
   fern: "translate(528 1158)",
+  chain: "translate(580 1150)",
   cold_supply: "M528 0V150",
   hot_supply: "M130 110V64H232V150H528",
 }

@@ -1,4 +1,5 @@
-// The scenery: the walls, the boiler and the fern.
+// The scenery: the walls, the boiler, the fern and its chain.
+import ./game { ChainLook }
 import ./layout { Layout }
 import ./play
 import ./week
@@ -76,5 +77,26 @@ pub view Fern() {
       />
     }
     <path d="M-18 52h36l-5 24h-26z" fill="#cf6f4b"/>
+  </g>
+}
+
+table links_showing(look: ChainLook) -> Int {
+  :ready => 3
+  :down  => 7
+  :used  => 1
+}
+
+// The chain runs out of a plate on the wall, which is at the origin.
+pub view Chain() {
+  live look = play.game.chain_look()
+
+  <g class="chain {@look.name}" role="img" aria-label="The fern's chain is {@look.name}">
+    <circle class="plate" r="7"/>
+    for link in 0..links_showing(@look) {
+      <ellipse class="link" cy={6 + 9 * link} rx={if link % 2 == 0 { 4 } else { 1 }} ry="6"/>
+    }
+    <g transform="translate(0 {9 * links_showing(@look)})">
+      <path class="handle" d="M-3 0h6l8 16q0 9 -11 9t-11 -9z"/>
+    </g>
   </g>
 }

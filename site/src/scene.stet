@@ -4,7 +4,7 @@ import ./chalk { Rail, Slate }
 import ./layout { Layout }
 import ./play
 import ./plumbing { Plumbing }
-import ./room { Boiler, Fern, Room }
+import ./room { Boiler, Chain, Fern, Room }
 import ./settings
 import ./station { Station, VacantStation }
 import ./week
@@ -18,6 +18,7 @@ pub view Scene(plan: Layout) {
       <path class="supply hot" d={plan.hot_supply}/>
       <g transform={plan.boiler}><Boiler/></g>
       <g transform={plan.fern}><Fern/></g>
+      <g transform={plan.chain}><Chain/></g>
       <g transform="{plan.mouth.translation()} rotate({plan.turn()})">
         if settings.shows_chalk { <Rail turn={plan.turn()}/> }
         <Plumbing plan={plan}/>
