@@ -120,7 +120,7 @@ the replay, you can take over and practise the rest.
 
 ## What's proved
 
-These hold for any routines and any presses.
+These hold for any routines, any presses and any pull.
 
 - **No measure overtakes another.** The further along the pipe it is, the earlier it entered. It
   stays as hot or as cold as it was poured, all the way along.
@@ -129,7 +129,11 @@ These hold for any routines and any presses.
 - **The account on a day's page balances.** The hot and cold measures that went in add up to those
   that went to the tubs and the fern, and each of the four figures counts just what it says.
 - **A tap is open just when its routine says,** and the openings that the countdown and the timetable
-  are drawn from agree with it. The drain runs just on the even beats in which every tap is shut.
+  are drawn from agree with it. The drain runs just on the even beats in which every tap is shut,
+  and in the twelve beats after a pull.
+- **The chain gives at most twelve beats of draining in a day, of one measure each,** which is the one
+  at the far end. A day's first pull before 0:00 takes effect, and any other changes nothing. With no
+  pull, just the usual water enters. That the page refuses a pull at other times is only tested.
 - **A tap draws what's beside it** as the beat begins, whatever the other taps do. Each tub gets what
   its own tap drew, and nothing else. One measure enters for each that's drawn.
 - **The water that enters is hot just when the button is down, or has a press that hasn't poured
@@ -184,7 +188,7 @@ These hold for any routines and any presses.
 ## What's only tested
 
 - The whole game agrees with a plain model of the rules, in plain_day.tests, on every day and under
-  generated presses.
+  generated presses and pulls.
 - The page shows what that model gives. A test plays all seven days, and reads back each bather's
   dial, face, hand, tap and "% happy", and then their signatures and the account.
 - Keys, fingers and the clock: what holds the button, what starts and pauses a day, losing the focus,
@@ -203,8 +207,10 @@ These hold for any routines and any presses.
   looks the same whether it's dragged to, played to or stepped back to, and moving is silent.
 - Practising: the count, its pauses and its presses, the loose page and its waits, and that the saved
   book is the same afterward. Both are tried by touch in Chromium, at two phones' sizes.
+- The chain: its key and its button, pauses, replays and practice, its three looks, and that a day
+  with a pull can earn a seal. Two thumbs at once are tried in Chromium.
 - The chalk tells the truth: on generated games, each measure goes where it was marked, and each tub
-  gets to where it was heading.
+  gets to where it was heading, unless the chain is pulled afterward.
 - Every day can be won. The attendant, who plays the first screen's demo, earns all three ducks with
   less than a press a second. Holding the button all day, or never, earns none.
 - The rest of the picture. Page tests read back the pipe, the timetables and the charts, and try

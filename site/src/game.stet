@@ -25,21 +25,33 @@ pub type Game {
 }
   // Nobody bathes after closing time.
   claim @shift.beat <= @day.beats()
-  // Each beat follows from the last and its feed. Saying that the call returns has that proved,
-  // where it would otherwise be assumed.
+  claim if @shift.pulled_at is some(start) { start <= @shift.beat and start < @day.beats() }
+  // Each beat follows from the last, its feed and the chain. Saying that the call returns has that
+  // proved, where it would otherwise be assumed.
   claim @feeds.size == @shift.beat
   claim @past.size == @feeds.size + 1
-  claim identical(@past[0], @day.shift()) and identical(@past[@feeds.size], @shift)
+  claim identical(@past[0], @day.shift())
+  claim identical(@shift, pulled_if(@past[@feeds.size], @shift.pulled_at == @feeds.size))
   claim every beat, feed in @feeds {
-    stepped(@past[beat], feed) returns _ and identical(@past[beat + 1], stepped(@past[beat], feed))
+    was = pulled_if(@past[beat], @shift.pulled_at == beat)
+    stepped(was, feed) returns _ and identical(@past[beat + 1], stepped(was, feed))
   }
 
-// The feeds alone settle the pipe and every tub.
+// The feeds and the pull alone settle the pipe and every tub.
 pub proof fn go_alike(one: Game, other: Game, beats: Beat) {
   require one.day == other.day and one.feeds == other.feeds and beats <= one.feeds.size
+  require every beat in 0..beats {
+    (one.shift.pulled_at == beat) == (other.shift.pulled_at == beat)
+  }
+
   claim identical(one.past[beats], other.past[beats])
 
   if beats > 0 { go_alike(one, other, beats - 1) }
+}
+
+fn pulled_if(take now: Shift, is_pulled: Bool) -> Shift {
+  if is_pulled { now.pull() }
+  now
 }
 
 fn stepped(take now: Shift, feed: Heat) -> Shift {
@@ -76,16 +88,22 @@ pub fn Game.new(day: Day) -> Game {
 pub fn Game.rerun(day: Day, feeds: [Heat], pulled_at: Beat? = none) -> Game {
   require feeds.size <= day.beats()
   claim result.day == day and result.feeds == feeds and result.is_rerun
+  claim result.shift.pulled_at == pull_before(pulled_at, feeds.size)
 
   var game = Game { ..Game(day), is_rerun: true }
   for beat, feed in feeds {
     invariant game.day == day and game.feeds == feeds[..beat] and game.is_rerun
+    invariant game.shift.pulled_at == pull_before(pulled_at, beat)
 
     if pulled_at == beat { game.pull() }
     game.pour(feed)
   }
 
   game
+}
+
+pub spec fn pull_before(pulled_at: Beat?, beat: Int) -> Beat? {
+  if pulled_at is some(start) and start < beat { pulled_at } else { none }
 }
 
 pub fn Game.is_over(self) -> Bool {
@@ -131,6 +149,13 @@ pub fn Game.step(edit self, edit button: Button) {
 
 // Pulls the fern's chain, unless it has been pulled already or the day is over.
 pub fn Game.pull(edit self) {
+  spec is_allowed = old @shift.pulled_at is none and not old @is_over()
+  claim if is_allowed { @shift.pulled_at == @shift.beat } else { identical(self, old self) }
+
+  // The pull itself moves no water, takes no time, and never turns a real day into practice.
+  claim identical(@shift.pipe, old @shift.pipe) and identical(@shift.bathers, old @shift.bathers)
+  claim @day == old @day and @feeds == old @feeds and @is_rerun == old @is_rerun
+
   if not @has_pull_left() { return }
   @shift.pull()
   @route = Route(@day, pulled_at: @shift.pulled_at)

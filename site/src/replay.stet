@@ -15,6 +15,11 @@ pub fn page_for(finished: Game, is_by_eye: Bool) -> Sheet {
 
   var pours = ""
   for beat, feed in finished.feeds {
+    invariant pours.size == beat
+    invariant every past in 0..beat {
+      pours[past] == letter_for(finished.feeds[past], finished.shift.pulled_at == past)
+    }
+
     pours.push(letter_for(feed, finished.shift.pulled_at == beat))
   }
 
@@ -27,6 +32,12 @@ table letter_for(feed: Heat, begins_pull: Bool) -> u8 {
   :hot  | true  => 'H'
   :cold | true  => 'C'
 }
+
+fn feeds_in(letters: [u8]) -> List<Heat> {
+  letters.map(letter => if letter is 'h' | 'H' { Heat.hot } else { Heat.cold })
+}
+
+fn pull_in(letters: [u8]) -> Beat? { letters.find_where(letter => letter is 'H' | 'C') }
 
 // Whether the page has just this day's figures and its pours.
 spec fn is_page_of(sheet: Sheet, played: Game) -> Bool {
@@ -46,9 +57,7 @@ pub fn Replay.of(sheet: Sheet) -> Replay? {
 
   pours = try sheet.pours
   if pours.size != sheet.day.beats() { return none }
-  feeds = pours.bytes.map(letter => if letter is 'h' | 'H' { Heat.hot } else { Heat.cold })
-  pulled_at = pours.bytes.find_where(letter => letter is 'H' | 'C')
-  whole = Game.rerun(sheet.day, feeds, pulled_at: pulled_at)
+  whole = Game.rerun(sheet.day, feeds_in(pours), pulled_at: pull_in(pours))
 
   if page_for(whole, sheet.is_by_eye) == sheet { Replay { whole } } else { none }
 }
@@ -59,8 +68,19 @@ pub proof fn is_never_refused(sheet: Sheet, played: Game) {
   claim Replay.of(sheet) is some(found)
     and found.whole.day == played.day
     and found.whole.feeds == played.feeds
+    and found.whole.shift.pulled_at == played.shift.pulled_at
 
-  game.go_alike(Game.rerun(played.day, played.feeds), played, played.shift.beat)
+  letters = (sheet.pours else "").bytes
+  prove feeds_in(letters) == played.feeds
+  prove every beat, letter in letters { (letter is 'H' | 'C') == (played.shift.pulled_at == beat) }
+  prove if played.shift.pulled_at is some(start) {
+    start < letters.size and letters[start] is 'H' | 'C'
+  }
+
+  prove pull_in(letters) == played.shift.pulled_at
+  again = Game.rerun(played.day, played.feeds, pulled_at: played.shift.pulled_at)
+  game.go_alike(again, played, played.shift.beat)
+  prove identical(again.shift, played.shift)
 }
 
 pub fn Replay.last_beat(self) -> Beat { @whole.shift.beat }
@@ -70,6 +90,7 @@ pub fn Replay.last_beat(self) -> Beat { @whole.shift.beat }
 pub fn Replay.at(self, beat: Beat) -> Game {
   require beat <= @last_beat()
   claim result.day == @whole.day and result.feeds == @whole.feeds[..beat] and result.is_rerun
+  claim result.shift.pulled_at == game.pull_before(@whole.shift.pulled_at, beat)
 
   Game.rerun(@whole.day, @whole.feeds[..beat], pulled_at: @whole.shift.pulled_at)
 }
@@ -79,9 +100,11 @@ pub fn Replay.at(self, beat: Beat) -> Game {
 pub proof fn shows_what_was_played(moment: Game, finished: Game, is_by_eye: Bool) {
   require finished.is_over() and moment.day == finished.day
   require moment.feeds == finished.feeds[..moment.shift.beat]
+  require moment.shift.pulled_at == game.pull_before(finished.shift.pulled_at, moment.shift.beat)
   claim Replay.of(page_for(finished, is_by_eye)) is some(found)
     and identical(found.at(moment.shift.beat).shift, moment.shift)
 
   is_never_refused(page_for(finished, is_by_eye), finished)
-  game.go_alike(Game.rerun(moment.day, moment.feeds), moment, moment.shift.beat)
+  again = Game.rerun(moment.day, moment.feeds, pulled_at: finished.shift.pulled_at)
+  game.go_alike(again, moment, moment.shift.beat)
 }

@@ -105,6 +105,19 @@ pub fn Shift.inflow(self, beat: Beat) -> Int {
   open + Int(@is_pulled_open(beat) or (open == 0 and beat % 2 == 0))
 }
 
+// A beat whose inflow the chain changes gets just one measure more, and a day's first and last such
+// beats are among twelve in a row.
+pub proof fn chain_gives_little(now: Shift, first: Beat, last: Beat) {
+  require now.inflow(first) != usual_inflow(now, first)
+    and now.inflow(last) != usual_inflow(now, last)
+  claim now.pulled_at is not none
+  claim now.inflow(first) == usual_inflow(now, first) + 1 and last - first < 12
+}
+
+spec fn usual_inflow(now: Shift, beat: Beat) -> Int {
+  max(now.bathers.count(bather => bather.booking.routine.is_open(beat)), 1 - beat % 2)
+}
+
 // Plays one beat, in which all the water that enters is of the kind `feed`.
 pub fn Shift.step(edit self, feed: Heat) {
   claim @follows(old self, feed)
