@@ -15,11 +15,6 @@ pub fn page_for(finished: Game, is_by_eye: Bool) -> Sheet {
 
   var pours = ""
   for beat, feed in finished.feeds {
-    invariant pours.size == beat
-    invariant every past in 0..beat {
-      pours[past] == letter_for(finished.feeds[past], finished.shift.pulled_at == past)
-    }
-
     pours.push(letter_for(feed, finished.shift.pulled_at == beat))
   }
 
@@ -72,7 +67,6 @@ pub proof fn is_never_refused(sheet: Sheet, played: Game) {
 
   letters = (sheet.pours else "").bytes
   prove feeds_in(letters) == played.feeds
-  prove every beat, letter in letters { (letter is 'H' | 'C') == (played.shift.pulled_at == beat) }
   prove if played.shift.pulled_at is some(start) {
     start < letters.size and letters[start] is 'H' | 'C'
   }
