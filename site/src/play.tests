@@ -77,7 +77,7 @@ test "a window that loses the focus pauses the day, even though it's still in vi
   start(tab)
 
   // Moving the focus within the page does no harm.
-  tab.focus("How to play")
+  tab.focus("Pull the chain")
   wait(2s)
   expect is_held(tab) and tab.texts(role(:timer)) == ["0:43"]
 
@@ -89,7 +89,7 @@ test "a window that loses the focus pauses the day, even though it's still in vi
   // It does so every time.
   tab.click("Carry on")
   wait(2s)
-  tab.press_in("How to play", "tab")
+  tab.press_in("Pull the chain", "tab")
   wait(5s)
   expect tab.is_visible("Carry on") and tab.texts(role(:timer)) == ["0:41"]
 }
