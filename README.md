@@ -129,17 +129,18 @@ These hold for any routines, any presses and any pull.
 - **The account on a day's page balances.** The hot and cold measures that went in add up to those
   that went to the tubs and the fern, and each of the four figures counts just what it says.
 - **A tap is open just when its routine says,** and the openings that the countdown and the timetable
-  are drawn from agree with it. The drain runs just on the even beats in which every tap is shut,
-  and in the twelve beats after a pull.
-- **The chain gives at most twelve beats of draining in a day, of one measure each,** which is the one
-  at the far end. A day's first pull before 0:00 takes effect, and any other changes nothing. With no
-  pull, just the usual water enters. That the page refuses a pull at other times is only tested.
+  are drawn from agree with it.
+- **The drain runs just when it should:** on every other beat while every tap is shut, and in the
+  twelve beats after a pull. Each time, it takes only the measure at the far end.
+- **The chain gives at most twelve beats of draining in a day, of one measure each.** A day's first
+  pull before 0:00 takes effect, and any other changes nothing. That the page allows a pull only while
+  the player's own clock is running is only tested.
 - **A tap draws what's beside it** as the beat begins, whatever the other taps do. Each tub gets what
   its own tap drew, and nothing else. One measure enters for each that's drawn.
 - **The water that enters is hot just when the button is down, or has a press that hasn't poured
-  yet.** The button is down from a press until all that hold it have let go. A press is kept until
-  water enters, and is then used up. That the page tells the button of each press and release, and
-  keeps it through a pause, is only tested.
+  yet.** The button stays down until every key and finger on it has let go. A press is kept until
+  water enters, and is then used up. That the page hears each press and release is only tested. What a
+  pause, a count, R or closing time does to a held button isn't proved either.
 - **Each step of a game plays exactly one beat** by those rules, until closing time. After that, it
   changes nothing.
 - **Working out a beat's water and tubs always ends, and never panics.**
@@ -155,16 +156,18 @@ These hold for any routines, any presses and any pull.
   its page, once, and that the demo gets none, is only tested.
 - **Adding a page to the book never takes away an award,** or gives one that the page didn't earn.
   Only a full book loses a page, which is its oldest. A day's ducks are the best of its awards, and
-  its gold seal takes three ducks by eye in one game.
+  its gold seal takes three ducks on one page that's marked "by eye". That a page gets that mark only
+  if the chalk never showed is only tested.
 - **Whatever text was saved, the book that's read from it has only sound pages,** and at most a
   billion torn out. A page that the game writes for one or more bathers is always sound.
-- **A rescue loses only what's damaged.** Of the parts that were found in the text, it keeps every
-  sound page and every award, in order, and marks the book as wet just if something was lost. Finding
-  the parts, and showing the message, are only tested.
+- **Rescuing a damaged book keeps every sound page and every award that it finds,** in order, and
+  marks the book as wet just if something that it found was damaged. Finding them, and showing the
+  message, are only tested. It finds nothing in a book whose text is cut short, so all of that is lost.
 - **A replay is the day that was played.** Every page that the game writes can be replayed, and at
   each beat the replay has just the pipe and the tubs that the player had. Saving the page and reading
   it back, and going to the beat that the player asked for, are only tested.
-- **No replay ends in other figures than its page has.**
+- **A replay ends with the figures on its page.** That's checked each time, by playing the page's
+  pours again, and a page that fails can't be watched.
 - **No game that comes from a replay is written in the book,** however it's played on. That watching
   and practising always use such a game is only tested.
 - **A guest's stretches on the strip are just the beats** in which their reading was over or under
@@ -177,8 +180,9 @@ These hold for any routines, any presses and any pull.
   day listens for the tab being hidden. Both rest on Stet's experimental model of pages.
 - They take the guests' tastes, the days' bookings, the temperatures of the two waters and the size
   of a tub as they're written.
-- They say nothing of a call that panics or never ends, and take it that memory doesn't run out. They
-  don't assume that any helper returns.
+- Apart from working out a beat's water and tubs, they don't rule out a panic or a hang, and say
+  nothing of what happens then. They take it that memory doesn't run out, but don't assume that any
+  helper returns.
 - Some indexes and sums are checked at run time, and would panic if they were wrong. So is the rule
   that a day's bookings are in their order along the pipe. `stet check -v` lists them all.
 - Nothing tries to tell whether believable figures were edited. A book that's edited by hand can
