@@ -1,8 +1,12 @@
 import json
-import test_tabs { BrowserTab, css, open_blank_tab, role, wait }
+import test_tabs { BoundingBox, BrowserTab, css, open_blank_tab, role, wait }
 import ./guest_book { Award, Book }
-import ./helpers { held_for, open_game, pages_saved, play_like_the_attendant, start }
+import ./helpers {
+  Pointer, clock, held_for, is_inside, lift, open_game, open_on, pages_saved,
+  play_like_the_attendant, put_down, start, window,
+}
 import ./opinion { Opinion }
+import ./week { Day }
 
 with test_tabs
 
@@ -286,4 +290,58 @@ test "a chart is labelled with its band's degrees, and the times at both ends" {
     expect (high.y + high.height / 2.0 + low.y + low.height / 2.0 - 2.0 * middle).abs() < 1.0
     expect high.y + high.height <= low.y + 0.1
   }
+}
+
+// Presses a place in the window, and gives the number of the page that the book then shows.
+fn turn(tab: BrowserTab, pointer: Pointer, place: BoundingBox) -> Int {
+  put_down(tab, pointer, place)
+  lift(tab, pointer)
+  expect tab.is_visible(role(:dialog, "Guest book"))
+  tab.texts(css("dialog [aria-current=page]"))[0].to_int() else panic("it's a number")
+}
+
+test "pressing again where an arrow was turns another page, or does nothing" {
+  set_time_limit(10m)
+  (pointer, width, height) =
+    each((Pointer.mouse, 1280, 800), (Pointer.finger, 360, 640), (Pointer.finger, 390, 800))
+  tab = open_on(pointer, width, height)
+  tab.click("Sound")
+  for day in [Day.monday, Day.monday, Day.tuesday] {
+    tab.press("escape")
+    tab.click("{day.title}, 0 of 3 ducks")
+    tab.press("space")
+    wait(1s * (day.seconds + 3))
+  }
+
+  (previous, next) = (tab.bounding_box("Previous page"), tab.bounding_box("Next page"))
+  for (place, pages) in [(previous, [2, 1, 1]), (next, [2, 3, 3])] {
+    for page in pages {
+      expect turn(tab, pointer, place) == page
+      wait(1s)
+    }
+  }
+
+  expect tab.texts(css("dialog h2")) == ["Tuesday"] and clock(tab) == "0:00"
+}
+
+test "a full book can be leafed through from two places, and its longest page can be read" {
+  set_time_limit(10m)
+  (pointer, width, height) =
+    each((Pointer.mouse, 1280, 800), (Pointer.finger, 360, 640), (Pointer.finger, 800, 390))
+  week = Day.all.map(day => held_for(day, 80))
+  var sheets = List.filled_by(50, i => week[(i + 6) % 7])
+  sheets[20].pours = none
+  tab = open_on(pointer, width, height)
+  tab.store(:unsent, "guest-book", json.encode(Book { sheets }))
+  tab.click("Guest book")
+  (previous, next) = (tab.bounding_box("Previous page"), tab.bounding_box("Next page"))
+  expect is_inside(previous, window(width, height)) and is_inside(next, window(width, height))
+  for page in reverse 1..=49 { expect turn(tab, pointer, previous) == page }
+  for page in 2..=50 { expect turn(tab, pointer, next) == page }
+
+  // A hover scrolls to its target, and fails if something else lies there.
+  for line in 1..=5 { tab.hover(css("dialog li:nth-child({line}) .signed")) }
+  tab.hover(css(".ledger"))
+  tab.click("Watch this day")
+  expect tab.texts(css("h1")) == ["Replay Sunday"]
 }

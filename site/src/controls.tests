@@ -1,21 +1,10 @@
 import json
 import test_tabs { BoundingBox, BrowserTab, css, open_blank_tab, open_tab, wait }
 import ./guest_book { Book }
-import ./helpers { clock, go_to, held_for, is_held, is_paused_at, open_replay }
+import ./helpers { clock, go_to, held_for, is_held, is_inside, is_paused_at, open_replay, window }
 import ./week { Day }
 
 with test_tabs
-
-fn is_inside(inner: BoundingBox, outer: BoundingBox) -> Bool {
-  inner.x >= outer.x
-    and inner.x + inner.width <= outer.x + outer.width
-    and inner.y >= outer.y
-    and inner.y + inner.height <= outer.y + outer.height
-}
-
-fn window(width: Int, height: Int) -> BoundingBox {
-  BoundingBox { x: 0.0, y: 0.0, width: F64(width), height: F64(height) }
-}
 
 test "on an upright phone, each day's note hides nothing, and gives its room back in play" {
   set_time_limit(2m)

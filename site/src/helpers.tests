@@ -1,5 +1,5 @@
 import json
-import test_tabs { BrowserTab, css, open_tab, role, wait }
+import test_tabs { BoundingBox, BrowserTab, css, open_blank_tab, open_tab, role, wait }
 import ./attendant
 import ./button { Button }
 import ./forecast { Route }
@@ -92,3 +92,41 @@ pub fn is_paused_at(tab: BrowserTab, beat: Int) -> Bool {
 }
 
 pub fn clock(tab: BrowserTab) -> Text { tab.texts(role(:timer))[0] }
+
+pub fn is_inside(inner: BoundingBox, outer: BoundingBox) -> Bool {
+  inner.x >= outer.x
+    and inner.x + inner.width <= outer.x + outer.width
+    and inner.y >= outer.y
+    and inner.y + inner.height <= outer.y + outer.height
+}
+
+pub fn window(width: Int, height: Int) -> BoundingBox {
+  BoundingBox { x: 0.0, y: 0.0, width: F64(width), height: F64(height) }
+}
+
+pub type Pointer = mouse | finger
+
+// The first screen, on a device that has this pointer. It has as few frames as a day can keep time
+// with.
+pub fn open_on(pointer: Pointer, width: Int, height: Int) -> BrowserTab {
+  tab = open_blank_tab()
+  if pointer == :finger { tab.add_touch_screen() }
+  tab.resize(width, height)
+  tab.visit("/")
+  tab.set_frame_rate(4)
+  tab
+}
+
+// A player aims at the middle of a place in the window, whatever is there by then.
+pub fn put_down(tab: BrowserTab, pointer: Pointer, place: BoundingBox) {
+  target = css(if tab.count(role(:dialog)) > 0 { "dialog" } else { "main" })
+  frame = tab.bounding_box(target)
+  (x, y) = (place.x + place.width / 2.0 - frame.x, place.y + place.height / 2.0 - frame.y)
+  if pointer == :finger { return tab.finger_down(target, x, y) }
+  tab.point_at(target, x, y)
+  tab.pointer_down()
+}
+
+pub fn lift(tab: BrowserTab, pointer: Pointer) {
+  if pointer == :finger { tab.finger_up() } else { tab.pointer_up() }
+}

@@ -1,22 +1,9 @@
 import test_tabs { BrowserTab, css, role, wait }
-import ./helpers { clock, go_to, open_game, open_replay, pages_saved, sample_page }
+import ./helpers {
+  Pointer, clock, go_to, lift, open_game, open_replay, pages_saved, put_down, sample_page,
+}
 
 with test_tabs
-
-type Pointer = mouse | finger
-
-// A player aims at the place where the big button is, whatever it's showing by then.
-fn put_down(tab: BrowserTab, pointer: Pointer) {
-  (frame, big) = (tab.bounding_box(css("main")), tab.bounding_box(css(".big")))
-  (x, y) = (big.x + big.width / 2.0 - frame.x, big.y + big.height / 2.0 - frame.y)
-  if pointer == :finger { return tab.finger_down(css("main"), x, y) }
-  tab.point_at(css("main"), x, y)
-  tab.pointer_down()
-}
-
-fn lift(tab: BrowserTab, pointer: Pointer) {
-  if pointer == :finger { tab.finger_up() } else { tab.pointer_up() }
-}
 
 // The name of the dialog that's open, if one is.
 fn open_dialog(tab: BrowserTab) -> Text? {
@@ -39,7 +26,7 @@ test "the book waits for a player who's still clicking or tapping" {
   tab = open_game()
   play_to_the_last_second(tab)
   for click in 0..24 {
-    put_down(tab, pointer)
+    put_down(tab, pointer, tab.bounding_box(css(".big")))
     lift(tab, pointer)
     wait(250ms)
     expect open_dialog(tab) is none
@@ -62,7 +49,7 @@ test "a button that's held doesn't delay the book, and letting go doesn't shut i
 
   // It goes down either during the day, or just after it.
   if each(false, true) { wait(1500ms) } else { wait(750ms) }
-  put_down(tab, pointer)
+  put_down(tab, pointer, tab.bounding_box(css(".big")))
   wait(1750ms)
   expect open_dialog(tab) == "Guest book"
   lift(tab, pointer)
@@ -176,7 +163,7 @@ test "a click that comes as the button turns to Closing time delays the book lik
   tab = open_game()
   finish_monday(tab, linger: 125ms)
   for pause in [250ms, 1150ms] {
-    put_down(tab, pointer)
+    put_down(tab, pointer, tab.bounding_box(css(".big")))
     lift(tab, pointer)
     wait(pause)
     expect open_dialog(tab) is none
