@@ -2,7 +2,7 @@ import json
 import test_tabs { BoundingBox, BrowserTab, css, open_blank_tab, role, wait }
 import ./guest_book { Award, Book }
 import ./helpers {
-  Pointer, clock, held_for, is_inside, lift, open_game, open_on, pages_saved,
+  Pointer, clock, go_to, held_for, is_inside, lift, open_game, open_on, pages_saved,
   play_like_the_attendant, put_down, start, window,
 }
 import ./opinion { Opinion }
@@ -344,4 +344,48 @@ test "a full book can be leafed through from two places, and its longest page ca
   tab.hover(css(".ledger"))
   tab.click("Watch this day")
   expect tab.texts(css("h1")) == ["Replay Sunday"]
+}
+
+type Width = Int where 360 <= it <= 2000
+type Height = Int where 640 <= it <= 1400
+type Screen = on_its_side | of(Width, Height)
+type Leaf = whole(Day) | unwatchable(Day) | damaged
+
+type Reading { leaves: List<Leaf>, screen: Screen, pointer: Pointer, is_after_closing: Bool }
+  where leaves.size <= 9
+
+test "in any book and any window, the arrows are in view and never move" (reading: Reading) {
+  set_time_limit(10m)
+  (width, height) = if reading.screen is :of(across, down) { (across, down) } else { (800, 390) }
+  monday = held_for(:monday, 1)
+  written = reading.leaves.map(leaf => match leaf {
+    :whole(day) => held_for(day, 80)
+    :unwatchable(day) => Sheet { ..held_for(day, 80), pours: none }
+    :damaged => Sheet { ..monday, entries: [] }
+  })
+
+  sheets = [held_for(:sunday, 1)] + written + [monday]
+  tab = open_on(reading.pointer, width, height)
+  tab.store(:unsent, "guest-book", json.encode(Book { sheets }))
+  tab.click("Guest book")
+
+  // After closing time, the book also has buttons that start a day.
+  if reading.is_after_closing {
+    tab.click("Watch this day")
+    go_to(tab, 179)
+    tab.click("Take over from here")
+    wait(6s)
+    for key in ["escape", "g"] { tab.press(key) }
+    expect tab.is_visible("On to Tuesday")
+  }
+
+  (previous, next) = (tab.bounding_box("Previous page"), tab.bounding_box("Next page"))
+  expect is_inside(previous, window(width, height)) and is_inside(next, window(width, height))
+  last = 2 + reading.leaves.count(leaf => leaf != :damaged)
+  expect turn(tab, reading.pointer, next) == last
+  for page in reverse 0..last {
+    expect turn(tab, reading.pointer, previous) == max(page, 1)
+    tab.scroll_by(css(".advice"), 0.0, 2000.0)
+    expect (tab.bounding_box("Previous page"), tab.bounding_box("Next page")) == (previous, next)
+  }
 }
