@@ -67,6 +67,9 @@ the replay, you can take over and practise the rest.
 - The yellow frame holds a face for each measure of the next water to enter.
 - In the book, a chart is labelled with its pleasant band's degrees and the times at both ends. A
   guest who complains of both heat and cold has a face of their own.
+- From 360 by 640 upward, and at 800 by 390, the book's arrows are in view at its foot, and stay in
+  one place on every page. A long page scrolls above them, and a new one starts at its top. An arrow
+  that has no page to turn to does nothing, so turning pages never shuts the book or starts a day.
 - At 360 by 640, no text on a card is under 10 pixels in play.
 
 ### The chain
@@ -205,6 +208,7 @@ These hold for any routines, any presses and any pull.
   showed after its first press.
 - A sound book opens just as it was saved. Under generated damage to pages, awards and the count of
   torn-out pages, the page doesn't crash, shows all that's sound, and says when the book got wet.
+- The book's arrows stay put and in view, in generated books and windows, by mouse and by touch.
 - Whatever is saved in place of a page's pours, so long as it's JSON, no page is lost and the book
   stays dry. Making any one hot beat of a sample day cold leaves it unwatchable.
 - Watching: on generated days, the strip and each latest measure agree with the plain model. A beat

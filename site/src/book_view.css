@@ -12,8 +12,27 @@
 .book.is-loose { border-left: 0; border-radius: 6px }
 .is-loose .leaf { box-shadow: none }
 
-.leaf { position: relative; padding: 1.5rem 2rem; outline: none; box-shadow: inset 14px 0 14px -12px #0004 }
+.leaf, .arrows { margin: 0; box-shadow: inset 14px 0 14px -12px #0004 }
+.leaf { position: relative; padding: 1.5rem 2rem; outline: none }
 .close { position: absolute; top: 0.5rem; right: 0.5rem }
+
+/* Nothing on a page can move the arrows, since the book keeps its height and only the leaf scrolls. */
+@media screen {
+  .has-arrows { display: grid; grid-template: minmax(0, 1fr) auto / minmax(0, 1fr); height: 44rem }
+  .has-arrows .leaf { overflow-y: auto }
+}
+
+/* An arrow is at each end, and the numbers share the room between them. */
+.arrows {
+  flex-wrap: nowrap;
+  justify-content: space-between;
+  gap: 0;
+  padding: 0.4rem max(0.5rem, 50% - 13rem);
+  border-top: 1px solid #e2d5ba;
+  touch-action: manipulation;
+}
+
+.arrows > :global(:not(:first-child, :last-child)) { flex: 0 1 var(--control-height); min-width: 0; padding-inline: 0 }
 
 header { display: flex; align-items: end; justify-content: space-between; gap: 1rem; padding-right: 1.5rem }
 h2 { margin: 0; font: 700 2rem/1.1 var(--font-heading) }

@@ -20,10 +20,21 @@ pub view GuestBook(on.close) {
 
   live sheets = records.book.sheets
   live position = min(@turned_to else @sheets.size, @sheets.size)
+  live has_arrows = @sheets.size > 1
 
-  <dialog.Dialog class="book" aria-label="Guest book" on.close={on.close()}>
+  fn turn_to(page: Int) {
+    @turned_to = page
+    Window.scroll("leaf", 0, 0)
+  }
+
+  <dialog.Dialog
+    class="book"
+    class.has-arrows={@has_arrows}
+    aria-label="Guest book"
+    on.close={on.close()}
+  >
     // No button starts with the focus, since the player may still be tapping Space.
-    <div class="leaf" tabindex="-1" autofocus>
+    <div id="leaf" class="leaf" tabindex="-1" autofocus>
       if records.has_seen_damage {
         <p class="wet">"Part of this book got wet, and couldn't be read."</p>
       }
@@ -39,17 +50,18 @@ pub view GuestBook(on.close) {
         if @sheets.get(@position - 1) is some(sheet) {
           <Watch sheet={sheet} on.choose={on.close()}/>
         }
-        if @sheets.size > 1 {
-          <pagination.Pagination
-            page={@position}
-            page_count={@sheets.size}
-            on.change={@turned_to = value}
-          />
-        }
         if play.phase == :closed { <WhatNext on.choose={on.close()}/> }
       </footer>
       <CloseButton on.close={on.close()}/>
     </div>
+    if @has_arrows {
+      <pagination.Pagination
+        class="arrows"
+        page={@position}
+        page_count={@sheets.size}
+        on.change={turn_to(value)}
+      />
+    }
   </dialog.Dialog>
 }
 

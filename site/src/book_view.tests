@@ -1,4 +1,5 @@
 import json
+import random
 import test_tabs { BoundingBox, BrowserTab, css, open_blank_tab, role, wait }
 import ./guest_book { Award, Book }
 import ./helpers {
@@ -346,31 +347,36 @@ test "a full book can be leafed through from two places, and its longest page ca
   expect tab.texts(css("h1")) == ["Replay Sunday"]
 }
 
-type Width = Int where 360 <= it <= 2000
-type Height = Int where 640 <= it <= 1400
-type Screen = on_its_side | of(Width, Height)
-type Leaf = whole(Day) | unwatchable(Day) | damaged
-
-type Reading { leaves: List<Leaf>, screen: Screen, pointer: Pointer, is_after_closing: Bool }
-  where leaves.size <= 9
-
-test "in any book and any window, the arrows are in view and never move" (reading: Reading) {
+// It draws from a few seeds, since each run takes seconds in Chromium.
+test "in any book and any window, the arrows are in view and never move" {
   set_time_limit(10m)
-  (width, height) = if reading.screen is :of(across, down) { (across, down) } else { (800, 390) }
+  seed = each(0..24)
+  var rng = random.new(u64(seed))
+  pointer = Pointer.all[seed % 2]
+  (width, height) = match rng.below(4) {
+    0 => (800, 390)
+    1 => (360, 640)
+    2 => (360 + rng.below(300), 640 + rng.below(300))
+    else => (360 + rng.below(1640), 640 + rng.below(760))
+  }
+
   monday = held_for(:monday, 1)
-  written = reading.leaves.map(leaf => match leaf {
-    :whole(day) => held_for(day, 80)
-    :unwatchable(day) => Sheet { ..held_for(day, 80), pours: none }
-    :damaged => Sheet { ..monday, entries: [] }
+  written = List.filled_by(rng.below(10), _ => {
+    sheet = held_for(Day.all[rng.below(7)], 80)
+    match rng.below(5) {
+      0 => Sheet { ..sheet, pours: none }
+      1 => Sheet { ..sheet, entries: [] }  // This makes the book wet.
+      else => sheet
+    }
   })
 
   sheets = [held_for(:sunday, 1)] + written + [monday]
-  tab = open_on(reading.pointer, width, height)
+  tab = open_on(pointer, width, height)
   tab.store(:unsent, "guest-book", json.encode(Book { sheets }))
   tab.click("Guest book")
 
   // After closing time, the book also has buttons that start a day.
-  if reading.is_after_closing {
+  if rng.below(2) == 0 {
     tab.click("Watch this day")
     go_to(tab, 179)
     tab.click("Take over from here")
@@ -381,10 +387,16 @@ test "in any book and any window, the arrows are in view and never move" (readin
 
   (previous, next) = (tab.bounding_box("Previous page"), tab.bounding_box("Next page"))
   expect is_inside(previous, window(width, height)) and is_inside(next, window(width, height))
-  last = 2 + reading.leaves.count(leaf => leaf != :damaged)
-  expect turn(tab, reading.pointer, next) == last
+  last = sheets.count(sheet => sheet.is_sound())
+  expect turn(tab, pointer, next) == last
   for page in reverse 0..last {
-    expect turn(tab, reading.pointer, previous) == max(page, 1)
+    expect turn(tab, pointer, previous) == max(page, 1)
+
+    // A new page is shown from its top, however far the last one was scrolled.
+    if page > 0 {
+      expect is_inside(tab.bounding_box("Close"), tab.bounding_box(css("dialog")))
+    }
+
     tab.scroll_by(css(".advice"), 0.0, 2000.0)
     expect (tab.bounding_box("Previous page"), tab.bounding_box("Next page")) == (previous, next)
   }
