@@ -1,6 +1,6 @@
 import json
-import test_tabs { BrowserTab, TabStorageArea, css, open_tab, wait }
-import ./helpers { pages_saved }
+import test_tabs { BrowserTab, TabStorageArea, css, open_tab, role, wait }
+import ./helpers { clock, lift, open_on, pages_saved, put_down }
 import ./week { Day }
 
 with test_tabs
@@ -286,4 +286,38 @@ test "when a rescued book is saved, the browser keeps a copy of the damaged text
   tab = visit_with(text)
   finish_tuesday(tab)
   expect tab.stored(:unsent, "guest-book.replaced") == text
+}
+
+fn expect_nothing_over_the_game(tab: BrowserTab) {
+  expect tab.count(role(:alert)) == 0 and tab.count(role(:tooltip)) == 0
+}
+
+test "a failed save lies over nothing in play, and the book tells of it" {
+  set_time_limit(5m)
+  is_full = each(true, false)
+  tab = open_on(:finger, 360, 640)
+  tab.set_storage_full(is_full)
+  tab.tap("Take over on Monday")
+  wait(1s)
+  big = tab.bounding_box("Hot water")
+  tab.tap("Hot water")
+  wait(2s)
+  expect clock(tab) == "0:43"
+  tab.tap("Sound")
+  for second in 2..45 {
+    expect_nothing_over_the_game(tab)
+    if second <= 40 { expect tab.bounding_box("Hot water") == big }
+    if second == 40 { put_down(tab, :finger, big) }
+    wait(1s)
+  }
+
+  lift(tab, :finger)
+  wait(2s)
+  expect tab.texts(css(".signed")) == ["Mr. Yuzu, happy 18% of the time"]
+  expect tab.has_text(css(".ledger"), "19 hot and 111 cold")
+  expect tab.has_text(role(:dialog), "couldn't be saved on this device") == is_full
+  tab.tap("On to Tuesday")
+  expect_nothing_over_the_game(tab)
+  expect tab.texts(css(".note h2")) == ["Tuesday"] and tab.bounding_box("Hot water") == big
+  expect open_book(tab) == ([19], false)
 }
