@@ -1,6 +1,7 @@
 import json
+import random
 import test_tabs { BrowserTab, TabStorageArea, css, open_tab, role, wait }
-import ./helpers { clock, lift, open_on, pages_saved, put_down }
+import ./helpers { clock, is_inside, lift, open_on, pages_saved, put_down }
 import ./week { Day }
 
 with test_tabs
@@ -320,4 +321,61 @@ test "a failed save lies over nothing in play, and the book tells of it" {
   expect_nothing_over_the_game(tab)
   expect tab.texts(css(".note h2")) == ["Tuesday"] and tab.bounding_box("Hot water") == big
   expect open_book(tab) == ([19], false)
+}
+
+type Deed = fill_or_free_storage | chalk | sound | finish_a_day | reload
+
+// It draws from a few seeds, since each run takes seconds in Chromium.
+test "whatever fails to be saved, just the book tells of it, and keeps the day's page" {
+  set_time_limit(10m)
+  seed = each(0..12)
+  var rng = random.new(u64(seed))
+  (width, height) = [(320, 568), (360, 640), (800, 390), (1280, 800)][seed % 4]
+  tab = open_on(:finger, width, height)
+
+  // A wet book has a warning of its own.
+  if seed % 3 == 0 { tab.store(:unsent, "guest-book", "?") }
+  var is_full = true, pages = 0, saved_pages = 0, has_unsaved_setting = false
+  tab.set_storage_full(is_full)
+  for _ in 0..8 {
+    deed = Deed.all[rng.below(Deed.all.size)]
+    match deed {
+      :fill_or_free_storage => {
+        is_full = not is_full
+        tab.set_storage_full(is_full)
+      }
+      :chalk | :sound => {
+        tab.press(if deed == :chalk { "c" } else { "m" })
+        has_unsaved_setting = is_full
+      }
+      :finish_a_day => {
+        tab.click("Monday, 0 of 3 ducks")
+        tab.press("space")
+        wait(45500ms)
+        pages += 1
+        if not is_full { saved_pages = pages }
+      }
+      :reload => {
+        tab.reload()
+        tab.set_frame_rate(4)
+        (pages, has_unsaved_setting) = (saved_pages, false)
+      }
+    }
+
+    expect_nothing_over_the_game(tab)
+    tab.click("Guest book")
+    expect tab.has_text(role(:dialog), "pages couldn't be saved") == (pages > saved_pages)
+    expect tab.has_text(role(:dialog), "settings couldn't be saved") == has_unsaved_setting
+    expect_clear_warnings(tab)
+    expect read_book(tab).0.size == pages
+  }
+}
+
+// They have to be in view as the book opens.
+fn expect_clear_warnings(tab: BrowserTab) {
+  if tab.count(css(".wet, [role=alert]")) == 0 { return }
+  for warning in tab.bounding_boxes(css(".wet, [role=alert]")) {
+    expect is_inside(warning, tab.bounding_box(css("dialog")))
+    for button in tab.bounding_boxes(css("dialog button")) { expect not button.overlaps(warning) }
+  }
 }
