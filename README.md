@@ -56,6 +56,9 @@ the replay, you can take over and practise the rest.
   window, the picture is smaller until the first press, when the note goes. The big button stays put.
   Only the first screen's note lies over the picture.
 - The browser keeps the guest book's last 50 pages, and each day's best result for good.
+- If a day or a setting can't be saved, nothing appears over the game. The top of the open book says
+  which, clear of every button, until a later save of that kind works. An unsaved day keeps its page
+  for that visit, and is saved along with the next day that can be.
 - A damaged book, from this version or the earlier one, keeps each sound page, in order, and each
   award that can be read. A page is sound if it can be read, somebody has signed it, and all its
   readings are from 5° to 60°. The pages after a lost one move up, so their remarks may be reworded.
@@ -206,6 +209,8 @@ These hold for any routines, any presses and any pull.
 - The book is saved, in two tabs at once too, in the part of the browser's storage that outlasts a
   crash. Killing the browser was only tried by hand. A day counts as by eye only if the chalk never
   showed after its first press.
+- While storage is filled and freed at random, no warning lies over the game or a button, the book
+  says just what's unsaved, and no day loses its page before a reload.
 - A sound book opens just as it was saved. Under generated damage to pages, awards and the count of
   torn-out pages, the page doesn't crash, shows all that's sound, and says when the book got wet.
 - The book's arrows stay put and in view, in generated books and windows, by mouse and by touch.

@@ -41,8 +41,12 @@ p { margin: 0 }
 .by-eye { color: #75665a; font-size: 1.1rem; font-style: italic; font-weight: 400 }
 .score { font-size: 2.8rem }
 .advice { margin: 0.4rem 0 0.9rem }
-.wet { margin: 0 1.5rem 1rem 0; padding: 0.5rem 0.75rem; border-radius: 6px; background: #d9ebf7; color: #22355e }
 .blank { margin-top: 1rem; font: italic 1.15rem var(--font-heading) }
+
+/* The margin keeps a warning clear of the Close button. */
+.wet, .unsaved { margin: 0 var(--control-height) 0.75rem 0; padding: 0.5rem 0.75rem; border-radius: 6px }
+.wet { background: #d9ebf7; color: #22355e }
+.unsaved { background: #fbdccf; color: #6b2417 }
 
 ul { margin: 0; padding: 0; border-top: 1px solid #e2d5ba; list-style: none }
 

@@ -12,6 +12,7 @@ import ./records
 import ./remarks
 import ./replay { Replay }
 import ./routine { Beat, clock_time }
+import ./settings
 import ./week { Day }
 
 pub view GuestBook(on.close) {
@@ -35,9 +36,7 @@ pub view GuestBook(on.close) {
   >
     // No button starts with the focus, since the player may still be tapping Space.
     <div id="leaf" class="leaf" tabindex="-1" autofocus>
-      if records.has_seen_damage {
-        <p class="wet">"Part of this book got wet, and couldn't be read."</p>
-      }
+      <Warnings/>
       if @sheets.get(@position - 1) is some(sheet) {
         <Writing sheet={sheet} page_number={records.book.torn_out + @position}/>
       } else {
@@ -63,6 +62,22 @@ pub view GuestBook(on.close) {
       />
     }
   </dialog.Dialog>
+}
+
+view Warnings() {
+  if records.is_unsaved {
+    <p class="unsaved" role="alert">
+      "The latest pages couldn't be saved on this device, but are here for this visit."
+    </p>
+  }
+  if settings.is_unsaved {
+    <p class="unsaved" role="alert">
+      "Your chalk and sound settings couldn't be saved on this device."
+    </p>
+  }
+  if records.has_seen_damage {
+    <p class="wet">"Part of this book got wet, and couldn't be read."</p>
+  }
 }
 
 // What the guests sign after practice. It's worked out from the game, and kept nowhere.

@@ -8,10 +8,18 @@ import ./rescue
 // A book that an earlier version kept in :local is carried on from there.
 live earlier = storage.slot("guest-book", Book {}, from_text: from_text)
 
-// Only this area outlasts a browser that's killed just after a day.
-live saved = storage.slot("guest-book", @earlier.value, from_text: from_text, area: :unsent)
+// Only this area outlasts a browser that's killed just after a day. The book tells of a failed
+// save, since a notice would lie over the big button.
+live saved = storage.slot(
+  "guest-book",
+  @earlier.value,
+  from_text: from_text,
+  area: :unsent,
+  shows_notice: false,
+)
 
 pub live book = @saved.value
+pub live is_unsaved = @saved.has_failed
 
 // This lasts for the visit, even once the rescued book has been saved.
 pub var has_seen_damage = false

@@ -302,7 +302,9 @@ test "a failed save lies over nothing in play, and the book tells of it" {
   wait(1s)
   big = tab.bounding_box("Hot water")
   tab.tap("Hot water")
-  wait(2s)
+
+  // The first beat is played at once, so this is beat 8.
+  wait(1750ms)
   expect clock(tab) == "0:43"
   tab.tap("Sound")
   for second in 2..45 {
