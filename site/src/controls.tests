@@ -1,7 +1,9 @@
 import json
-import test_tabs { BoundingBox, BrowserTab, css, open_blank_tab, open_tab, wait }
+import test_tabs { BoundingBox, BrowserTab, css, open_blank_tab, open_tab, role, wait }
 import ./guest_book { Book }
-import ./helpers { clock, go_to, held_for, is_held, is_inside, is_paused_at, open_replay, window }
+import ./helpers {
+  clock, go_to, held_for, is_held, is_inside, is_paused_at, open_on, open_replay, window,
+}
 import ./week { Day }
 
 with test_tabs
@@ -60,6 +62,24 @@ test "in any window, a day's note is all in view, and lies over nothing" {
     expect tab.bounding_boxes(css("button")) == controls
     expect is_inside(picture, tab.bounding_box(css(".stage svg")))
   }
+}
+
+// The first screen's note may lie over the picture.
+fn expect_a_clear_note(tab: BrowserTab, width: Int, height: Int) {
+  note = tab.bounding_box(css(".note"))
+  expect is_inside(note, window(width, height))
+  expect is_inside(tab.bounding_box(css(".note p")), note)
+  expect not tab.overflows_horizontally(css(".note, .note p"))
+  for other in tab.bounding_boxes(css("h1, button, .clock")) { expect not other.overlaps(note) }
+}
+
+test "on a short phone, the first screen's note leaves the way to the help clear" {
+  (width, height) = each((375, 553), (360, 560), (320, 568), (360, 640))
+  tab = open_on(:finger, width, height)
+  expect tab.texts(css(".note h2")) == ["One pipe. One button."] and tab.count(css("button")) == 15
+  expect_a_clear_note(tab, width, height)
+  tab.tap("How to play")
+  expect tab.name_of(role(:dialog)) == "How to play"
 }
 
 // Lines are whole pixels high. Text of 10 pixels takes 11, and text of 9 takes 10.
