@@ -2,7 +2,7 @@ import json
 import test_tabs { BoundingBox, BrowserTab, css, open_blank_tab, open_tab, role, wait }
 import ./guest_book { Book }
 import ./helpers {
-  clock, go_to, held_for, is_held, is_inside, is_paused_at, open_on, open_replay, window,
+  Pointer, clock, go_to, held_for, is_held, is_inside, is_paused_at, open_on, open_replay, window,
 }
 import ./week { Day }
 
@@ -80,6 +80,25 @@ test "on a short phone, the first screen's note leaves the way to the help clear
   expect_a_clear_note(tab, width, height)
   tab.tap("How to play")
   expect tab.name_of(role(:dialog)) == "How to play"
+}
+
+// A touch screen has larger text and buttons.
+test "in any window, by mouse or by touch, no note lies over a button" {
+  set_time_limit(5m)
+  pointer = each(Pointer.all)
+  width = each(320, 280, 375, 480, 568, 810, 1140)
+  tab = open_on(pointer, width, 640)
+  tab.set_frame_rate(1)
+  heights = [320, 390, 480, 545, 600, 680, 1000].filter(height => max(width, height) >= 480)
+
+  // The first screen's note comes first, and then each day's.
+  for days_chosen in 0..=7 {
+    if days_chosen > 0 { tab.click(css("nav button:nth-child({days_chosen})")) }
+    for height in heights {
+      tab.resize(width, height)
+      expect_a_clear_note(tab, width, height)
+    }
+  }
 }
 
 // Lines are whole pixels high. Text of 10 pixels takes 11, and text of 9 takes 10.
