@@ -54,7 +54,7 @@ the replay, you can take over and practise the rest.
 - However long a frame takes, it plays at most one beat, and the day doesn't race to catch up.
 - At any window size, a day's note can be read in full, and covers none of the picture. In an upright
   window, the picture is smaller until the first press, when the note goes. The big button stays put.
-  Only the first screen's note lies over the picture.
+  Only the first screen's note lies over the picture, and no note lies over a button.
 - The browser keeps the guest book's last 50 pages, and each day's best result for good.
 - If a day or a setting can't be saved, nothing appears over the game. The top of the open book says
   which, clear of every button, until a later save of that kind works. An unsaved day keeps its page
@@ -227,7 +227,8 @@ These hold for any routines, any presses and any pull.
 - Every day can be won. The attendant, who plays the first screen's demo, earns all three ducks with
   less than a press a second. Holding the button all day, or never, earns none.
 - The rest of the picture. Page tests read back the pipe, the timetables and the charts, and try
-  windows from a small phone's upward, in which a day's note has to be clear of everything else.
+  windows from a small phone's upward, in which a day's note has to be clear of everything else, and
+  the first screen's of everything but the picture.
 
 Tests check which notes are played, and that none is while the sound is off. Nobody has listened to
 them, and the days were balanced against programs, not people.

@@ -97,7 +97,6 @@ p { margin: 0 }
     pointer-events: none;
   }
 
-  .note.is-welcome { grid-column: 1 / -1 }
   .note.is-read { display: none }
   h2 { font-size: 1.15rem }
 }

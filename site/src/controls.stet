@@ -10,7 +10,6 @@ pub view Controls() {
   <section class="controls">
     <div
       class="note"
-      class.is-welcome={play.phase == :demo}
       class.is-spare={play.is_watching}
       class.is-read={play.phase is not :demo | :ready}
     >
