@@ -1,7 +1,7 @@
 import test_tabs { BrowserTab, css, open_tab, role, wait }
 import ./helpers {
-  clock, go_to, held_for, hot_measures, is_held, is_paused_at, open_game, open_replay, pages_saved,
-  sample_page, start,
+  Pointer, clock, go_to, held_for, hot_measures, is_held, is_paused_at, lift, open_game,
+  open_replay, pages_saved, put_down, sample_page, start,
 }
 import ./plain_day { PlainDay, Touch }
 
@@ -357,4 +357,62 @@ test "choosing a day during the count gives an ordinary day, with no count" {
   start(tab)
   wait(1s)
   expect tab.texts(css("h1")) == ["The Long Bathhouse Pipe"] and clock(tab) == "0:44"
+}
+
+type Grip = key(Text) | pointer(Pointer)
+
+const grips: List<Grip> = [:key("space"), :key("enter"), :pointer(:mouse), :pointer(:finger)]
+
+fn take_hold(tab: BrowserTab, grip: Grip) {
+  match grip {
+    :key(name) => tab.key_down(name)
+    :pointer(pointer) => put_down(tab, pointer, tab.bounding_box(css(".big")))
+  }
+}
+
+fn let_go(tab: BrowserTab, grip: Grip) {
+  match grip {
+    :key(name) => tab.key_up(name)
+    :pointer(pointer) => lift(tab, pointer)
+  }
+}
+
+// Practises the cold Monday from beat 160, and stops as the button turns to Closing time.
+fn hold_until_closing_time(grip: Grip) -> BrowserTab {
+  tab = open_replay([held_for(:monday, 1)])
+  take_over_at(tab, 160)
+  take_hold(tab, grip)
+  wait(7s)
+  while not tab.is_visible("Closing time") { wait(125ms) }
+  tab
+}
+
+fn expect_measures_in(tab: BrowserTab, figures: Str) {
+  wait_for_the_loose_page(tab, 11s)
+  expect tab.has_text(css(".ledger"), "Measures in: {figures}.") and pages_saved(tab) == 1
+}
+
+test "R at Closing time keeps a button that's still held" {
+  set_time_limit(2m)
+  tab = hold_until_closing_time(each(grips))
+  expect tab.count(css(".valve.is-hot")) == 0
+  tab.press("r")
+  expect_measures_in(tab, "19 hot and 111 cold")
+}
+
+test "R at Closing time doesn't keep a button that's been let go" {
+  set_time_limit(2m)
+  grip = each(grips)
+  tab = hold_until_closing_time(grip)
+  let_go(tab, grip)
+  tab.press("r")
+  expect_measures_in(tab, "1 hot and 129 cold")
+}
+
+test "the loose page lets go of a button that's still held" {
+  tab = hold_until_closing_time(:key("space"))
+  expect_measures_in(tab, "19 hot and 111 cold")
+  tab.click("Try again")
+  tab.key_repeat("space")
+  expect_measures_in(tab, "1 hot and 129 cold")
 }
