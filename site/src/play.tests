@@ -416,3 +416,55 @@ test "the loose page lets go of a button that's still held" {
   tab.key_repeat("space")
   expect_measures_in(tab, "1 hot and 129 cold")
 }
+
+type Stage = counting | pouring | paused | at_zero | closing
+type Deed = keep_hold | slide_off | let_go | slip_away | press_anew | open_the_help | look_away
+
+test "whenever practice starts again, it pours hot just if the button is still held" {
+  set_time_limit(2m)
+  (grip, stage, deed) = (each(grips), each(Stage.all), each(Deed.all))
+
+  // Two measures enter in these last four beats.
+  tab = open_replay([held_for(:monday, 1)])
+  take_over_at(tab, 176)
+  take_hold(tab, grip)
+  wait(if stage == :counting { 1s } else { 3250ms })
+  if stage == :paused { tab.press("p") }
+  if stage is :at_zero | :closing {
+    while clock(tab) != "0:00" { wait(125ms) }
+  }
+
+  if stage == :closing { wait(1s) }
+  expect tab.is_visible("Closing time") == (stage == :closing)
+  if deed is :slide_off | :slip_away { slide_off(tab, grip) }
+  if deed is :let_go | :slip_away | :press_anew { let_go(tab, grip) }
+  if deed == :press_anew { take_hold(tab, grip) }
+  if deed == :open_the_help {
+    for key in ["?", "escape"] { tab.press(key) }
+  }
+
+  if deed == :look_away {
+    tab.hide()
+    tab.show()
+  }
+
+  if grip == :key("space") { tab.click("Start again") } else { tab.press("r") }
+  is_still_held = deed is :keep_hold | :slide_off or (deed == :press_anew and stage != :closing)
+  expect big_button(tab) == "3" and is_held(tab) == is_still_held
+  wait(4s)
+  expect hot_measures(tab) == (if is_still_held { 2 } else { 0 })
+
+  // Letting go is still heard.
+  tab.press("r")
+  if deed is not :let_go | :slip_away { let_go(tab, grip) }
+  expect not is_held(tab)
+}
+
+// A pointer goes right off the game, and a key's focus goes to another control.
+fn slide_off(tab: BrowserTab, grip: Grip) {
+  match grip {
+    :key(_) => tab.focus("Chalk marks")
+    :pointer(:mouse) => tab.point_at(css("main"), -20.0, 20.0)
+    :pointer(:finger) => tab.finger_move(css("main"), -20.0, 20.0)
+  }
+}
