@@ -117,6 +117,8 @@ the replay, you can take over and practise the rest.
   Whatever pauses a day pauses the count. R starts the count again from the same beat.
 - A button that's held as the count ends pours hot, and R doesn't let go of it. Presses that ended
   earlier pour nothing, and nor do the original day's.
+- That holds at "Closing time" too, until the loose page opens and lets go of the button as any dialog
+  does. A press that begins at "Closing time" pours nothing, even if it's held into a new attempt.
 - At closing time, with the book's usual waits, a loose page covers the whole day, and gives each
   guest's original share beside the new one. G still opens the book itself, and the loose page waits
   for that as it does for the help. Once it's shut, it's gone.
@@ -220,6 +222,8 @@ These hold for any routines, any presses and any pull.
   looks the same whether it's dragged to, played to or stepped back to, and moving is silent.
 - Practising: the count, its pauses and its presses, the loose page and its waits, and that the saved
   book is the same afterward. Both are tried by touch in Chromium, at two phones' sizes.
+- Starting practice again, at each stage from the count to "Closing time", pours hot just if a key,
+  the mouse or a finger still holds the button.
 - The chain: its key and its button, pauses, replays and practice, its three looks, and that a day
   with a pull can earn a seal. Two thumbs at once are tried in Chromium.
 - The chalk tells the truth: on generated games, each measure goes where it was marked, and each tub

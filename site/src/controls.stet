@@ -25,7 +25,6 @@ pub view Controls() {
     </div>
     match play.phase {
       :demo => <TakeOver/>
-      :closing => <ClosingButton/>
       :closed => <button class="big" on.click={play.restart()}>
         if play.is_practising { "Practise again" } else { "Play again" }
       </button>
@@ -71,29 +70,26 @@ view ReplayButton() {
   </button>
 }
 
-// It isn't `disabled`, since it has to hear the pointer.
-view ClosingButton() {
-  <button
-    class="big"
-    aria-disabled="true"
-    tabindex="-1"
-    data-allow-double-press=""
-    on.pointerdown={if event.button == 0 { overlays.put_off_the_book() }}
-  >
-    "Closing time"
-  </button>
-}
-
+// It stays through closing time, since a button that took its place wouldn't hear a held pointer
+// let go. For the same reason, it's never `disabled`.
 view PourButton() {
+  live is_closing = play.phase == :closing
+
+  fn pointer_down(id: Int) {
+    if @is_closing { overlays.put_off_the_book() } else { play.press(:pointer(id)) }
+  }
+
   <button
     id="pour"
-    class="big pour"
-    aria-label="Hot water"
-    aria-pressed={play.is_pouring_hot}
+    class="big"
+    class.pour={not @is_closing}
+    aria-label={if @is_closing { none } else { some("Hot water") }}
+    aria-pressed={if @is_closing { none } else { some(play.is_pouring_hot) }}
+    aria-disabled={if @is_closing { some(true) } else { none }}
     autofocus
     // A player may begin to hold it straight after the tap that took over.
     data-allow-double-press={if play.is_practising { some("") } else { none }}
-    on.pointerdown={if event.button == 0 { play.press(:pointer(event.id)) }}
+    on.pointerdown={if event.button == 0 { pointer_down(event.id) }}
     // With a handler for moves, the button still hears a pointer that has slid off it.
     on.pointermove={}
     on.pointerup={play.release(:pointer(event.id))}
@@ -102,7 +98,9 @@ view PourButton() {
     on.contextmenu.prevent={}
   >
     <strong>
-      if play.count > 0 {
+      if @is_closing {
+        "Closing time"
+      } else if play.count > 0 {
         <span class="count">"{play.count}"</span>
       } else if play.is_pouring_hot {
         "Pouring hot"
@@ -114,6 +112,7 @@ view PourButton() {
       match play.phase {
         :ready => "Your first press starts the day"
         :paused => "Paused. Press to carry on"
+        :closing => ""
         else => if play.count > 0 { "Hold now to begin with hot" } else { "Let go for cold" }
       }
     </small>

@@ -47,7 +47,7 @@ pub live count =
 pub live is_pouring_hot = if @is_watching {
   @game.shift.pipe.measures[0].heat == :hot
 } else {
-  @button.is_down() and @phase != :paused
+  @button.is_down() and @phase is not :paused | :closing
 }
 
 pub live glide = @game.glide(@time)
@@ -228,11 +228,11 @@ fn play_beat() {
   speaker.sound(tune.notes(@game))
 }
 
+// This leaves the button as it is, since the player may hold it into a new attempt at practice.
 fn close() {
   // A replay just stops.
   if @is_watching { return hold_still() }
   @time = F64(@game.shift.beat)
-  @button = Button()
   @phase = :closing
   speaker.sound(tune.closing_bell)
 }

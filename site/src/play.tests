@@ -426,6 +426,7 @@ test "whenever practice starts again, it pours hot just if the button is still h
 
   // Two measures enter in these last four beats.
   tab = open_replay([held_for(:monday, 1)])
+  tab.resize(1920, 800)  // This leaves a margin beside the game.
   take_over_at(tab, 176)
   take_hold(tab, grip)
   wait(if stage == :counting { 1s } else { 3250ms })
