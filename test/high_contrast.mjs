@@ -47,7 +47,19 @@ async function measureButtons(png) {
   return [...buttons].map(it => ({ name: it.ariaLabel ?? it.textContent, marks: marks(it).map(measure) }))
 }
 
-async function check(scheme, address, send) {
+// This runs in the page too. Its frames' clock moves by `window.pace` times the real one.
+function paceTheFrames() {
+  const request = requestAnimationFrame
+  let shown = 0, last = 0
+  window.pace = 0
+  window.requestAnimationFrame = draw => request(now => {
+    shown += (now - last) * window.pace
+    last = now
+    draw(shown)
+  })
+}
+
+async function check(scheme, { address, send }) {
   async function run(code, argument) {
     const expression = `(${code})(${JSON.stringify(argument)})`
     const reply = await send('Runtime.evaluate', { expression, awaitPromise: true, returnByValue: true })
@@ -76,7 +88,8 @@ async function check(scheme, address, send) {
       await Promise.allSettled(brief.map(it => it.finished))
     })
 
-    const buttons = await run(measureButtons, (await send('Page.captureScreenshot')).data)
+    const picture = await send('Page.captureScreenshot', { optimizeForSpeed: true })
+    const buttons = await run(measureButtons, picture.data)
     for (const { name, marks } of buttons) {
       for (const { ground, darkest, lightest } of marks) {
         const found = Math.max(contrast(ground, darkest), contrast(ground, lightest))
@@ -87,16 +100,36 @@ async function check(scheme, address, send) {
     return new Map(buttons.map(it => [it.name.split(',')[0], it.marks[0].ground]))
   }
 
+  async function readWithAndWithoutHover(screen) {
+    const { root } = await send('DOM.getDocument')
+    const { nodeIds } = await send('DOM.querySelectorAll', { nodeId: root.nodeId, selector: 'button' })
+    for (const forcedPseudoClasses of [['hover'], []]) {
+      for (const nodeId of nodeIds) await send('CSS.forcePseudoState', { nodeId, forcedPseudoClasses })
+      await readButtons([screen, ...forcedPseudoClasses].join(', '))
+    }
+  }
+
+  const space = type => send('Input.dispatchKeyEvent', { type, key: ' ' })
+
+  async function hurryTo(selector) {
+    await run(() => { window.pace = 100 })
+    await waitFor(selector)
+    await run(() => { window.pace = 0 })
+  }
+
   function expectUnlike(one, other, what) {
     assert(contrast(one, other) >= forStates, `${scheme}: ${what} look alike`)
   }
 
-  await send('Emulation.setDeviceMetricsOverride', { width: 1280, height: 900, deviceScaleFactor: 2, mobile: false })
+  await send('Emulation.setDeviceMetricsOverride', { width: 1280, height: 1100, deviceScaleFactor: 2, mobile: false })
   await send('Emulation.setEmulatedMedia', {
     features: [{ name: 'forced-colors', value: 'active' }, { name: 'prefers-color-scheme', value: scheme }],
   })
+  for (const domain of ['Page', 'DOM', 'CSS']) await send(`${domain}.enable`)
+  await send('Page.addScriptToEvaluateOnNewDocument', { source: `(${paceTheFrames})()` })
   await send('Page.navigate', { url: address })
   await waitFor('.big')
+  await readWithAndWithoutHover('the first screen')
 
   await click('Sunday')
   const on = await readButtons('Sunday')
@@ -105,12 +138,34 @@ async function check(scheme, address, send) {
     expectUnlike(on.get('Sunday'), on.get(day), `Sunday and ${day}`)
   }
 
+  await readWithAndWithoutHover('Sunday')
   for (const name of ['Chalk marks', 'Sound']) {
     await click(name)
     expectUnlike(on.get(name), (await readButtons(`${name} off`)).get(name), `${name} on and off`)
   }
+
+  // It takes two pages to give the book its arrows.
+  for (const day of ['Monday', 'Play Monday again']) {
+    await click(day)
+    await space('keyDown')
+    await readWithAndWithoutHover('pouring')
+    await space('keyUp')
+    await hurryTo('.book')
+    await readWithAndWithoutHover('the book')
+  }
+
+  for (const name of ['Watch this day', 'Forward a beat', 'How to play', 'Got it', 'Take over from here']) {
+    await click(name)
+    await readWithAndWithoutHover(`after "${name}"`)
+  }
+
+  await hurryTo('.is-loose')
+  await readWithAndWithoutHover('the loose page')
+  await click('Close')
+  await readWithAndWithoutHover('after practice')
 }
 
-for (const scheme of ['light', 'dark']) {
-  await withChromium((address, send) => check(scheme, address, send))
-}
+// Both have to have shut their browsers before either's failure ends the script.
+const runs = ['light', 'dark'].map(scheme => withChromium(tab => check(scheme, tab)))
+await Promise.allSettled(runs)
+await Promise.all(runs)

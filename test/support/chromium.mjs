@@ -47,7 +47,7 @@ export async function withChromium(steps) {
     const { targetId } = await send('Target.createTarget', { url: 'about:blank' })
     const { sessionId } = await send('Target.attachToTarget', { targetId, flatten: true })
     const address = `http://127.0.0.1:${server.address().port}/`
-    await steps(address, (method, params) => send(method, params, sessionId))
+    await steps({ address, send: (method, params) => send(method, params, sessionId) })
   } finally {
     send('Browser.close')
     await closed
