@@ -8,6 +8,7 @@ It's written in Stet, whose pages are experimental. It has been tried only in Ch
 
     stet run --watch    # serves it at http://127.0.0.1:8080, and needs Node 22.15 or later
     stet test           # runs the tests, some of which need Chromium
+    stet test --scripts # also runs test/high_contrast.mjs, which needs Node and Chromium
     stet prove          # proves the claims
     stet release        # writes the site to site/dist
 
@@ -73,6 +74,8 @@ the replay, you can take over and practise the rest.
 - From 360 by 640 upward, and at 800 by 390, the book's arrows are in view at its foot, and stay in
   one place on every page. A long page scrolls above them, and a new one starts at its top. An arrow
   that has no page to turn to does nothing, so turning pages never shuts the book or starts a day.
+- In a high-contrast theme, light or dark, every button takes the theme's colors and can be read, even
+  if it's disabled. The chosen day, and the chalk and the sound while they're on, are highlighted.
 - At 360 by 640, no text on a card is under 10 pixels in play.
 
 ### The chain
@@ -230,6 +233,8 @@ These hold for any routines, any presses and any pull.
   gets to where it was heading, unless the chain is pulled afterward.
 - Every day can be won. The attendant, who plays the first screen's demo, earns all three ducks with
   less than a press a second. Holding the button all day, or never, earns none.
+- High contrast: with Chromium's forced colors, light and dark, a script reads the pixels of each
+  screen's buttons. Their words and icons have a contrast of at least 4.5 to 1.
 - The rest of the picture. Page tests read back the pipe, the timetables and the charts, and try
   windows from a small phone's upward, in which a day's note has to be clear of everything else, and
   the first screen's of everything but the picture.
@@ -239,7 +244,8 @@ them, and the days were balanced against programs, not people.
 
 ## The code
 
-It's all in site/src, with each file's tests and styles beside it.
+It's all in site/src, with each file's tests and styles beside it. A page test can't force colors, so
+that one test is a script in test/.
 
 | Part | Files |
 |-|-|

@@ -27,3 +27,20 @@ body {
 svg text {
   font-variant-numeric: tabular-nums;
 }
+
+/* A high-contrast theme picks every button's colors. It leaves alone one that's on or chosen, so
+   this has to outrank each file's own colors. */
+@media (forced-colors: active) {
+  button:is([aria-pressed="true"], [aria-current]:not([aria-current="false"])) {
+    border-color: ButtonText !important;
+    outline-color: CanvasText !important;
+    background: Highlight !important;
+    box-shadow: none !important;
+    color: HighlightText !important;
+  }
+
+  button:is(:disabled, [aria-disabled="true"]) {
+    color: GrayText !important;
+    opacity: 1 !important;
+  }
+}

@@ -54,6 +54,11 @@ p { margin: 0 }
   box-shadow: 0 1px 0 #8a2811, 0 0 2.5rem #ee5a3688;
 }
 
+/* Without its color, nothing else would show where the button ends. */
+@media (forced-colors: active) {
+  .big { border: 2px solid }
+}
+
 @media (orientation: landscape) and (max-width: 70rem) {
   .controls { grid-template-columns: 1fr minmax(13rem, 17rem) auto; gap: 1rem }
   .clock { font-size: 1.5rem }
