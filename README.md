@@ -129,6 +129,17 @@ the replay, you can take over and practise the rest.
 - Both work by keys and by touch, down to 360 by 640, and no control covers the picture. The picture
   is smaller in a replay, and as large in practice as in an ordinary day.
 
+## Limits
+
+- A saved book whose text is cut short is lost. A missing list of pages or of awards is taken as
+  empty, and doesn't make the book wet.
+- Of the small buttons, only the chain's hears a second thumb. A press that begins while it's disabled
+  can pull as it ends.
+- The slate can light a guest one beat after the yellow frame does.
+- Chalk that's turned on in another tab counts as seen.
+- A hold for practice has to begin after taking over.
+- Letter keys need a Latin layout, and very large text can crowd a small phone's buttons.
+
 ## What's proved
 
 These hold for any routines, any presses and any pull.
