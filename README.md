@@ -7,8 +7,7 @@ bather as their tap opens. At closing time, they write what they thought in the 
 It's written in Stet, whose pages are experimental. It has been tried only in Chromium.
 
     stet run --watch    # serves it at http://127.0.0.1:8080, and needs Node 22.15 or later
-    stet test           # runs the tests, some of which need Chromium
-    stet test --scripts # also runs test/high_contrast.mjs, which needs Node and Chromium
+    stet test --scripts # runs the tests, some of which need Chromium
     stet prove          # proves the claims
     stet release        # writes the site to site/dist
 
@@ -131,8 +130,7 @@ the replay, you can take over and practise the rest.
 
 ## Limits
 
-- A saved book whose text is cut short is lost. A missing list of pages or of awards is taken as
-  empty, and doesn't make the book wet.
+- A saved book that's cut short is lost, and a missing list of pages or of awards is taken as empty.
 - Of the small buttons, only the chain's hears a second thumb. A press that begins while it's disabled
   can pull as it ends.
 - The slate can light a guest one beat after the yellow frame does.
@@ -266,8 +264,9 @@ that one test is a script in test/.
 | The picture | scene, layout, room, plumbing, chalk, station, portraits, card |
 | Around it | app, calendar, controls, toolbar, replay_view, book_view, ducks, help |
 
-It uses Stet's look, icons, dialogs, tooltips, shortcuts and pagination. It leaves three parts that
+It uses Stet's look, icons, dialogs, tooltips, shortcuts and pagination. It leaves four parts that
 might have fit. The days aren't widgets/tabs, whose arrow keys select as they move, since choosing a
 day abandons the one in play and moves the focus to the big button. A page of the guest book isn't an
 extra/data_table, since it's a few handwritten remarks with no columns to sort or filter. The
-replay's slider is the browser's own, since widgets/range_slider has two thumbs.
+replay's slider is the browser's own, since widgets/range_slider has two thumbs. A failed save isn't
+told by widgets/toasts, since a toast would lie over the buttons.
