@@ -142,3 +142,14 @@ test "during a pull, the yellow frame has room for the extra measure" {
     expect (tab.attribute(css(".gate"), "d") else "").contains("h{measures * 24 + 6}V")
   }
 }
+
+test "before a dry beat, the yellow frame has all of the next water, and the slate just its first" {
+  tab = open_replay([held_for(:thursday, 30)])
+  for (beat, measures, lit) in [(50, 1, "frog"), (51, 2, "penguin"), (52, 2, "penguin frog")] {
+    go_to(tab, beat)
+    expect (tab.attribute(css(".gate"), "d") else "").contains("h{measures * 24 + 6}V")
+    for guest in ["penguin", "monkey", "frog"] {
+      expect tab.count(css(".gauge.is-next[data-guest={guest}]")) == Int(lit.contains(guest))
+    }
+  }
+}

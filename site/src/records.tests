@@ -249,6 +249,23 @@ test "damage to the whole list of pages or of awards costs only that list" {
   expect open_book(tab) == (if has_pages { [1, 2, 3] } else { [] }, true)
 }
 
+test "a book with no list of awards keeps its page, gives the day no ducks, and is dry" {
+  perfect = page(1).replace(`"pleasant":1`, `"pleasant":180`).replace("false", "true")
+  tab = visit_with(`{"sheets":[` + perfect + "]}")
+  expect tab.is_visible("Monday, 0 of 3 ducks")
+  tab.click("Guest book")
+  expect tab.name_of(css("dialog .ducks")) == "3 of 3 ducks"
+  expect tab.texts(css(".advice"))
+    == ["Every duck, and not a chalk mark in sight. The attendant is speechless."]
+  expect read_book(tab) == ([1], false)
+}
+
+test "a book with no list of pages is blank, keeps its award, and is dry" {
+  tab = visit_with(`{"awards":[` + award("monday", 3, true) + "]}")
+  expect tab.is_visible("Monday, 3 of 3 ducks, gold seal") and tab.is_visible("Take over on Tuesday")
+  expect open_book(tab) == ([], false)
+}
+
 test "once this version has a book, the earlier one's counts for nothing" {
   (older, own, shown) = each(
     ("?", book_text(), (List.filled_by(3, i => i + 1), false)),

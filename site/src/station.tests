@@ -76,3 +76,13 @@ test "a bather says which way the tub is wrong, and how badly" {
 
   expect cries.join(" ") == expected
 }
+
+test "a hot tub steams, and a cold one has ice" {
+  tab = open_game()
+  tab.click("Sunday, 0 of 3 ducks")
+  for guest in ["monkey", "cat", "capybara", "penguin", "walrus"] {
+    expect tab.count(css("[data-guest={guest}] .steam"))
+      == Int(guest is "monkey" | "cat" | "capybara")
+    expect tab.count(css("[data-guest={guest}] .ice")) == Int(guest == "penguin")
+  }
+}
