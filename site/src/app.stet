@@ -9,6 +9,7 @@ import ./play
 import ./replay_view { ReplayControls }
 import ./scene { Scene }
 import ./speaker { Audio, BrowserAudio }
+import ./stage
 
 with Audio = BrowserAudio {}
 
@@ -37,7 +38,7 @@ view Page() {
       <Calendar/>
     </header>
     <div class="stage" class.makes-room={play.phase == :ready}><Scene plan={@plan}/></div>
-    if play.mode is :watching(replay) { <ReplayControls replay={replay}/> }
+    if play.mode is :watching(watched) { <ReplayControls replay={watched.replay}/> }
     <Controls/>
     <Overlays/>
     <tooltips.Tooltips/>
@@ -47,13 +48,13 @@ view Page() {
 // The mark stands in for the game's name, so it takes no room from the picture.
 view Title() {
   <h1>
-    if play.mode is :ordinary {
+    if play.mode is :demo(_) | :ordinary(_) {
       "The Long Bathhouse Pipe"
     } else {
       <span class="mode">
         if play.is_watching { "Replay" } else { "Practice" }
       </span>
-      " {play.game.day.title}"
+      " {stage.game.day.title}"
     }
   </h1>
 }

@@ -10,15 +10,13 @@ import ./water { Heat, degree }
 // She leaves the button as it is until changing it is worth this much, so she pours in stretches.
 const reluctance = 3 * degree * degree
 
-// Works the button, and plays one beat.
-pub fn take_turn(edit game: Game, edit button: Button) {
+// Sets the button for the game's next beat.
+pub fn work_the_button(game: Game, edit button: Button) {
   last_feed: Heat = if button.is_down() { :hot } else { :cold }
   button = Button()
   if choose(game.shift, game.route, game.day.beats(), last_feed) == :hot {
     button.press(:attendant)
   }
-
-  game.step(edit button)
 }
 
 pub fn choose(now: Shift, route: Route, closing: Int, last_feed: Heat) -> Heat {

@@ -13,6 +13,7 @@ import ./remarks
 import ./replay { Replay }
 import ./routine { Beat, clock_time }
 import ./settings
+import ./stage
 import ./week { Day }
 
 pub view GuestBook(on.close) {
@@ -82,8 +83,8 @@ view Warnings() {
 
 // What the guests sign after practice. It's worked out from the game, and kept nowhere.
 pub view LoosePage(original: Replay, from: Beat, on.close) {
-  live day = play.game.day
-  live sheet = Sheet.of(@day, play.game.shift, false)
+  live day = stage.game.day
+  live sheet = Sheet.of(@day, stage.game.shift, false)
 
   <dialog.Dialog class="book is-loose" aria-label="Practice" on.close={on.close()}>
     <div class="leaf" tabindex="-1" autofocus>
@@ -157,13 +158,13 @@ view WhatNext(on.choose) {
   <div class="row end">
     <button
       on.click={
-        play.choose_day(play.game.day)
+        play.choose_day(stage.game.day)
         on.choose()
       }
     >
-      "Play {play.game.day.title} again"
+      "Play {stage.game.day.title} again"
     </button>
-    if play.game.day.next() is some(next) {
+    if stage.game.day.next() is some(next) {
       <button
         class="primary"
         on.click={

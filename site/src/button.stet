@@ -42,6 +42,13 @@ pub fn Button.release_all(edit self) {
   @holders.clear()
 }
 
+// Afterward, only a button that's still down pours hot.
+pub fn Button.forget_ended_press(edit self) {
+  claim @has_unused_press == (old @has_unused_press and @is_down()) and @holders == old @holders
+
+  if not @is_down() { @has_unused_press = false }
+}
+
 // The water to let in now. A press that came and went since the last time still counts, once.
 pub fn Button.take_feed(edit self) -> Heat {
   claim (result == :hot) == (old @is_down() or old @has_unused_press)

@@ -2,6 +2,7 @@
 import ./ducks { DuckRow }
 import ./play
 import ./records
+import ./stage
 import ./week { Day }
 
 pub view Calendar() {
@@ -11,7 +12,7 @@ pub view Calendar() {
 }
 
 view DayButton(day: Day) {
-  live is_current = play.game.day == day and play.phase != :demo
+  live is_current = stage.game.day == day and not play.is_demo
   live is_mastered = records.book.is_mastered(day)
   live best = records.book.best(day) else 0
 

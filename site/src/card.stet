@@ -1,8 +1,8 @@
 // The card that goes with each tub: what its bather likes, how the day is going, and their routine.
 import ./opinion { Opinion }
-import ./play
 import ./routine { Routine, beats_per_second }
 import ./shift { Bather }
+import ./stage
 
 // The timetable shows this many beats ahead, across this width.
 const horizon = 16 * beats_per_second
@@ -26,17 +26,17 @@ pub view Card(bather: Bather) {
 
 // Each opening is a bar, which slides left. The tap is open while one touches the left end.
 view Timetable(routine: Routine) {
-  live beat = play.game.shown_beat()
-  live closing = play.game.day.beats()
+  live beat = stage.game.shown_beat()
+  live closing = stage.game.day.beats()
   live openings = routine.openings(@beat, min(@beat + horizon, @closing))
-  live is_open = routine.is_open(@beat) and not play.game.is_over()
+  live is_open = routine.is_open(@beat) and not stage.game.is_over()
 
   <g class="timetable" class.is-open={@is_open} transform="translate(12 78)">
     <text class="status">{status(routine, @beat, @closing, @is_open)}</text>
     <rect class="track" y="10" width={track_width} height="18" rx="3"/>
     for opening in @openings key opening.start {
       (left, right) =
-        (track_x(opening.start, play.time), track_x(min(opening.end, @closing), play.time))
+        (track_x(opening.start, stage.time), track_x(min(opening.end, @closing), stage.time))
       <rect
         class="opening"
         class.is-now={opening.start <= @beat}

@@ -3,8 +3,8 @@ import ./forecast
 import ./guests { Guest }
 import ./layout { Layout, along, slot_size }
 import ./pipe
-import ./play
 import ./portraits { Portrait }
+import ./stage
 import ./water { Temperature, degree }
 
 // The rail also has this many measures that haven't been poured yet.
@@ -12,7 +12,7 @@ const lead_in = 9
 
 // It runs beside the pipe, and has the same origin. Its faces stay upright when the two are turned.
 pub view Rail(turn: Int) {
-  live game = play.game
+  live game = stage.game
   live poured = @game.shift.pipe.measures.map(measure => measure.serial)
   live coming = List.filled_by(lead_in, i => @game.shift.pipe.entered + i)
   live moves = (@coming.reversed() + @poured).map(serial => @game.move(serial))
@@ -27,7 +27,7 @@ pub view Rail(turn: Int) {
       rx="8"
     />
     for move in @moves {
-      <g class="tag" transform="translate({along(move.place(play.glide))} 0)">
+      <g class="tag" transform="translate({along(move.place(stage.glide))} 0)">
         <Tag guest={@game.guest_for(move.serial)} turn={turn}/>
       </g>
     }
@@ -55,7 +55,7 @@ view Tag(guest: Guest?, turn: Int) {
 
 // The slate is 166 wide, and has a row for each bather.
 pub view Slate() {
-  live game = play.game
+  live game = stage.game
   live heading = forecast.outlook(@game.shift, @game.day.beats())
   live next_takers = @game.route.next_takers(@game.shift)
   live rows = if @game.day == :monday { 4 } else { @heading.size }

@@ -38,7 +38,7 @@ pub fn key_down(event: KeyEvent) {
 
   // Space pours wherever the focus is, so that a click on another control doesn't take it away.
   // At closing time it does nothing, or a last press might land on that control.
-  if event.key == " " and play.phase is not :demo | :closed { return hold(event) }
+  if event.key == " " and play.phase is some(phase) and phase != :closed { return hold(event) }
   order = @listener.press(event, commands) else return
   if not event.repeat { run(order) }
 }

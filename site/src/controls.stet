@@ -4,31 +4,28 @@ import ./overlays
 import ./play
 import ./records
 import ./routine { clock_time }
+import ./stage
 import ./toolbar { Toolbar }
 
 pub view Controls() {
   <section class="controls">
-    <div
-      class="note"
-      class.is-spare={play.is_watching}
-      class.is-read={play.phase is not :demo | :ready}
-    >
-      if play.phase == :demo {
+    <div class="note" class.is-spare={play.is_watching} class.is-read={play.has_begun}>
+      if play.is_demo {
         <h2>"One pipe. One button."</h2>
         <p>
           "Hold for hot water, let go for cold, and time each stretch to reach the right bather as their tap opens."
         </p>
       } else {
-        <h2>{play.game.day.title}</h2>
-        <p>{play.game.day.note}</p>
+        <h2>{stage.game.day.title}</h2>
+        <p>{stage.game.day.note}</p>
       }
     </div>
     match play.phase {
-      :demo => <TakeOver/>
-      :closed => <button class="big" on.click={play.restart()}>
+      none => if play.is_demo { <TakeOver/> } else { <ReplayButton/> }
+      some(:closed) => <button class="big" on.click={play.restart()}>
         if play.is_practising { "Practise again" } else { "Play again" }
       </button>
-      else => if play.is_watching { <ReplayButton/> } else { <PourButton/> }
+      else => <PourButton/>
     }
     if play.is_practising {
       <p class="sr-only" role="status">
@@ -37,7 +34,7 @@ pub view Controls() {
     }
     <div class="side">
       <p class="clock" role="timer" aria-label="Time to closing">
-        {clock_time(play.game.seconds_left())}
+        {clock_time(stage.game.seconds_left())}
       </p>
       <Toolbar/>
     </div>
@@ -62,11 +59,11 @@ view ReplayButton() {
   <button
     class="big"
     aria-label="Take over from here"
-    disabled={play.game.is_over()}
+    disabled={stage.game.is_over()}
     on.click={play.take_over()}
   >
     <strong>"Take over from here"</strong>
-    <small>"Beat {play.game.shift.beat} of {play.game.day.beats()}"</small>
+    <small>"Beat {stage.game.shift.beat} of {stage.game.day.beats()}"</small>
   </button>
 }
 
@@ -110,9 +107,9 @@ view PourButton() {
     </strong>
     <small>
       match play.phase {
-        :ready => "Your first press starts the day"
-        :paused => "Paused. Press to carry on"
-        :closing => ""
+        some(:ready) => "Your first press starts the day"
+        some(:paused) => "Paused. Press to carry on"
+        some(:closing) => ""
         else => if play.count > 0 { "Hold now to begin with hot" } else { "Let go for cold" }
       }
     </small>

@@ -34,8 +34,8 @@ task sign_the_book {
 
 pub view Overlays() {
   if @shown == :guest_book { <GuestBook on.close={@shown = none}/> }
-  if @shown == :loose_page and play.mode is :practising(replay, from) {
-    <LoosePage original={replay} from={from} on.close={@shown = none}/>
+  if @shown == :loose_page and play.mode is :practising(practice) {
+    <LoosePage original={practice.original} from={practice.from} on.close={@shown = none}/>
   }
   if @shown == :help { <Help on.close={@shown = none}/> }
 }

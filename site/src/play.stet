@@ -1,162 +1,131 @@
-// The day that's being played, its clock and its button.
-import ./attendant
-import ./button { Button, Holder }
-import ./game { Game }
-import ./records
+// Which kind of play is on. Each kind has a file of its own, and this hands it the player's orders
+// and the passing time.
+import ./attempt { Attempt, Phase }
+import ./button { Holder }
+import ./demo { Demo }
+import ./ordinary_day { OrdinaryDay }
+import ./practice { Practice }
 import ./replay { Replay }
 import ./routine { Beat, beats_per_second }
 import ./settings
 import ./speaker
-import ./tune
+import ./stage
+import ./watching { Watching }
 import ./week { Day }
 
-// In the demo, the attendant is playing.
-pub type Phase = demo | ready | playing | paused | closing | closed
+pub type Mode = demo(Demo) | ordinary(OrdinaryDay) | watching(Watching) | practising(Practice)
 
-// A replay is only ever playing or paused. Practice goes on from the beat where it took over.
-pub type Mode = ordinary | watching(Replay) | practising(Replay, from: Beat)
-
-const beat_ms = 1000.0 / F64(beats_per_second)
-
-// The demo skips the start of the day, when little is happening.
-const demo_start = 17 * beats_per_second
-
-// Practice begins with a count of this many beats.
-const count_in = F64(3 * beats_per_second)
-
-pub var phase = Phase.demo
-pub var mode = Mode.ordinary
-pub var game = demo_game()
-var button = Button()
-var has_seen_chalk = false
-
-// The time that the picture shows, in beats. Each beat is played as this reaches its start.
-pub var time = F64(demo_start)
-
-// What's left of the count. It runs on the day's clock, so whatever pauses a day pauses it.
-var count_left = 0.0
-
-pub live is_watching = @mode is :watching(_)
-pub live is_practising = @mode is :practising(_, _)
-
-// This is 3, 2 or 1 during the count, and otherwise 0.
-pub live count =
-  (@count_left / F64(beats_per_second)).ceil().to_int() else panic("it's from 0 to 3")
-
-// Nobody holds the button in a replay, so the valve shows the last water to enter.
-pub live is_pouring_hot = if @is_watching {
-  @game.shift.pipe.measures[0].heat == :hot
-} else {
-  @button.is_down() and @phase is not :paused | :closing
-}
-
-pub live glide = @game.glide(@time)
-
-pub fn choose_day(day: Day) {
-  @mode = :ordinary
-  @game = Game(day)
-  @time = 0.0
-  @count_left = 0.0
-  @button = Button()
-  @has_seen_chalk = false
-  @phase = :ready
-  Window.focus("pour")
-}
-
-pub fn watch(replay: Replay, beat: Int = 0) {
-  @mode = :watching(replay)
-  @count_left = 0.0
-  @button = Button()
-  move_to(beat)
-  Window.focus("beat")
-}
-
-pub fn move_to(beat: Int) {
-  :watching(replay) = @mode else return
-  if not (0 <= beat <= replay.last_beat()) { return pause() }
-  @game = replay.at(beat)
-  hold_still()
-}
-
-pub fn move_by(beats: Int) { move_to(@game.shift.beat + beats) }
-
-// A paused replay looks the same however it came to its beat. It shows that beat's last instant, in
-// which the taps that drew are still running.
-fn hold_still() {
-  is_running = @game.shift.beat > 0 and not @game.is_over()
-  @time = F64(@game.shift.beat) - (if is_running { 1.0 / 64.0 } else { 0.0 })
-  @phase = :paused
-}
-
-pub fn take_over() {
-  if @mode is :watching(replay) and not @game.is_over() { practise(replay, @game.shift.beat) }
-}
-
-// This leaves the button as it is, since the player may hold it all through a new count.
-fn practise(replay: Replay, from: Beat) {
-  @mode = :practising(replay, from)
-  @game = replay.at(from)
-  hold_still()
-  @count_left = count_in
-  @phase = :playing
-  speaker.wake()
-  Window.focus("pour")
-}
-
-pub fn restart() {
-  match @mode {
-    :ordinary => if @phase != :demo { choose_day(@game.day) }
-    :watching(_) => move_to(0)
-    :practising(replay, from) => practise(replay, from)
+// It's none unless the big button is the player's.
+fn Mode.attempt(self) -> edit Attempt? {
+  match edit self {
+    :ordinary(day) => day.attempt
+    :practising(practice) => practice.attempt
+    :demo(_) | :watching(_) => none
   }
 }
 
-// A press also starts the day, or carries on with it.
+const beat_ms = 1000.0 / F64(beats_per_second)
+
+pub var mode = Mode.demo(Demo())
+
+pub live is_demo = @mode is :demo(_)
+pub live is_watching = @mode is :watching(_)
+pub live is_practising = @mode is :practising(_)
+
+// The demo and a replay have none.
+pub live phase: Phase? = @mode.attempt()?.phase
+
+// Whether there's anything to start again.
+pub live has_begun = not @is_demo and @phase != :ready
+
+pub live count = if @mode is :practising(practice) { practice.count() } else { 0 }
+
+pub live is_pouring_hot = match @mode {
+  :demo(shown) => shown.is_pouring_hot()
+  :ordinary(day) => day.attempt.is_pouring_hot()
+  :watching(_) => watching.is_pouring_hot()
+  :practising(practice) => practice.attempt.is_pouring_hot()
+}
+
+pub fn choose_day(day: Day) { @mode = :ordinary(OrdinaryDay.set_up(day)) }
+
+pub fn watch(replay: Replay, beat: Beat = 0) { @mode = :watching(Watching.set_up(replay, beat)) }
+
+pub fn take_over() {
+  if @mode is :watching(watched) and not stage.game.is_over() {
+    @mode = :practising(Practice.set_up(watched.replay, stage.game.shift.beat))
+  }
+}
+
+pub fn restart() {
+  match edit @mode {
+    :demo(_) => {}
+    :ordinary(day) => day = OrdinaryDay.set_up(stage.game.day)
+    :watching(watched) => watched.move_to(0)
+    :practising(practice) => practice.start_over()
+  }
+}
+
+pub fn move_to(beat: Int) {
+  if edit @mode is :watching(watched) { watched.move_to(beat) }
+}
+
+pub fn move_by(beats: Int) { move_to(stage.game.shift.beat + beats) }
+
 pub fn press(holder: Holder) {
-  if @is_watching or @phase is not :ready | :playing | :paused { return }
-  @phase = :playing
-  @button.press(holder)
-  speaker.wake()
+  if edit @mode.attempt() is some(attempt) { attempt.press(holder) }
 }
 
 pub fn release(holder: Holder) {
-  @button.release(holder)
+  if edit @mode.attempt() is some(attempt) { attempt.release(holder) }
 
   // On a touch screen, it's lifting a finger that allows sound.
   if holder is :pointer(_) { speaker.wake() }
 }
 
 // The clock has to be running, and the big button the player's.
-pub live can_pull =
-  @phase == :playing and @count == 0 and not @is_watching and @game.has_pull_left()
+pub live can_pull = @phase == :playing and @count == 0 and stage.game.has_pull_left()
 
 pub fn pull() {
-  if @can_pull { @game.pull() }
+  if @can_pull { stage.pull() }
 }
 
-fn pause() {
-  if @is_watching { hold_still() } else if @phase == :playing { @phase = :paused }
+pub fn lock_up() {
+  if edit @mode.attempt() is some(attempt) { attempt.lock_up() }
 }
 
-// A key or a finger that's lifted in another window, or behind a dialog, may never be reported. So
-// this lets go of the button as it pauses.
-pub fn step_away() {
-  @button.release_all()
-
-  // At 0:00 there's nothing left to come back to.
-  if @phase is :playing | :paused and @game.is_over() { close() } else { pause() }
+live is_running = match @mode {
+  :demo(_) => true
+  :watching(watched) => watched.is_playing
+  :ordinary(_) | :practising(_) => @phase == :playing
 }
 
-pub live can_toggle_pause =
-  @phase == :playing or (@phase == :paused and not (@is_watching and @game.is_over()))
+pub live is_paused = @phase == :paused or (@is_watching and not @is_running)
+
+pub live can_toggle_pause = match @mode {
+  :demo(_) => false
+  :ordinary(day) => day.attempt.is_under_way()
+  :watching(watched) => watched.can_toggle_pause()
+  :practising(practice) => practice.attempt.is_under_way()
+}
 
 pub fn toggle_pause() {
-  if not @can_toggle_pause { return }
-  if @phase == :playing { return pause() }
-  @phase = :playing
+  match edit @mode {
+    :demo(_) => {}
+    :ordinary(day) => day.attempt.toggle_pause()
+    :watching(watched) => watched.toggle_pause()
+    :practising(practice) => practice.attempt.toggle_pause()
+  }
+}
 
-  // On a later visit, no press of the button may have allowed sound yet.
-  if @is_watching { speaker.wake() }
+// The player has opened a dialog, or left the window.
+pub fn step_away() {
+  match edit @mode {
+    :demo(shown) => shown.step_away()
+    :ordinary(day) => day.attempt.step_away()
+    :watching(watched) => watched.pause()
+    :practising(practice) => practice.attempt.step_away()
+  }
 }
 
 // Nobody should come back to a scalded penguin.
@@ -171,16 +140,16 @@ task pause_when_away {
 }
 
 task notice_chalk {
-  run while settings.shows_chalk and @phase is :playing | :paused
+  run while settings.shows_chalk and @phase is some(:playing | :paused)
 
-  @has_seen_chalk = true
+  if edit @mode is :ordinary(day) { day.see_chalk() }
 }
 
 task keep_time {
-  run while @phase is :playing | :demo
-  restart on @phase
+  run while @is_running
+  restart on @is_demo
 
-  if @phase == :demo and Window.matches_media("(prefers-reduced-motion: reduce)") { return }
+  if @is_demo and Window.matches_media("(prefers-reduced-motion: reduce)") { return }
   var last_frame = await Window.next_frame()
   loop {
     now = await Window.next_frame()
@@ -192,49 +161,18 @@ task keep_time {
 }
 
 fn advance(beats: F64) {
-  if @count_left > 0.0 { return count_down(beats) }
-  @time += beats
-  if @time < F64(@game.shift.beat) { return }
-  match (@phase, @game.is_over()) {
-    (:demo, false) => attendant.take_turn(edit @game, edit @button)
-    (:demo, true) => (@game, @time) = (demo_game(), F64(demo_start))
-    (_, false) => play_beat()
-    (_, true) => close()
-  }
-}
+  if @count > 0 and edit @mode is :practising(practice) { return practice.count_down(beats) }
+  stage.pass_time(beats)
+  if not stage.is_beat_due() { return }
 
-fn count_down(beats: F64) {
-  @count_left = max(@count_left - beats, 0.0)
-
-  // A press that ends before the count does pours nothing.
-  if not @button.is_down() { @button = Button() }
-}
-
-fn demo_game() -> Game {
-  var sunday = Game(:sunday), hers = Button()
-  for _ in 0..demo_start { attendant.take_turn(edit sunday, edit hers) }
-  sunday
-}
-
-fn play_beat() {
-  if @mode is :watching(replay) {
-    @game = replay.at(@game.shift.beat + 1)
-  } else {
-    @game.step(edit @button)
+  // A beat may write in the guest book, and that isn't allowed during an edit of a var.
+  var next = @mode
+  match edit next {
+    :demo(shown) => shown.next_beat()
+    :ordinary(day) => day.next_beat()
+    :watching(watched) => watched.next_beat()
+    :practising(practice) => practice.next_beat()
   }
 
-  // The last beat's water is still moving, but the clock says 0:00 and the player may leave.
-  if @game.is_over() and not @game.is_rerun { records.write(@game, not @has_seen_chalk) }
-  speaker.sound(tune.notes(@game))
+  @mode = next
 }
-
-// This leaves the button as it is, since the player may hold it into a new attempt at practice.
-fn close() {
-  // A replay just stops.
-  if @is_watching { return hold_still() }
-  @time = F64(@game.shift.beat)
-  @phase = :closing
-  speaker.sound(tune.closing_bell)
-}
-
-pub fn lock_up() { @phase = :closed }

@@ -3,6 +3,7 @@ import ./layout { Layout, Point, along, slot_size }
 import ./pipe
 import ./play
 import ./shift
+import ./stage
 import ./water { Heat }
 import ./week
 
@@ -28,12 +29,12 @@ view Outlet(slot: Int, way: Point) {
 }
 
 view Water() {
-  live water = play.game.shift.pipe.measures.map(it => (it.heat, play.game.move(it.serial)))
+  live water = stage.game.shift.pipe.measures.map(it => (it.heat, stage.game.move(it.serial)))
 
   <g class="water">
     for (heat, move) in @water key move.serial {
       // A measure that's waiting its turn is still inside the valve.
-      <g transform="translate({along(max(move.place(play.glide), -1.0))} 0)">
+      <g transform="translate({along(max(move.place(stage.glide), -1.0))} 0)">
         <Drop heat={heat}/>
       </g>
     }
@@ -42,12 +43,12 @@ view Water() {
 
 // Each measure that has just been drawn shrinks, and slides down its spur.
 view Leaving(plan: Layout) {
-  live scale = max(1.0 - play.glide * 3.0, 0.45)
+  live scale = max(1.0 - stage.glide * 3.0, 0.45)
 
-  if play.glide < 1.0 {
-    for draw in play.game.leaving() key draw.measure.serial {
+  if stage.glide < 1.0 {
+    for draw in stage.game.leaving() key draw.measure.serial {
       way = plan.outlet(draw.slot)
-      at = Point { x: along(F64(draw.slot)) + way.x * play.glide, y: way.y * play.glide }
+      at = Point { x: along(F64(draw.slot)) + way.x * stage.glide, y: way.y * stage.glide }
       <g class="leaving" transform="{at.translation()} scale({@scale})">
         <Drop heat={draw.measure.heat}/>
       </g>

@@ -262,7 +262,8 @@ test "a book with no list of awards keeps its page, gives the day no ducks, and 
 
 test "a book with no list of pages is blank, keeps its award, and is dry" {
   tab = visit_with(`{"awards":[` + award("monday", 3, true) + "]}")
-  expect tab.is_visible("Monday, 3 of 3 ducks, gold seal") and tab.is_visible("Take over on Tuesday")
+  expect tab.is_visible("Monday, 3 of 3 ducks, gold seal")
+    and tab.is_visible("Take over on Tuesday")
   expect open_book(tab) == ([], false)
 }
 

@@ -6,13 +6,14 @@ import ./play
 import ./replay { Replay }
 import ./routine { clock_time }
 import ./shift { Bather }
+import ./stage
 import ./week { Day }
 
 pub view ReplayControls(replay: Replay) {
   <section class="replay" aria-label="Replay controls">
     <div class="sources" role="group" aria-label="Each guest's latest measure">
       <p class="heading" aria-hidden="true">"Latest measure"</p>
-      for bather in play.game.shift.bathers key bather.booking.guest {
+      for bather in stage.game.shift.bathers key bather.booking.guest {
         <LatestMeasure bather={bather}/>
       }
     </div>
@@ -21,7 +22,7 @@ pub view ReplayControls(replay: Replay) {
 }
 
 view LatestMeasure(bather: Bather) {
-  live source = hindsight.source(play.game.shift, bather.booking.slot)
+  live source = hindsight.source(stage.game.shift, bather.booking.slot)
 
   fn follow() {
     :poured(_, beat) = @source else return
@@ -41,7 +42,7 @@ view LatestMeasure(bather: Bather) {
   >
     <b>{bather.booking.guest.nickname}</b>
     " "
-    <span>{describe(@source, play.game.day)}</span>
+    <span>{describe(@source, stage.game.day)}</span>
   </button>
 }
 
@@ -55,7 +56,7 @@ fn describe(source: Source, day: Day) -> Text {
 }
 
 view Timeline(replay: Replay) {
-  live beat: Int = play.game.shift.beat
+  live beat: Int = stage.game.shift.beat
 
   <div class="timeline">
     <Step label="Back a beat" keys="←" on.click={play.move_by(-1)}>
@@ -118,7 +119,7 @@ view Lane(name: Str, label: Str, beats: Int, children: view()) {
     aria-label={label}
   >
     children()
-    <path class="cursor" d="M{play.game.shift.beat} 0v3"/>
+    <path class="cursor" d="M{stage.game.shift.beat} 0v3"/>
   </svg>
 }
 

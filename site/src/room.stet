@@ -2,6 +2,7 @@
 import ./game { ChainLook }
 import ./layout { Layout }
 import ./play
+import ./stage
 import ./week
 
 pub view Room(plan: Layout) {
@@ -88,7 +89,7 @@ table links_showing(look: ChainLook) -> Int {
 
 // The chain runs out of a plate on the wall, which is at the origin.
 pub view Chain() {
-  live look = play.game.chain_look()
+  live look = stage.game.chain_look()
 
   <g class="chain {@look.name}" role="img" aria-label="The fern's chain is {@look.name}">
     <circle class="plate" r="7"/>

@@ -2,10 +2,10 @@
 import ./card { Card }
 import ./chalk { Rail, Slate }
 import ./layout { Layout }
-import ./play
 import ./plumbing { Plumbing }
 import ./room { Boiler, Chain, Fern, Room }
 import ./settings
+import ./stage
 import ./station { Station, VacantStation }
 import ./week
 
@@ -32,7 +32,7 @@ pub view Scene(plan: Layout) {
 }
 
 view Bay(plan: Layout, slot: Int) {
-  if play.game.shift.bathers.first_where(it => it.booking.slot == slot) is some(bather) {
+  if stage.game.shift.bathers.first_where(it => it.booking.slot == slot) is some(bather) {
     <Station bather={bather} has_headroom={not plan.is_tall}/>
     <g transform={plan.card}><Card bather={bather}/></g>
   } else {

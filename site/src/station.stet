@@ -1,17 +1,17 @@
 // A tub with its tap and its bather. The origin is the middle of the tap's wheel.
 import ./game { Game }
 import ./guests { Feeling, Guest }
-import ./play
 import ./portraits { Portrait }
 import ./routine { Routine }
 import ./shift { Bather }
+import ./stage
 import ./water { Temperature, degree }
 
 pub view Station(bather: Bather, has_headroom: Bool) {
   live guest = bather.booking.guest
   live feeling = bather.feeling()
-  live drawn = play.game.leaving().first_where(draw => draw.slot == bather.booking.slot)
-  live is_running = @drawn is not none and play.glide < 1.0
+  live drawn = stage.game.leaving().first_where(draw => draw.slot == bather.booking.slot)
+  live is_running = @drawn is not none and stage.glide < 1.0
 
   <g class="station {@feeling.name}" data-guest={@guest.name}>
     <BackOfTub/>
@@ -30,7 +30,7 @@ pub view Station(bather: Bather, has_headroom: Bool) {
       <ellipse class="ripple" cy="78" rx="16" ry="5"/>
     }
     <Tap is_open={@is_running}/>
-    <Arm guest={@guest} reach={reach(bather.booking.routine, play.game, play.time)}/>
+    <Arm guest={@guest} reach={reach(bather.booking.routine, stage.game, stage.time)}/>
     <FrontOfTub/>
     <g class="dial" transform="translate(-62 125)">
       <circle r="24"/>

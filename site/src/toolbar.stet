@@ -9,20 +9,15 @@ pub view Toolbar() {
   <div class="tools">
     <Tool
       label={
-        if play.phase != :paused { "Pause" } else if play.is_watching { "Play" } else { "Carry on" }
+        if not play.is_paused { "Pause" } else if play.is_watching { "Play" } else { "Carry on" }
       }
       keys="P"
       disabled={not play.can_toggle_pause}
       on.click={play.toggle_pause()}
     >
-      <Icon name={if play.phase == :paused { icons.play } else { icons.pause }}/>
+      <Icon name={if play.is_paused { icons.play } else { icons.pause }}/>
     </Tool>
-    <Tool
-      label="Start again"
-      keys="R"
-      disabled={play.phase is :demo | :ready}
-      on.click={play.restart()}
-    >
+    <Tool label="Start again" keys="R" disabled={not play.has_begun} on.click={play.restart()}>
       <Icon name={icons.rotate_ccw}/>
     </Tool>
     <Tool
