@@ -39,7 +39,7 @@ p { margin: 0 }
 .big small { color: inherit; font-size: 0.85rem; font-weight: 400 }
 
 /* However fast or long it's pressed, the browser doesn't zoom or select. */
-.pour, .big[aria-disabled] { touch-action: none; user-select: none; -webkit-user-select: none }
+.pour, .closing { touch-action: none; user-select: none; -webkit-user-select: none }
 
 .pour {
   background: #2477bd;

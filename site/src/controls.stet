@@ -1,4 +1,5 @@
 // What's under the picture: the day's note, the button and the clock.
+import ./attempt { Phase }
 import ./commands
 import ./overlays
 import ./play
@@ -25,7 +26,7 @@ pub view Controls() {
       some(:closed) => <button class="big" on.click={play.restart()}>
         if play.is_practising { "Practise again" } else { "Play again" }
       </button>
-      else => <PourButton/>
+      some(phase) => <PourButton phase={phase}/>
     }
     if play.is_practising {
       <p class="sr-only" role="status">
@@ -67,22 +68,44 @@ view ReplayButton() {
   </button>
 }
 
+// What the pouring button shows, and what it tells a screen reader.
+data Look {
+  style: Literal,
+  words: Text,
+  hint: Text = "",
+  label: Text? = none,
+  is_pressed: Bool? = none,
+  is_disabled: Bool? = none,
+}
+
+fn look_in(phase: Phase, is_hot: Bool, is_counting: Bool) -> Look {
+  hint = match phase {
+    :closing | :closed => return Look { style: "closing", words: "Closing time", is_disabled: true }
+    :ready => "Your first press starts the day"
+    :paused => "Paused. Press to carry on"
+    :playing => if is_counting { "Hold now to begin with hot" } else { "Let go for cold" }
+  }
+
+  words = if is_hot { "Pouring hot" } else { "Hold for hot" }
+  Look { style: "pour", words, hint, label: "Hot water", is_pressed: is_hot }
+}
+
 // It stays through closing time, since a button that took its place wouldn't hear a held pointer
 // let go. For the same reason, it's never `disabled`.
-view PourButton() {
-  live is_closing = play.phase == :closing
+view PourButton(phase: Phase) {
+  live look = look_in(phase, play.is_pouring_hot, play.count > 0)
 
   fn pointer_down(id: Int) {
-    if @is_closing { overlays.put_off_the_book() } else { play.press(:pointer(id)) }
+    play.press(:pointer(id))
+    overlays.notice_click()
   }
 
   <button
     id="pour"
-    class="big"
-    class.pour={not @is_closing}
-    aria-label={if @is_closing { none } else { some("Hot water") }}
-    aria-pressed={if @is_closing { none } else { some(play.is_pouring_hot) }}
-    aria-disabled={if @is_closing { some(true) } else { none }}
+    class="big {@look.style}"
+    aria-label={@look.label}
+    aria-pressed={@look.is_pressed}
+    aria-disabled={@look.is_disabled}
     autofocus
     // A player may begin to hold it straight after the tap that took over.
     data-allow-double-press={if play.is_practising { some("") } else { none }}
@@ -95,23 +118,8 @@ view PourButton() {
     on.contextmenu.prevent={}
   >
     <strong>
-      if @is_closing {
-        "Closing time"
-      } else if play.count > 0 {
-        <span class="count">"{play.count}"</span>
-      } else if play.is_pouring_hot {
-        "Pouring hot"
-      } else {
-        "Hold for hot"
-      }
+      if play.count > 0 { <span class="count">"{play.count}"</span> } else { {@look.words} }
     </strong>
-    <small>
-      match play.phase {
-        some(:ready) => "Your first press starts the day"
-        some(:paused) => "Paused. Press to carry on"
-        some(:closing) => ""
-        else => if play.count > 0 { "Hold now to begin with hot" } else { "Let go for cold" }
-      }
-    </small>
+    <small>{@look.hint}</small>
   </button>
 }

@@ -6,7 +6,7 @@ import ./play
 pub type Overlay = guest_book | loose_page | help
 
 var shown: Overlay? = none
-var late_clicks = 0
+var clicks = 0
 
 // What the guests sign at closing time.
 live signed = if play.is_practising { Overlay.loose_page } else { Overlay.guest_book }
@@ -19,13 +19,13 @@ pub fn show(overlay: Overlay) {
   if overlay == @signed and play.phase == :closing { play.lock_up() }
 }
 
-// A player who's still clicking would shut the book unread, so it waits for them.
-pub fn put_off_the_book() { @late_clicks += 1 }
+// A player who's still clicking the big button would shut the book unread, so it waits for them.
+pub fn notice_click() { @clicks += 1 }
 
 // The guests take a moment to dry off, in which a player who's still pressing can notice and stop.
 task sign_the_book {
   run while play.phase == :closing
-  restart on @late_clicks
+  restart on @clicks
 
   await sleep(1200ms)
   await until @shown is none
