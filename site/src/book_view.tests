@@ -3,11 +3,10 @@ import random
 import test_tabs { BoundingBox, BrowserTab, css, open_blank_tab, role, wait }
 import ./guest_book { Award, Book }
 import ./helpers {
-  Pointer, clock, go_to, held_for, is_inside, lift, open_game, open_on, pages_saved,
-  play_like_the_attendant, put_down, start, window,
+  Pointer, clock, go_to, is_inside, lift, open_game, open_on, pages_saved, play_like_the_attendant,
+  put_down, start, window,
 }
-import ./opinion { Opinion }
-import ./week { Day }
+import ./sample_days { cold_monday_page, page_after_holding }
 
 with test_tabs
 
@@ -266,7 +265,7 @@ fn open_page(sheet: Sheet) -> BrowserTab {
 }
 
 test "a guest who was both too hot and too cold has a face of their own" {
-  tab = open_page(held_for(:monday, 80))
+  tab = open_page(page_after_holding(:monday, 80))
   expect tab.texts(css(".signed")) == ["Mr. Yuzu, happy 34% of the time"]
   expect tab.count(css("dialog .dizzy")) == 1
   expect tab.count(css("dialog .cheek")) == 2
@@ -280,7 +279,7 @@ test "a chart is labelled with its band's degrees, and the times at both ends" {
     (Day.saturday, "45° 37° 1:15 0:00 16° 8° 1:15 0:00 38° 32° 1:15 0:00 22° 14° 1:15 0:00"),
   )
 
-  tab = open_page(held_for(day, 80))
+  tab = open_page(page_after_holding(day, 80))
   expect tab.texts(css(".figure span")).join(" ") == labels
 
   // The degrees are on either side of their band's middle, and clear of each other.
@@ -293,8 +292,7 @@ test "a chart is labelled with its band's degrees, and the times at both ends" {
   }
 }
 
-// Presses a place in the window, and gives the number of the page that the book then shows.
-fn turn(tab: BrowserTab, pointer: Pointer, place: BoundingBox) -> Int {
+fn press_and_read_page_number(tab: BrowserTab, pointer: Pointer, place: BoundingBox) -> Int {
   put_down(tab, pointer, place)
   lift(tab, pointer)
   expect tab.is_visible(role(:dialog, "Guest book"))
@@ -317,7 +315,7 @@ test "pressing again where an arrow was turns another page, or does nothing" {
   (previous, next) = (tab.bounding_box("Previous page"), tab.bounding_box("Next page"))
   for (place, pages) in [(previous, [2, 1, 1]), (next, [2, 3, 3])] {
     for page in pages {
-      expect turn(tab, pointer, place) == page
+      expect press_and_read_page_number(tab, pointer, place) == page
       wait(1s)
     }
   }
@@ -329,7 +327,7 @@ test "a full book can be leafed through from two places, and its longest page ca
   set_time_limit(10m)
   (pointer, width, height) =
     each((Pointer.mouse, 1280, 800), (Pointer.finger, 360, 640), (Pointer.finger, 800, 390))
-  week = Day.all.map(day => held_for(day, 80))
+  week = Day.all.map(day => page_after_holding(day, 80))
   var sheets = List.filled_by(50, i => week[(i + 6) % 7])
   sheets[20].pours = none
   tab = open_on(pointer, width, height)
@@ -337,8 +335,13 @@ test "a full book can be leafed through from two places, and its longest page ca
   tab.click("Guest book")
   (previous, next) = (tab.bounding_box("Previous page"), tab.bounding_box("Next page"))
   expect is_inside(previous, window(width, height)) and is_inside(next, window(width, height))
-  for page in reverse 1..=49 { expect turn(tab, pointer, previous) == page }
-  for page in 2..=50 { expect turn(tab, pointer, next) == page }
+  for page in reverse 1..=49 {
+    expect press_and_read_page_number(tab, pointer, previous) == page
+  }
+
+  for page in 2..=50 {
+    expect press_and_read_page_number(tab, pointer, next) == page
+  }
 
   // A hover scrolls to its target, and fails if something else lies there.
   for line in 1..=5 { tab.hover(css("dialog li:nth-child({line}) .signed")) }
@@ -360,9 +363,9 @@ test "in any book and any window, the arrows are in view and never move" {
     else => (360 + rng.below(1640), 640 + rng.below(760))
   }
 
-  monday = held_for(:monday, 1)
+  monday = cold_monday_page()
   written = List.filled_by(rng.below(10), _ => {
-    sheet = held_for(Day.all[rng.below(7)], 80)
+    sheet = page_after_holding(Day.all[rng.below(7)], 80)
     match rng.below(5) {
       0 => Sheet { ..sheet, pours: none }
       1 => Sheet { ..sheet, entries: [] }  // This makes the book wet.
@@ -370,7 +373,7 @@ test "in any book and any window, the arrows are in view and never move" {
     }
   })
 
-  sheets = [held_for(:sunday, 1)] + written + [monday]
+  sheets = [page_after_holding(:sunday, 1)] + written + [monday]
   tab = open_on(pointer, width, height)
   tab.store(:unsent, "guest-book", json.encode(Book { sheets }))
   tab.click("Guest book")
@@ -388,9 +391,9 @@ test "in any book and any window, the arrows are in view and never move" {
   (previous, next) = (tab.bounding_box("Previous page"), tab.bounding_box("Next page"))
   expect is_inside(previous, window(width, height)) and is_inside(next, window(width, height))
   last = sheets.count(sheet => sheet.is_sound())
-  expect turn(tab, pointer, next) == last
+  expect press_and_read_page_number(tab, pointer, next) == last
   for page in reverse 0..last {
-    expect turn(tab, pointer, previous) == max(page, 1)
+    expect press_and_read_page_number(tab, pointer, previous) == max(page, 1)
 
     // A new page is shown from its top, however far the last one was scrolled.
     if page > 0 {

@@ -2,8 +2,9 @@ import json
 import test_tabs { BoundingBox, BrowserTab, css, open_blank_tab, open_tab, role, wait }
 import ./guest_book { Book }
 import ./helpers {
-  Pointer, clock, go_to, held_for, is_held, is_inside, is_paused_at, open_on, open_replay, window,
+  Pointer, clock, go_to, is_held, is_inside, is_paused_at, open_on, open_replay, window,
 }
+import ./sample_days { page_after_holding }
 import ./week { Day }
 
 with test_tabs
@@ -113,7 +114,7 @@ test "on a phone, a Sunday can be watched, traced and taken over by touch alone"
   tab = open_blank_tab()
   tab.add_touch_screen()
   tab.visit("/")
-  tab.store(:unsent, "guest-book", json.encode(Book { sheets: [held_for(:sunday, 120)] }))
+  tab.store(:unsent, "guest-book", json.encode(Book { sheets: [page_after_holding(:sunday, 120)] }))
   tab.set_frame_rate(4)
   tab.resize(width, height)
   tab.tap("Sunday, 0 of 3 ducks")
@@ -197,7 +198,7 @@ fn expect_a_clear_picture(tab: BrowserTab, width: Int, height: Int) {
 
 test "in any window from a phone's up, a replay covers nothing, and practice has the whole picture" {
   set_time_limit(3m)
-  tab = open_replay([held_for(:sunday, 120)])
+  tab = open_replay([page_after_holding(:sunday, 120)])
   tab.set_frame_rate(1)
   sizes = [
     (360, 560), (360, 600), (360, 640), (640, 360), (844, 390), (768, 1024), (1024, 700),

@@ -1,5 +1,6 @@
 import ./guest_book { Ledger, Sheet }
-import ./plain_day { PlainDay, Touch, Tugs }
+import ./plain_day { Tugs }
+import ./sample_days { Habits, play_habits }
 
 fn played(day: Day, beats: Int) -> Game {
   var game = Game(day), button = Button()
@@ -84,31 +85,16 @@ test "from the moment of a pull, the chalk shows who will get each measure" (day
   for measure in game.shift.pipe.measures { expect marked.guest_for(measure.serial) is none }
 }
 
-type Beats = Int where 1 <= it <= 12
-
-// The player does each thing for some beats, and then starts over from the first.
 test "any day, however it's played, goes as the plain rules say" (
   day: Day,
-  habits: List<(Touch, Beats)>,
+  habits: Habits,
   tugs: Tugs,
 ) {
-  touches = habits.flat_map(((touch, beats)) => List.filled(beats, touch)) + [Touch.let_go]
-  var game = Game(day), button = Button(), plain = PlainDay(day)
-  for beat in 0..day.seconds * 4 {
-    touch = touches[beat % touches.size]
-    if touch == :tap or (touch == :hold and not plain.is_held) { button.press(:pointer(1)) }
-    if touch != :hold { button.release(:pointer(1)) }
-    if tugs.has(beat) {
-      game.pull()
-      plain.pull()
-    }
-
-    game.step(edit button)
-    plain.play(touch)
-    expect game.shift.pipe.measures.map(measure => measure.heat) == plain.pipe
-    expect game.shift.bathers.map(bather => Int(bather.tub))
-      == plain.tubs.map(tub => tub.thousandths)
-  }
+  (game, plain) = play_habits(day, habits, tugs, (now, model) => {
+    expect now.shift.pipe.measures.map(measure => measure.heat) == model.pipe
+    expect now.shift.bathers.map(bather => Int(bather.tub))
+      == model.tubs.map(tub => tub.thousandths)
+  })
 
   expect game.is_over()
   sheet = Sheet.of(day, game.shift, false)

@@ -1,11 +1,8 @@
 import json
 import test_tabs { BoundingBox, BrowserTab, css, open_blank_tab, open_tab, role, wait }
 import ./attendant
-import ./button { Button }
 import ./forecast { Route }
-import ./game { Game }
 import ./guest_book { Book, Sheet }
-import ./replay
 import ./water { Heat }
 import ./week { Day }
 
@@ -59,21 +56,6 @@ pub fn play_like_the_attendant(tab: BrowserTab, day: Day, pulled_at: Int? = none
   if feed == :hot { tab.key_up("space") }
   wait(2s)
 }
-
-// The page of a day on which the button is held for this many beats, and never after.
-pub fn held_for(day: Day, beats: Int, pulled_at: Int? = none) -> Sheet {
-  var game = Game(day), button = Button()
-  button.press(:pointer(1))
-  while not game.is_over() {
-    if game.shift.beat == beats { button.release(:pointer(1)) }
-    if pulled_at == game.shift.beat { game.pull() }
-    game.step(edit button)
-  }
-
-  replay.page_for(game, false)
-}
-
-pub fn sample_page() -> Sheet { held_for(:tuesday, 80) }
 
 // A tab that's at the start of the replay of the last of these pages.
 pub fn open_replay(sheets: [Sheet]) -> BrowserTab {

@@ -1,38 +1,25 @@
-import ./button { Button }
-import ./plain_day { PlainDay, Touch, Tugs }
+import ./plain_day { Tugs }
+import ./sample_days { Habits, play_habits }
 import ./week { Day }
-
-type Beats = Int where 1 <= it <= 12
 
 fn is_within(found: [Stretch], beat: Int) -> Bool { found.any(it => it.start <= beat < it.end) }
 
 test "on any day, each latest measure and each stretch is as the plain rules say" (
   day: Day,
-  habits: List<(Touch, Beats)>,
+  habits: Habits,
   tugs: Tugs,
 ) {
-  touches = habits.flat_map(((touch, beats)) => List.filled(beats, touch)) + [Touch.let_go]
-  var game = Game(day), button = Button(), plain = PlainDay(day), entering = List<Heat?>()
-  for beat in 0..day.seconds * 4 {
-    touch = touches[beat % touches.size]
-    if touch == :tap or (touch == :hold and not plain.is_held) { button.press(:pointer(1)) }
-    if touch != :hold { button.release(:pointer(1)) }
-    if tugs.has(beat) {
-      game.pull()
-      plain.pull()
-    }
-
-    game.step(edit button)
-    plain.play(touch)
-    entering.push(if plain.poured_at[0] == beat { plain.pipe[0] } else { none })
-    for tub in plain.tubs {
-      expect source(game.shift, tub.booking.slot) == match tub.latest {
+  var entering = List<Heat?>()
+  (game, plain) = play_habits(day, habits, tugs, (now, model) => {
+    entering.push(if model.poured_at[0] == model.beat - 1 { model.pipe[0] } else { none })
+    for tub in model.tubs {
+      expect source(now.shift, tub.booking.slot) == match tub.latest {
         none => Source.nothing_drawn
         some((_, none)) => Source.there_at_opening
         some((heat, some(at))) => Source.poured(heat, at)
       }
     }
-  }
+  })
 
   poured = hot_pours(game)
   for beat, heat in entering {

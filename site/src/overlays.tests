@@ -1,7 +1,6 @@
 import test_tabs { BrowserTab, css, role, wait }
-import ./helpers {
-  Pointer, clock, go_to, lift, open_game, open_replay, pages_saved, put_down, sample_page,
-}
+import ./helpers { Pointer, clock, go_to, lift, open_game, open_replay, pages_saved, put_down }
+import ./sample_days { sample_page }
 
 with test_tabs
 

@@ -1,9 +1,10 @@
 import test_tabs { BrowserTab, css, open_tab, role, wait }
 import ./helpers {
-  Pointer, clock, go_to, held_for, hot_measures, is_held, is_paused_at, lift, open_game,
-  open_replay, pages_saved, put_down, sample_page, start,
+  Pointer, clock, go_to, hot_measures, is_held, is_paused_at, lift, open_game, open_replay,
+  pages_saved, put_down, start,
 }
 import ./plain_day { PlainDay, Touch }
+import ./sample_days { cold_monday_page, sample_page }
 
 with test_tabs
 
@@ -311,7 +312,7 @@ test "every beat can be taken over but the last" {
 
 // At beat 5 of this Monday, one hot measure has entered, and no water enters in the next beat.
 fn take_over_a_cold_monday() -> BrowserTab {
-  tab = open_replay([held_for(:monday, 1)])
+  tab = open_replay([cold_monday_page()])
   take_over_at(tab, 5)
   tab
 }
@@ -379,7 +380,7 @@ fn let_go(tab: BrowserTab, grip: Grip) {
 
 // Practises the cold Monday from beat 160, and stops as the button turns to Closing time.
 fn hold_until_closing_time(grip: Grip) -> BrowserTab {
-  tab = open_replay([held_for(:monday, 1)])
+  tab = open_replay([cold_monday_page()])
   take_over_at(tab, 160)
   take_hold(tab, grip)
   wait(7s)
@@ -425,7 +426,7 @@ test "whenever practice starts again, it pours hot just if the button is still h
   (grip, stage, deed) = (each(grips), each(Stage.all), each(Deed.all))
 
   // Two measures enter in these last four beats.
-  tab = open_replay([held_for(:monday, 1)])
+  tab = open_replay([cold_monday_page()])
   tab.resize(1920, 800)  // This leaves a margin beside the game.
   take_over_at(tab, 176)
   take_hold(tab, grip)

@@ -1,5 +1,6 @@
 import test_tabs { css, role, wait }
-import ./helpers { clock, go_to, held_for, open_game, open_replay }
+import ./helpers { clock, go_to, open_game, open_replay }
+import ./sample_days { cold_monday_page }
 
 with test_tabs
 
@@ -28,7 +29,7 @@ test "a loose page has a first page's remarks, and Practise again starts the cou
 }
 
 test "a hold that began in the replay pours nothing" {
-  tab = open_replay([held_for(:monday, 1)])
+  tab = open_replay([cold_monday_page()])
   go_to(tab, 160)
   tab.key_down("space")
   tab.click("Take over from here")

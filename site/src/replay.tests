@@ -1,9 +1,8 @@
 import json
-import ./button { Button }
 import ./guest_book { Book, Ledger }
-import ./helpers { held_for, sample_page }
-import ./plain_day { Touch, Tugs }
+import ./plain_day { Tugs }
 import ./rescue
+import ./sample_days { Habits, page_after_holding, play_habits, sample_page }
 import ./week { Day }
 
 test "the sample day's page has its figures, and its pours" {
@@ -17,36 +16,17 @@ test "the sample day's page has its figures, and its pours" {
 }
 
 test "a pull is saved as a capital, in the first beat that it drains" {
-  pours = held_for(:monday, 4, pulled_at: 3).pours else ""
+  pours = page_after_holding(:monday, 4, pulled_at: 3).pours else ""
   expect pours == "hchH" + "c".repeat(176)
-  expect held_for(:monday, 1, pulled_at: 179).pours == "h" + "c".repeat(178) + "C"
+  expect page_after_holding(:monday, 1, pulled_at: 179).pours == "h" + "c".repeat(178) + "C"
 }
 
 test "a page can't be watched if its pull is lost, moved or made twice" {
-  sheet = held_for(:tuesday, 20, pulled_at: 36)
+  sheet = page_after_holding(:tuesday, 20, pulled_at: 36)
   pours = sheet.pours else ""
   expect Replay.of(sheet) is not none
   damaged = pours.replace("Cc", each("cc", "cC", "CC"))
   expect Replay.of(Sheet { ..sheet, pours: damaged }) is none
-}
-
-type Beats = Int where 1 <= it <= 12
-type Habits = List<(Touch, Beats)>
-
-// Each moment of a day on which the player does each thing for some beats, and then starts over.
-fn moments(day: Day, habits: Habits, tugs: Tugs) -> List<Game> {
-  touches = habits.flat_map(((touch, beats)) => List.filled(beats, touch)) + [Touch.let_go]
-  var game = Game(day), button = Button(), seen: List<Game> = [Game(day)]
-  for beat in 0..day.seconds * 4 {
-    touch = touches[beat % touches.size]
-    if touch == :tap or (touch == :hold and not button.is_down()) { button.press(:pointer(1)) }
-    if touch != :hold { button.release(:pointer(1)) }
-    if tugs.has(beat) { game.pull() }
-    game.step(edit button)
-    seen.push(game)
-  }
-
-  seen
 }
 
 test "any day that's saved and read back replays as it was played" (
@@ -55,7 +35,8 @@ test "any day that's saved and read back replays as it was played" (
   tugs: Tugs,
   stop: u16,
 ) {
-  played = moments(day, habits, tugs)
+  var played: List<Game> = [Game(day)]
+  _ = play_habits(day, habits, tugs, (now, _) => played.push(now))
   last = played.size - 1
   book = rescue.read(json.encode(Book { sheets: [page_for(played[last], false)] }))
   replay = Replay.of(book.sheets[0]) else panic("it can't be watched")
@@ -93,7 +74,7 @@ test "a page can't be watched if any of its figures isn't what its pours lead to
     1 => sheet.entries[1].opinion.too_hot += 1
     2 => sheet.entries[0].readings[20] += 1
     3 => _ = sheet.entries.pop()
-    else => sheet.pours = held_for(:tuesday, 40).pours
+    else => sheet.pours = page_after_holding(:tuesday, 40).pours
   }
 
   expect Replay.of(sheet) is none

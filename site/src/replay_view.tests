@@ -1,9 +1,8 @@
 import json
 import test_tabs { BrowserTab, css, role, wait }
 import ./guest_book { Award, Book, Sheet }
-import ./helpers {
-  clock, go_to, held_for, is_paused_at, open_game, open_replay, pages_saved, sample_page, start,
-}
+import ./helpers { clock, go_to, is_paused_at, open_game, open_replay, pages_saved, start }
+import ./sample_days { page_after_holding, sample_page }
 
 with test_tabs
 
@@ -232,7 +231,7 @@ fn watchable(tab: BrowserTab) -> List<Bool> {
 
 test "older pages and damaged pours can't be watched, and cost the book nothing" {
   set_time_limit(2m)
-  older = Sheet { ..held_for(:monday, 9), pours: none }
+  older = Sheet { ..page_after_holding(:monday, 9), pours: none }
   awards = [Award { day: :friday, ducks: 3, is_by_eye: true }]
   before = json.encode(Book { sheets: List.filled(3, older), awards })
   expect not before.contains("pours")
@@ -290,19 +289,19 @@ test "after a real drag, the slider still follows the keys and the replay" {
 
 test "nothing that's pressed at random from a replay breaks the page" {
   set_time_limit(2m)
-  tab = open_replay([held_for(:sunday, 120)])
+  tab = open_replay([page_after_holding(:sunday, 120)])
   go_to(tab, 310)
   if each(false, true) { tab.click("Take over from here") }
   tab.run_random_steps(40)
 }
 
 test "a replay has the day's pull, and until then looks like a day without one" {
-  tab = open_replay([held_for(:tuesday, 20)])
+  tab = open_replay([page_after_holding(:tuesday, 20)])
   go_to(tab, 36)
   unpulled = picture(tab)
   tab.close()
 
-  pulled = open_replay([held_for(:tuesday, 20, pulled_at: 36)])
+  pulled = open_replay([page_after_holding(:tuesday, 20, pulled_at: 36)])
   go_to(pulled, 200)
   expect pulled.texts(css(".comfort")) == ["20%", "100%"]
   go_to(pulled, 36)

@@ -1,5 +1,6 @@
 import test_tabs { open_tab, wait }
-import ./helpers { go_to, open_game, open_replay, sample_page, start }
+import ./helpers { go_to, open_game, open_replay, start }
+import ./sample_days { sample_page }
 
 // A browser drops the notes that come before it has allowed sound, so those fail the test.
 shared type Ear { is_allowed: Bool = false }

@@ -1,5 +1,6 @@
 import test_tabs { BrowserTab, css, open_tab, wait }
-import ./helpers { clock, go_to, held_for, is_held, open_game, open_replay, start }
+import ./helpers { clock, go_to, is_held, open_game, open_replay, start }
+import ./sample_days { page_after_holding }
 
 with test_tabs
 
@@ -160,7 +161,7 @@ test "the chain can't be pulled in the demo" {
 
 test "the chain can't be pulled in a replay or a count" {
   set_time_limit(2m)
-  tab = open_replay([held_for(:tuesday, 20)])
+  tab = open_replay([page_after_holding(:tuesday, 20)])
   go_to(tab, 30)
   for button in ["Play", "Take over from here"] {
     tab.click(button)
@@ -175,7 +176,7 @@ test "the chain can't be pulled in a replay or a count" {
 test "practice has the original's pull just if that had begun to drain" {
   set_time_limit(2m)
   from = each(36, 37, 60)
-  tab = open_replay([held_for(:tuesday, 20, pulled_at: 36)])
+  tab = open_replay([page_after_holding(:tuesday, 20, pulled_at: 36)])
   go_to(tab, from)
   tab.click("Take over from here")
   wait(4s)
@@ -185,7 +186,7 @@ test "practice has the original's pull just if that had begun to drain" {
 
 test "practice can pull at another moment, and R gives that pull back" {
   set_time_limit(2m)
-  tab = open_replay([held_for(:tuesday, 20, pulled_at: 36)])
+  tab = open_replay([page_after_holding(:tuesday, 20, pulled_at: 36)])
   saved = tab.stored(:unsent, "guest-book")
   go_to(tab, 20)
   tab.click("Take over from here")
