@@ -1,5 +1,5 @@
-import test_tabs { BrowserTab, css, open_tab, role, wait }
-import ./helpers { hot_measures, is_held, open_game, start }
+import test_tabs { BrowserTab, css, open_tab, wait }
+import ./helpers { clock, hot_measures, is_held, open_game, start, touch_space }
 import ./plain_day { PlainDay, PlainTub, Touch }
 import ./week { Day }
 
@@ -8,11 +8,11 @@ with test_tabs
 test "the day waits for the first press" {
   tab = open_game()
   wait(3s)
-  expect tab.texts(role(:timer)) == ["0:45"]
+  expect clock(tab) == "0:45"
   expect tab.count(css(".water .measure.cold")) == 40
   start(tab)
   wait(3s)
-  expect tab.texts(role(:timer)) == ["0:42"]
+  expect clock(tab) == "0:42"
 }
 
 test "holding Space feeds hot water, and letting go feeds cold" {
@@ -98,7 +98,7 @@ test "turning the phone turns the pipe, and the day goes on" {
   tab.resize(390, 800)
   wait(1s)
   expect tab.attribute(css(".stage svg"), "viewBox") == "0 0 600 1250"
-  expect tab.texts(role(:timer)) == ["0:43"] and hot_measures(tab) == 5
+  expect clock(tab) == "0:43" and hot_measures(tab) == 5
 }
 
 test "nothing that's pressed at random breaks the page" {
@@ -109,16 +109,13 @@ test "nothing that's pressed at random breaks the page" {
 test "on every day, each card, dial and page of the book shows what the plain rules give" {
   set_time_limit(5m)
   day = each(Day.all)
-  tab = open_game()
-  tab.click("{day.title}, 0 of 3 ducks")
+  tab = open_game(day: day)
   var plain = PlainDay(day)
   start(tab)
   plain.play(:hold)
   while plain.beat < day.seconds * 4 {
     touch = uneven_touch(plain.beat)
-    if touch == :hold and not plain.is_held { tab.key_down("space") }
-    if touch != :hold and plain.is_held { tab.key_up("space") }
-    if touch == :tap { tab.press("space") }
+    touch_space(tab, touch, plain.is_held)
     wait(250ms)
     plain.play(touch)
     if plain.beat % 9 == 0 {

@@ -1,20 +1,13 @@
-import json
 import random
 import test_tabs { BoundingBox, BrowserTab, css, open_blank_tab, role, wait }
-import ./guest_book { Award, Book }
+import ./guest_book { Award }
 import ./helpers {
-  Pointer, clock, go_to, is_inside, lift, open_game, open_on, pages_saved, play_like_the_attendant,
-  put_down, start, window,
+  Pointer, book_of, clock, is_inside, number, open_book_at, open_game, open_on, pages_saved,
+  play_cold, play_like_the_attendant, press_at, put_book, start, start_cold, take_over_at, window,
 }
 import ./sample_days { cold_monday_page, page_after_holding }
 
 with test_tabs
-
-fn leave_it_cold(tab: BrowserTab) {
-  start(tab)
-  tab.key_up("space")
-  wait(47s)
-}
 
 test "the book is blank until a day has been finished" {
   tab = open_game()
@@ -27,7 +20,7 @@ test "the book is blank until a day has been finished" {
 
 test "at closing time the book opens, with what the guest thought and where the water went" {
   tab = open_game()
-  leave_it_cold(tab)
+  play_cold(tab)
   expect tab.texts(css("dialog h2")) == ["Monday"]
   expect tab.name_of(css("dialog .ducks")) == "0 of 3 ducks"
   expect tab.texts(css(".advice")) == ["For a duck, keep every guest happy 60% of the time."]
@@ -48,24 +41,23 @@ test "at closing time the book opens, with what the guest thought and where the 
 
 test "a player who's still pressing at closing time doesn't shut the book or start another day" {
   tab = open_game()
-  start(tab)
-  tab.key_up("space")
+  play_cold(tab, until: :last_second)
   tab.focus("Start again")
-  wait(44s)
+  wait(375ms)
   for _ in 0..16 {
     tab.press("space")
     wait(250ms)
   }
 
-  expect tab.is_visible(role(:dialog)) and tab.texts(role(:timer)) == ["0:00"]
+  expect tab.is_visible(role(:dialog)) and clock(tab) == "0:00"
 }
 
 test "the book keeps each day once, through a reload, and its pages turn" {
   set_time_limit(2m)
   tab = open_game()
-  leave_it_cold(tab)
+  play_cold(tab)
   tab.click("On to Tuesday")
-  expect tab.texts(role(:timer)) == ["0:50"] and tab.is_focused("Hot water")
+  expect clock(tab) == "0:50" and tab.is_focused("Hot water")
   play_like_the_attendant(tab, :tuesday)
   tab.reload()
   tab.click("Guest book")
@@ -82,23 +74,20 @@ test "the book keeps each day once, through a reload, and its pages turn" {
 test "a day counts as played by eye only if the chalk never showed, even during a pause" {
   tab = open_game()
   tab.click("Chalk marks")
-  leave_it_cold(tab)
+  play_cold(tab)
   expect tab.texts(css("dialog h2")) == ["Monday by eye"]
   tab.click("Play Monday again")
-  start(tab)
-  tab.key_up("space")
+  start_cold(tab)
   for key in ["p", "c", "c"] { tab.press(key) }
-  leave_it_cold(tab)
+  play_cold(tab)
   expect tab.texts(css("dialog h2")) == ["Monday"]
   tab.click("Play Monday again")
-  leave_it_cold(tab)
+  play_cold(tab)
   expect tab.texts(css("dialog h2")) == ["Monday by eye"]
 }
 
 test "a middling day says what the next duck takes" {
-  tab = open_game()
-  tab.store(:unsent, "guest-book", json.encode(Book { sheets: [middling_sheet] }))
-  tab.click("Guest book")
+  tab = open_book_at(middling_sheet)
   expect tab.name_of(css("dialog .ducks")) == "1 of 3 ducks"
   expect tab.texts(css(".advice")) == ["For another duck, keep every guest happy 80% of the time."]
   expect tab.texts(css("blockquote")) == ["Lukewarm on average is not the same as lukewarm."]
@@ -127,10 +116,7 @@ test "each guest's face and chart in the book are their own" {
     readings: [12, 20, 30],
   }
 
-  sheet = Sheet { ..middling_sheet, entries: [shivered, boiled] }
-  tab = open_game()
-  tab.store(:unsent, "guest-book", json.encode(Book { sheets: [sheet] }))
-  tab.click("Guest book")
+  tab = open_book_at(Sheet { ..middling_sheet, entries: [shivered, boiled] })
 
   // The Duchess's chart runs from 47 degrees at the top, and she likes 32 to 38.
   expect tab.count(css("dialog li:first-child .cheek.freezing")) == 2
@@ -147,18 +133,14 @@ test "each guest's face and chart in the book are their own" {
 test "a full book loses its oldest page, but no award, and what's written doesn't change" {
   awards = [Award { day: :friday, ducks: 3, is_by_eye: true }]
   tab = open_game()
-  tab.store(:unsent, "guest-book", json.encode(Book {
-    sheets: List.filled(50, middling_sheet),
-    awards,
-  }))
-
+  put_book(tab, book_of(List.filled(50, middling_sheet), awards: awards))
   tab.click("Guest book")
   fiftieth = tab.texts(css("blockquote"))
   tab.click("Close")
-  leave_it_cold(tab)
+  play_cold(tab)
   tab.reload()
   expect tab.is_visible("Friday, 3 of 3 ducks, gold seal")
-  expect json.decode<Book>(tab.stored(:unsent, "guest-book") else "").sheets.size == 50
+  expect pages_saved(tab) == 50
   tab.click("Guest book")
   expect tab.texts(css("dialog h2")) == ["Monday"]
   tab.click("Previous page")
@@ -167,10 +149,7 @@ test "a full book loses its oldest page, but no award, and what's written doesn'
 
 test "a day that's left in its last second isn't recorded" {
   tab = open_game()
-  start(tab)
-  tab.key_up("space")
-  wait(44s)
-  expect tab.texts(role(:timer)) == ["0:01"]
+  play_cold(tab, until: :last_second)
   if each(true, false) { tab.click("Tuesday, 0 of 3 ducks") } else { tab.reload() }
   wait(3s)
   tab.click("Guest book")
@@ -179,10 +158,9 @@ test "a day that's left in its last second isn't recorded" {
 
 test "a day is in the book as soon as its clock has run out" {
   tab = open_game()
-  start(tab)
-  tab.key_up("space")
+  start_cold(tab)
   wait(44750ms)
-  expect tab.texts(role(:timer)) == ["0:00"]
+  expect clock(tab) == "0:00"
   tab.click("Tuesday, 0 of 3 ducks")
   tab.click("Guest book")
   expect tab.texts(css(".signed")) == ["Mr. Yuzu, happy 18% of the time"]
@@ -190,16 +168,15 @@ test "a day is in the book as soon as its clock has run out" {
 
 test "at every frame near closing time, the day has been saved once if it's over, or else not" {
   tab = open_game()
-  start(tab)
-  tab.key_up("space")
-  wait(44s)
+  play_cold(tab, until: :last_second)
+  wait(375ms)
 
   // The keys pause the day and carry on, with or without a look at the book.
   keys = each("", "p p", "g escape p")
   for _ in 0..16 {
     for key in keys.words() { tab.press(key) }
     wait(125ms)
-    expect pages_saved(tab) == Int(tab.texts(role(:timer)) == ["0:00"])
+    expect pages_saved(tab) == Int(clock(tab) == "0:00")
   }
 
   expect pages_saved(tab) == 1
@@ -211,13 +188,13 @@ test "opening the book pauses the day" {
   tab.click("Guest book")
   wait(1m)
   tab.press("escape")
-  expect tab.texts(role(:timer)) == ["0:45"] and tab.is_visible("Carry on")
+  expect clock(tab) == "0:45" and tab.is_visible("Carry on")
 }
 
 test "two tabs that close together both sign the book" {
   (first, second) = (open_game(), open_game())
   start(first)
-  leave_it_cold(second)
+  play_cold(second)
   first.click("Previous page")
   expect first.texts(css("blockquote")) == ["I arrived with a citrus and left with marmalade."]
   expect second.texts(css("blockquote")) == ["I am not angry. I am never angry. But I am cold."]
@@ -226,46 +203,39 @@ test "two tabs that close together both sign the book" {
 test "the day's page shows even if the browser has no room to keep it" {
   tab = open_game()
   tab.set_storage_full(true)
-  leave_it_cold(tab)
+  play_cold(tab)
   expect tab.texts(css(".signed")) == ["Mr. Yuzu, happy 18% of the time"]
 }
 
 test "a saved book that can't be read starts afresh" {
   tab = open_game()
-  tab.store(:unsent, "guest-book", `{"sheets": 7}`)
-  leave_it_cold(tab)
+  put_book(tab, `{"sheets": 7}`)
+  play_cold(tab)
   expect tab.texts(css(".signed")) == ["Mr. Yuzu, happy 18% of the time"]
 }
 
 // Only :unsent outlasts a browser that's killed. A page test can't kill one.
 test "a finished day is saved where a crash can't take it" {
   tab = open_game()
-  leave_it_cold(tab)
-  expect json.decode<Book>(tab.stored(:unsent, "guest-book") else "\{}").sheets.size == 1
+  play_cold(tab)
+  expect pages_saved(tab) == 1
 }
 
 test "a book that an earlier version saved is carried on, and its own copy is left alone" {
   awards = [Award { day: :friday, ducks: 3, is_by_eye: true }]
-  earlier = json.encode(Book { sheets: [middling_sheet], awards })
+  earlier = book_of([middling_sheet], awards: awards)
   blank = open_blank_tab()
-  blank.store(:local, "guest-book", earlier)
+  put_book(blank, earlier, area: :local)
   tab = open_game()
   expect tab.is_visible("Friday, 3 of 3 ducks, gold seal")
-  leave_it_cold(tab)
+  play_cold(tab)
   tab.reload()
   expect tab.is_visible("Friday, 3 of 3 ducks, gold seal") and pages_saved(tab) == 2
   expect tab.stored(:local, "guest-book") == earlier
 }
 
-fn open_page(sheet: Sheet) -> BrowserTab {
-  tab = open_game()
-  tab.store(:unsent, "guest-book", json.encode(Book { sheets: [sheet] }))
-  tab.click("Guest book")
-  tab
-}
-
 test "a guest who was both too hot and too cold has a face of their own" {
-  tab = open_page(page_after_holding(:monday, 80))
+  tab = open_book_at(page_after_holding(:monday, 80))
   expect tab.texts(css(".signed")) == ["Mr. Yuzu, happy 34% of the time"]
   expect tab.count(css("dialog .dizzy")) == 1
   expect tab.count(css("dialog .cheek")) == 2
@@ -279,7 +249,7 @@ test "a chart is labelled with its band's degrees, and the times at both ends" {
     (Day.saturday, "45° 37° 1:15 0:00 16° 8° 1:15 0:00 38° 32° 1:15 0:00 22° 14° 1:15 0:00"),
   )
 
-  tab = open_page(page_after_holding(day, 80))
+  tab = open_book_at(page_after_holding(day, 80))
   expect tab.texts(css(".figure span")).join(" ") == labels
 
   // The degrees are on either side of their band's middle, and clear of each other.
@@ -293,10 +263,9 @@ test "a chart is labelled with its band's degrees, and the times at both ends" {
 }
 
 fn press_and_read_page_number(tab: BrowserTab, pointer: Pointer, place: BoundingBox) -> Int {
-  put_down(tab, pointer, place)
-  lift(tab, pointer)
+  press_at(tab, pointer, place)
   expect tab.is_visible(role(:dialog, "Guest book"))
-  tab.texts(css("dialog [aria-current=page]"))[0].to_int() else panic("it's a number")
+  number(tab.texts(css("dialog [aria-current=page]"))[0])
 }
 
 test "pressing again where an arrow was turns another page, or does nothing" {
@@ -308,8 +277,7 @@ test "pressing again where an arrow was turns another page, or does nothing" {
   for day in [Day.monday, Day.monday, Day.tuesday] {
     tab.press("escape")
     tab.click("{day.title}, 0 of 3 ducks")
-    tab.press("space")
-    wait(1s * (day.seconds + 3))
+    play_cold(tab)
   }
 
   (previous, next) = (tab.bounding_box("Previous page"), tab.bounding_box("Next page"))
@@ -331,7 +299,7 @@ test "a full book can be leafed through from two places, and its longest page ca
   var sheets = List.filled_by(50, i => week[(i + 6) % 7])
   sheets[20].pours = none
   tab = open_on(pointer, width, height)
-  tab.store(:unsent, "guest-book", json.encode(Book { sheets }))
+  put_book(tab, book_of(sheets))
   tab.click("Guest book")
   (previous, next) = (tab.bounding_box("Previous page"), tab.bounding_box("Next page"))
   expect is_inside(previous, window(width, height)) and is_inside(next, window(width, height))
@@ -375,14 +343,13 @@ test "in any book and any window, the arrows are in view and never move" {
 
   sheets = [page_after_holding(:sunday, 1)] + written + [monday]
   tab = open_on(pointer, width, height)
-  tab.store(:unsent, "guest-book", json.encode(Book { sheets }))
+  put_book(tab, book_of(sheets))
   tab.click("Guest book")
 
   // After closing time, the book also has buttons that start a day.
   if rng.below(2) == 0 {
     tab.click("Watch this day")
-    go_to(tab, 179)
-    tab.click("Take over from here")
+    take_over_at(tab, 179)
     wait(6s)
     for key in ["escape", "g"] { tab.press(key) }
     expect tab.is_visible("On to Tuesday")

@@ -1,7 +1,8 @@
 import test_tabs { css, open_tab, role, wait }
 import ./game { Game }
 import ./helpers {
-  go_to, hot_measures, is_held, open_game, open_replay, play_like_the_attendant, start,
+  clock, hot_measures, is_held, open_game, open_replay, play_cold, play_like_the_attendant,
+  saved_book, start, take_over_at,
 }
 import ./replay
 import ./water { Heat }
@@ -16,7 +17,7 @@ test "the attendant keeps the baths going until the player takes over, and earns
   expect tab.is_visible("Sunday, 0 of 3 ducks") and tab.count(role(:dialog)) == 0
   tab.press("space")
   wait(2s)
-  expect tab.texts(role(:timer)) == ["0:45"] and hot_measures(tab) == 0
+  expect clock(tab) == "0:45" and hot_measures(tab) == 0
   expect tab.is_focused("Hot water")
 }
 
@@ -29,7 +30,7 @@ test "any day can be chosen, even in the middle of another" {
   expect tab.texts(css(".name")) == ["Momo", "Tusk", "Fenwick", "Duchess"]
   expect tab.texts(css(".dial")) == ["47°", "18°", "27°", "35°"]
   expect tab.texts(css(".status")).map(text => text[13..]) == ["14 s", "2 s", "19 s", "19 s"]
-  expect tab.texts(role(:timer)) == ["1:00"] and hot_measures(tab) == 0
+  expect clock(tab) == "1:00" and hot_measures(tab) == 0
 }
 
 test "after a day is chosen with Enter, Enter pours" {
@@ -43,11 +44,10 @@ test "however a day is set up, and whatever came before, the big button has the 
   set_time_limit(2m)
   tab = open_game()
   phase = each("ready", "playing", "paused", "closed")
-  if phase != "ready" { tab.press("space") }
+  if phase is "playing" | "paused" { tab.press("space") }
   if phase == "paused" { tab.press("p") }
   if phase == "closed" {
-    tab.set_frame_rate(4)
-    wait(48s)
+    play_cold(tab)
     tab.press("escape")
   }
 
@@ -87,8 +87,7 @@ test "three ducks without the chalk earn a gold seal, with a pull of the chain o
 
 test "Sunday can be won from the keyboard, and is the end of the week" {
   set_time_limit(2m)
-  tab = open_game()
-  tab.click("Sunday, 0 of 3 ducks")
+  tab = open_game(day: :sunday)
   play_like_the_attendant(tab, :sunday)
   expect tab.name_of(css("dialog .ducks")) == "3 of 3 ducks" and tab.count(css("blockquote")) == 5
   expect tab.texts(css("dialog footer button")) == ["Watch this day", "Play Sunday again"]
@@ -98,27 +97,26 @@ test "practice with the chalk wiped earns no seal for a day that was won with it
   set_time_limit(2m)
   tab = open_game()
   play_like_the_attendant(tab, :monday)
-  saved = tab.stored(:unsent, "guest-book")
+  saved = saved_book(tab)
   tab.click("Watch this day")
   tab.press("c")
-  go_to(tab, 179)
-  tab.click("Take over from here")
+  take_over_at(tab, 179)
   wait(6s)
   expect tab.texts(css(".signed")) == ["Mr. Yuzu, happy 100% of the time (originally 100%)"]
   tab.click("Close")
   expect tab.is_visible("Monday, 3 of 3 ducks") and tab.count(css("nav .is-mastered")) == 0
-  expect tab.stored(:unsent, "guest-book") == saved
+  expect saved_book(tab) == saved
 }
 
 test "a perfect practice of a whole day earns no ducks" {
   set_time_limit(2m)
   two_presses = List.filled_by(180, beat => if beat is 0 | 6 { Heat.hot } else { Heat.cold })
-  tab = open_replay([replay.page_for(Game.rerun(:monday, two_presses), false)])
-  saved = tab.stored(:unsent, "guest-book")
+  tab = open_replay(replay.page_for(Game.rerun(:monday, two_presses), false))
+  saved = saved_book(tab)
   tab.click("Take over from here")
   wait(3s)
   play_like_the_attendant(tab, :monday)
   expect tab.texts(css(".signed")) == ["Mr. Yuzu, happy 100% of the time (originally 20%)"]
   tab.click("Close")
-  expect tab.count(css("nav .is-earned")) == 0 and tab.stored(:unsent, "guest-book") == saved
+  expect tab.count(css("nav .is-earned")) == 0 and saved_book(tab) == saved
 }

@@ -1,5 +1,5 @@
 import test_tabs { BrowserTab, css, wait }
-import ./helpers { open_game, start }
+import ./helpers { open_game, start, start_cold }
 
 with test_tabs
 
@@ -27,8 +27,7 @@ test "the card counts down to each opening, and the timetable shows it coming" {
 
 test "the card gives the share of the day so far that was pleasant" {
   tab = open_game()
-  start(tab)
-  tab.key_up("space")
+  start_cold(tab)
 
   // The third cold measure, in the 35th beat, is too much for him. So 34 beats of 68 were pleasant.
   wait(16750ms)
@@ -36,10 +35,8 @@ test "the card gives the share of the day so far that was pleasant" {
 }
 
 test "each card gives its own bather's share" {
-  tab = open_game()
-  tab.click("Tuesday, 0 of 3 ducks")
-  start(tab)
-  tab.key_up("space")
+  tab = open_game(day: :tuesday)
+  start_cold(tab)
 
   // Cold water suits Pip, but Momo's second measure of it, in the 34th beat of 50, is too much.
   wait(12250ms)
@@ -48,8 +45,7 @@ test "each card gives its own bather's share" {
 }
 
 test "the timetable ends at closing time, even in the middle of an opening" {
-  tab = open_game()
-  tab.click("Tuesday, 0 of 3 ducks")
+  tab = open_game(day: :tuesday)
   start(tab)
   wait(43875ms)
 

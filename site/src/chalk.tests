@@ -42,8 +42,7 @@ test "a gauge fades once the last of its water has been poured" {
 }
 
 test "each gauge fades by its own bather's water" {
-  tab = open_game()
-  tab.click("Tuesday, 0 of 3 ducks")
+  tab = open_game(day: :tuesday)
   start(tab)
 
   // Pip is at the far end, so the last of his water is poured well before Momo's.
@@ -68,8 +67,7 @@ test "Space still pours after a click on another button" {
 }
 
 test "on a busy day, each mark and each gauge belongs to the right guest" {
-  tab = open_game()
-  tab.click("Tuesday, 0 of 3 ducks")
+  tab = open_game(day: :tuesday)
 
   // The rail has all of Pip's first two turns, which take 12 measures each.
   expect tab.count(css(".tag [data-guest=penguin]")) == 24
@@ -111,7 +109,7 @@ fn framed(tab: BrowserTab) -> List<Text> {
 
 test "the yellow frame holds both faces when two measures will enter together, and otherwise one" {
   set_time_limit(2m)
-  tab = open_replay([page_after_holding(:thursday, 30)])
+  tab = open_replay(page_after_holding(:thursday, 30))
   if each(false, true) { tab.resize(360, 640) }
   go_to(tab, 52)
   expect framed(tab) == ["penguin", "frog"]
@@ -125,8 +123,7 @@ test "the yellow frame holds both faces when two measures will enter together, a
 }
 
 test "a pull redraws the rail and the slate at once" {
-  tab = open_game()
-  tab.click("Tuesday, 0 of 3 ducks")
+  tab = open_game(day: :tuesday)
   start(tab)
   wait(4750ms)
   tab.key_up("space")
@@ -137,7 +134,7 @@ test "a pull redraws the rail and the slate at once" {
 }
 
 test "during a pull, the yellow frame has room for the extra measure" {
-  tab = open_replay([page_after_holding(:thursday, 64, pulled_at: 52)])
+  tab = open_replay(page_after_holding(:thursday, 64, pulled_at: 52))
   for (beat, measures) in [(53, 3), (59, 3), (60, 2), (63, 2), (64, 1)] {
     go_to(tab, beat)
     expect (tab.attribute(css(".gate"), "d") else "").contains("h{measures * 24 + 6}V")
@@ -145,7 +142,7 @@ test "during a pull, the yellow frame has room for the extra measure" {
 }
 
 test "before a dry beat, the yellow frame has all of the next water, and the slate just its first" {
-  tab = open_replay([page_after_holding(:thursday, 30)])
+  tab = open_replay(page_after_holding(:thursday, 30))
   for (beat, measures, lit) in [(50, 1, "frog"), (51, 2, "penguin"), (52, 2, "penguin frog")] {
     go_to(tab, beat)
     expect (tab.attribute(css(".gate"), "d") else "").contains("h{measures * 24 + 6}V")

@@ -1,8 +1,7 @@
-import json
-import test_tabs { BoundingBox, BrowserTab, css, open_blank_tab, open_tab, role, wait }
-import ./guest_book { Book }
+import test_tabs { BoundingBox, BrowserTab, css, open_tab, role, wait }
 import ./helpers {
-  Pointer, clock, go_to, is_held, is_inside, is_paused_at, open_on, open_replay, window,
+  Pointer, book_of, clock, go_to, is_held, is_inside, is_paused_at, number, open_on, open_replay,
+  put_book, window,
 }
 import ./sample_days { page_after_holding }
 import ./week { Day }
@@ -37,6 +36,15 @@ test "on an upright phone, each day's note hides nothing, and gives its room bac
   }
 }
 
+// This leaves out the picture, which the first screen's note may lie over.
+fn expect_a_clear_note(tab: BrowserTab, width: Int, height: Int) {
+  note = tab.bounding_box(css(".note"))
+  expect is_inside(note, window(width, height))
+  expect is_inside(tab.bounding_box(css(".note p")), note)
+  expect not tab.overflows_horizontally(css(".note, .note p"))
+  for other in tab.bounding_boxes(css("h1, button, .clock")) { expect not other.overlaps(note) }
+}
+
 test "in any window, a day's note is all in view, and lies over nothing" {
   set_time_limit(3m)
   width = each(360, 280, 320, 480, 568, 640, 810, 1140, 1920)
@@ -48,13 +56,8 @@ test "in any window, a day's note is all in view, and lies over nothing" {
   for height in [320, 375, 480, 520, 640, 820, 1200] {
     tab.resize(width, height)
     tab.click("{day.title}, 0 of 3 ducks")
-    note = tab.bounding_box(css(".note"))
-    expect is_inside(note, window(width, height))
-    expect is_inside(tab.bounding_box(css(".note p")), note)
-    expect not tab.overflows_horizontally(css(".note, .note p"))
-    for other in tab.bounding_boxes(css(".stage svg, h1, button, .clock")) {
-      expect not other.overlaps(note)
-    }
+    expect_a_clear_note(tab, width, height)
+    expect not tab.bounding_box(css(".stage svg")).overlaps(tab.bounding_box(css(".note")))
 
     // The first press moves no control, and never shrinks the picture.
     controls = tab.bounding_boxes(css("button"))
@@ -63,15 +66,6 @@ test "in any window, a day's note is all in view, and lies over nothing" {
     expect tab.bounding_boxes(css("button")) == controls
     expect is_inside(picture, tab.bounding_box(css(".stage svg")))
   }
-}
-
-// The first screen's note may lie over the picture.
-fn expect_a_clear_note(tab: BrowserTab, width: Int, height: Int) {
-  note = tab.bounding_box(css(".note"))
-  expect is_inside(note, window(width, height))
-  expect is_inside(tab.bounding_box(css(".note p")), note)
-  expect not tab.overflows_horizontally(css(".note, .note p"))
-  for other in tab.bounding_boxes(css("h1, button, .clock")) { expect not other.overlaps(note) }
 }
 
 test "on a short phone, the first screen's note leaves the way to the help clear" {
@@ -111,12 +105,8 @@ fn lowest_card_line(tab: BrowserTab) -> F64 {
 test "on a phone, a Sunday can be watched, traced and taken over by touch alone" {
   set_time_limit(3m)
   (width, height) = each((360, 640), (390, 800))
-  tab = open_blank_tab()
-  tab.add_touch_screen()
-  tab.visit("/")
-  tab.store(:unsent, "guest-book", json.encode(Book { sheets: [page_after_holding(:sunday, 120)] }))
-  tab.set_frame_rate(4)
-  tab.resize(width, height)
+  tab = open_on(:finger, width, height)
+  put_book(tab, book_of([page_after_holding(:sunday, 120)]))
   tab.tap("Sunday, 0 of 3 ducks")
   tab.tap("Hot water")
   ordinary = tab.bounding_box(css(".stage svg"))
@@ -132,7 +122,7 @@ test "on a phone, a Sunday can be watched, traced and taken over by touch alone"
     source = css(".source[data-guest={guest}]")
     said = tab.texts(source)[0]
     tab.tap(source)
-    beat = tab.value("Beat").to_int() else panic("it's a number")
+    beat = number(tab.value("Beat"))
     expect beat < 160
       and said.ends_with("poured at {clock(tab)}")
       and tab.is_visible("Beat {beat} of 320")
@@ -151,11 +141,7 @@ test "on a phone, a Sunday can be watched, traced and taken over by touch alone"
 
 test "on a phone, one thumb can hold the big button all day while the other pulls the chain" {
   set_time_limit(5m)
-  tab = open_blank_tab()
-  tab.add_touch_screen()
-  tab.visit("/")
-  tab.set_frame_rate(4)
-  tab.resize(360, 640)
+  tab = open_on(:finger, 360, 640)
   tab.tap("Sunday, 0 of 3 ducks")
   tab.finger_down("Hot water", 60.0, 25.0)
   wait(39750ms)
@@ -198,7 +184,7 @@ fn expect_a_clear_picture(tab: BrowserTab, width: Int, height: Int) {
 
 test "in any window from a phone's up, a replay covers nothing, and practice has the whole picture" {
   set_time_limit(3m)
-  tab = open_replay([page_after_holding(:sunday, 120)])
+  tab = open_replay(page_after_holding(:sunday, 120))
   tab.set_frame_rate(1)
   sizes = [
     (360, 560), (360, 600), (360, 640), (640, 360), (844, 390), (768, 1024), (1024, 700),

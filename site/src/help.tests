@@ -1,12 +1,11 @@
 import test_tabs { css, role, wait }
-import ./helpers { open_game, start }
+import ./helpers { clock, open_game, start, start_cold }
 
 with test_tabs
 
 test "help pauses the day, and lists the regulars from coldest to hottest" {
   tab = open_game()
-  start(tab)
-  tab.key_up("space")
+  start_cold(tab)
   tab.press("?")
   expect tab.texts(css("dialog ul li")) == [
     "Pip 8–16°", "Tusk 14–22°", "Fenwick 23–31°", "Duchess 32–38°", "Yuzu 37–45°", "Momo 43–51°",
@@ -14,7 +13,7 @@ test "help pauses the day, and lists the regulars from coldest to hottest" {
   tab.press("space")
   wait(10s)
   tab.click("Got it")
-  expect tab.count(role(:dialog)) == 0 and tab.texts(role(:timer)) == ["0:45"]
+  expect tab.count(role(:dialog)) == 0 and clock(tab) == "0:45"
 }
 
 test "on Monday, the slate says what to do" {

@@ -1,17 +1,20 @@
 import json
-import test_tabs { BoundingBox, BrowserTab, css, open_blank_tab, open_tab, role, wait }
+import test_tabs {
+  BoundingBox, BrowserTab, TabStorageArea, css, open_blank_tab, open_tab, role, wait,
+}
 import ./attendant
 import ./forecast { Route }
-import ./guest_book { Book, Sheet }
+import ./guest_book { Award, Book, Sheet }
+import ./plain_day { Touch }
 import ./water { Heat }
 import ./week { Day }
 
-// A tab that's ready to play Monday. It has few frames and no sound, so that a day passes quickly.
-pub fn open_game() -> BrowserTab {
+// A tab that's ready to play a day. It has few frames and no sound, so that a day passes quickly.
+pub fn open_game(day: Day = :monday) -> BrowserTab {
   tab = open_tab("/")
   tab.set_frame_rate(8)
   if tab.attribute("Sound", "aria-pressed") == "true" { tab.click("Sound") }
-  tab.click("Monday, 0 of 3 ducks")
+  tab.click("{day.title}, 0 of 3 ducks")
   tab
 }
 
@@ -22,13 +25,40 @@ pub fn start(tab: BrowserTab) {
   wait(125ms)
 }
 
+// Starts the day with one quick press, and stops where `start` does.
+pub fn start_cold(tab: BrowserTab) {
+  start(tab)
+  tab.key_up("space")
+}
+
+pub fn touch_space(tab: BrowserTab, touch: Touch, was_held: Bool) {
+  if touch == :hold and not was_held { tab.key_down("space") }
+  if touch != :hold and was_held { tab.key_up("space") }
+  if touch == :tap { tab.press("space") }
+}
+
+pub type Stop = last_second | zero | open_book
+
+// Plays the day that's been set up with one quick press, and none after it. It stops as the clock
+// turns to 0:01 or to 0:00, or once the book has opened. The last beat's water moves for 250 ms
+// after 0:00.
+pub fn play_cold(tab: BrowserTab, until: Stop = :open_book) {
+  (minutes, seconds) = clock(tab).cut(':')
+  left = 60 * number(minutes) + number(seconds else "")
+  tab.press("space")
+  hurry(tab, 1s * (left - 2))
+  while clock(tab) == "0:02" { wait(125ms) }
+  expect clock(tab) == "0:01"
+  if until == :last_second { return }
+  while clock(tab) == "0:01" { wait(125ms) }
+  if until == :open_book { wait(2s) }
+}
+
+pub fn number(text: Str) -> Int { text.to_int() else panic("{text} isn't a number") }
+
 pub fn hot_measures(tab: BrowserTab) -> Int { tab.count(css(".water .measure.hot")) }
 
 pub fn is_held(tab: BrowserTab) -> Bool { tab.attribute("Hot water", "aria-pressed") == "true" }
-
-pub fn pages_saved(tab: BrowserTab) -> Int {
-  json.decode<Book>(tab.stored(:unsent, "guest-book") else return 0).sheets.size
-}
 
 // Plays a day that's ready to start, by pressing Space as the attendant would, until the book
 // opens.
@@ -57,23 +87,72 @@ pub fn play_like_the_attendant(tab: BrowserTab, day: Day, pulled_at: Int? = none
   wait(2s)
 }
 
-// A tab that's at the start of the replay of the last of these pages.
-pub fn open_replay(sheets: [Sheet]) -> BrowserTab {
+pub fn book_of(sheets: [Sheet], awards: [Award] = []) -> Text {
+  json.encode(Book { sheets, awards })
+}
+
+// This version keeps its book in :unsent, and the earlier one kept it in :local. A tab that hears
+// of it takes it for another tab's save.
+pub fn put_book(tab: BrowserTab, text: Str, area: TabStorageArea = :unsent, is_heard: Bool = true) {
+  tab.store(area, "guest-book", text, is_heard: is_heard)
+}
+
+pub fn saved_book(tab: BrowserTab) -> Text? { tab.stored(:unsent, "guest-book") }
+
+pub fn pages_saved(tab: BrowserTab) -> Int {
+  json.decode<Book>(saved_book(tab) else return 0).sheets.size
+}
+
+// A tab whose book has just this page, and lies open.
+pub fn open_book_at(sheet: Sheet) -> BrowserTab {
   tab = open_game()
-  tab.store(:unsent, "guest-book", json.encode(Book { sheets }))
+  put_book(tab, book_of([sheet]))
   tab.click("Guest book")
+  tab
+}
+
+// A tab that's at the start of this page's replay.
+pub fn open_replay(sheet: Sheet) -> BrowserTab {
+  tab = open_book_at(sheet)
   tab.click("Watch this day")
   tab
 }
 
 pub fn go_to(tab: BrowserTab, beat: Int) { tab.type("Beat", "{beat}") }
 
+pub fn take_over_at(tab: BrowserTab, beat: Int) {
+  go_to(tab, beat)
+  tab.click("Take over from here")
+}
+
 pub fn is_paused_at(tab: BrowserTab, beat: Int) -> Bool {
   wait(1s)
   tab.value("Beat") == "{beat}" and tab.is_visible("Play")
 }
 
-pub fn clock(tab: BrowserTab) -> Text { tab.texts(role(:timer))[0] }
+pub fn clock(tab: BrowserTab) -> Text {
+  [shown] = tab.texts(role(:timer)) else panic("there's just one clock")
+  shown
+}
+
+pub fn big_button(tab: BrowserTab) -> Text { tab.texts(css(".big strong"))[0] }
+
+// The name of the dialog that's open, if one is.
+pub fn open_dialog(tab: BrowserTab) -> Text? {
+  if tab.count(role(:dialog)) == 0 { none } else { tab.name_of(role(:dialog)) }
+}
+
+pub fn look_away(tab: BrowserTab) {
+  tab.hide()
+  tab.show()
+}
+
+// Waits with as few frames as a day can keep time with.
+pub fn hurry(tab: BrowserTab, time: Duration) {
+  tab.set_frame_rate(4)
+  wait(time)
+  tab.set_frame_rate(8)
+}
 
 pub fn is_inside(inner: BoundingBox, outer: BoundingBox) -> Bool {
   inner.x >= outer.x
@@ -111,4 +190,9 @@ pub fn put_down(tab: BrowserTab, pointer: Pointer, place: BoundingBox) {
 
 pub fn lift(tab: BrowserTab, pointer: Pointer) {
   if pointer == :finger { tab.finger_up() } else { tab.pointer_up() }
+}
+
+pub fn press_at(tab: BrowserTab, pointer: Pointer, place: BoundingBox) {
+  put_down(tab, pointer, place)
+  lift(tab, pointer)
 }

@@ -1,32 +1,19 @@
-import test_tabs { BrowserTab, css, role, wait }
-import ./helpers { Pointer, clock, go_to, lift, open_game, open_replay, pages_saved, put_down }
+import test_tabs { BrowserTab, css, wait }
+import ./helpers {
+  Pointer, clock, lift, look_away, open_dialog, open_game, open_replay, pages_saved, play_cold,
+  press_at, put_down, take_over_at,
+}
 import ./sample_days { sample_page }
 
 with test_tabs
-
-// The name of the dialog that's open, if one is.
-fn open_dialog(tab: BrowserTab) -> Text? {
-  if tab.count(role(:dialog)) == 0 { none } else { tab.name_of(role(:dialog)) }
-}
-
-// Starts Monday with one quick press, and stops as the clock turns to 0:01.
-fn play_to_the_last_second(tab: BrowserTab) {
-  tab.set_frame_rate(4)
-  tab.press("space")
-  wait(43s)
-  tab.set_frame_rate(8)
-  while clock(tab) == "0:02" { wait(125ms) }
-  expect clock(tab) == "0:01"
-}
 
 test "the book waits for a player who's still clicking or tapping" {
   set_time_limit(2m)
   pointer = each(Pointer.all)
   tab = open_game()
-  play_to_the_last_second(tab)
+  play_cold(tab, until: :last_second)
   for click in 0..24 {
-    put_down(tab, pointer, tab.bounding_box(css(".big")))
-    lift(tab, pointer)
+    press_at(tab, pointer, tab.bounding_box(css(".big")))
     wait(250ms)
     expect open_dialog(tab) is none
     if click >= 3 { expect clock(tab) == "0:00" }
@@ -44,7 +31,7 @@ test "a button that's held doesn't delay the book, and letting go doesn't shut i
   pointer = each(Pointer.all)
   tab = open_game()
   if each(false, true) { tab.resize(360, 640) }
-  play_to_the_last_second(tab)
+  play_cold(tab, until: :last_second)
 
   // It goes down either during the day, or just after it.
   if each(false, true) { wait(1500ms) } else { wait(750ms) }
@@ -56,16 +43,10 @@ test "a button that's held doesn't delay the book, and letting go doesn't shut i
   expect open_dialog(tab) == "Guest book" and clock(tab) == "0:00"
 }
 
-// Stops this long after the clock has turned to 0:00. The last beat's water moves for 250 ms more.
-fn finish_monday(tab: BrowserTab, linger: Duration = 0s) {
-  play_to_the_last_second(tab)
-  while clock(tab) == "0:01" { wait(125ms) }
-  wait(linger)
-}
-
 test "help that's opened just after closing time stays until it's shut, and then the book opens" {
   tab = open_game()
-  finish_monday(tab, linger: each(500ms, 0s))
+  play_cold(tab, until: :zero)
+  wait(each(500ms, 0s))
   tab.press("?")
   wait(5s)
   expect open_dialog(tab) == "How to play"
@@ -75,12 +56,20 @@ test "help that's opened just after closing time stays until it's shut, and then
 
 test "a book that the player opens just after closing time, and shuts, stays shut" {
   tab = open_game()
-  finish_monday(tab, linger: each(500ms, 0s))
+  play_cold(tab, until: :zero)
+  wait(each(500ms, 0s))
   tab.press("g")
   expect tab.texts(css("dialog h2")) == ["Monday"]
   tab.press("escape")
   wait(5s)
   expect open_dialog(tab) is none and tab.texts(css(".big")) == ["Play again"]
+}
+
+// Unlike `press_at`, this needs no layout, and so no Chromium.
+fn click_big_button(tab: BrowserTab) {
+  tab.hover(css(".big"))
+  tab.pointer_down()
+  tab.pointer_up()
 }
 
 type Deed = click | space | help | book | escape | look_away
@@ -91,14 +80,12 @@ type Deeds = List<(Deed, Gap)> where 1 <= it.size <= 8
 test "whatever follows 0:00, the book opens once, when the player is ready" (deeds: Deeds) {
   set_time_limit(10m)
   tab = open_game()
-  finish_monday(tab)
+  play_cold(tab, until: :zero)
   var now = 0, last_click = 0, has_read = false, showing: Text? = none
   for (deed, gap) in deeds + [(Deed.escape, 12), (Deed.space, 12)] {
     match (deed, showing) {
       (:click, none) => if not has_read {
-        tab.hover(css(".big"))
-        tab.pointer_down()
-        tab.pointer_up()
+        click_big_button(tab)
         last_click = now
       }
       (:space, _) => if not has_read { tab.press("space") }
@@ -114,10 +101,7 @@ test "whatever follows 0:00, the book opens once, when the player is ready" (dee
         tab.press("escape")
         showing = none
       }
-      (:look_away, _) => {
-        tab.hide()
-        tab.show()
-      }
+      (:look_away, _) => look_away(tab)
       else => {}
     }
 
@@ -145,7 +129,7 @@ test "whatever follows 0:00, the book opens once, when the player is ready" (dee
 test "a finished day gets one page, whichever key is pressed as it ends" {
   keys = each("p", "p p", "p g escape", "p ? escape", "g escape", "? escape", "enter", "r")
   tab = open_game()
-  play_to_the_last_second(tab)
+  play_cold(tab, until: :last_second)
 
   // That's the frame before 0:00, the last beat, closing time, and the frame before the book.
   wait(each(875ms, 1s, 1250ms, 2375ms))
@@ -160,10 +144,10 @@ test "a click that comes as the button turns to Closing time delays the book lik
   set_time_limit(2m)
   pointer = each(Pointer.all)
   tab = open_game()
-  finish_monday(tab, linger: 125ms)
+  play_cold(tab, until: :zero)
+  wait(125ms)
   for pause in [250ms, 1150ms] {
-    put_down(tab, pointer, tab.bounding_box(css(".big")))
-    lift(tab, pointer)
+    press_at(tab, pointer, tab.bounding_box(css(".big")))
     wait(pause)
     expect open_dialog(tab) is none
   }
@@ -174,9 +158,8 @@ test "a click that comes as the button turns to Closing time delays the book lik
 
 // Stops as the button turns to Closing time.
 fn finish_practice() -> BrowserTab {
-  tab = open_replay([sample_page()])
-  go_to(tab, 199)
-  tab.click("Take over from here")
+  tab = open_replay(sample_page())
+  take_over_at(tab, 199)
   while not tab.is_visible("Closing time") { wait(125ms) }
   tab
 }
@@ -184,9 +167,7 @@ fn finish_practice() -> BrowserTab {
 test "the loose page waits for a late click, and once it's shut it stays shut" {
   tab = finish_practice()
   wait(1s)
-  tab.hover(css(".big"))
-  tab.pointer_down()
-  tab.pointer_up()
+  click_big_button(tab)
   wait(1150ms)
   expect open_dialog(tab) is none
   wait(100ms)

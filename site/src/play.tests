@@ -1,7 +1,8 @@
 import test_tabs { BrowserTab, css, open_tab, role, wait }
 import ./helpers {
-  Pointer, clock, go_to, hot_measures, is_held, is_paused_at, lift, open_game, open_replay,
-  pages_saved, put_down, start,
+  Pointer, big_button, clock, go_to, hot_measures, hurry, is_held, is_paused_at, lift, look_away,
+  open_game, open_replay, pages_saved, put_down, saved_book, start, start_cold, take_over_at,
+  touch_space,
 }
 import ./plain_day { PlainDay, Touch }
 import ./sample_days { cold_monday_page, sample_page }
@@ -14,14 +15,14 @@ test "a pause stops the clock and the water, and a press carries on" {
   wait(2s)
   tab.press("p")
   wait(10s)
-  expect tab.texts(role(:timer)) == ["0:43"] and hot_measures(tab) == 5
+  expect clock(tab) == "0:43" and hot_measures(tab) == 5
   expect tab.is_visible("Paused. Press to carry on")
   tab.key_repeat("space")
   expect not is_held(tab) and tab.is_visible("Carry on")
   tab.key_up("space")
   start(tab)
   wait(1s)
-  expect tab.texts(role(:timer)) == ["0:42"]
+  expect clock(tab) == "0:42"
 }
 
 test "leaving the tab pauses the day and lets go of the button" {
@@ -32,10 +33,10 @@ test "leaving the tab pauses the day and lets go of the button" {
   wait(1m)
   tab.show()
   wait(5s)
-  expect not is_held(tab) and tab.texts(role(:timer)) == ["0:43"]
+  expect not is_held(tab) and clock(tab) == "0:43"
   tab.click("Carry on")
   wait(2s)
-  expect tab.texts(role(:timer)) == ["0:41"] and hot_measures(tab) == 5
+  expect clock(tab) == "0:41" and hot_measures(tab) == 5
 }
 
 test "starting again refills the pipe and the tub, and waits for a press" {
@@ -45,7 +46,7 @@ test "starting again refills the pipe and the tub, and waits for a press" {
   expect tab.texts(css(".dial")) == ["49°"]
   tab.click("Start again")
   wait(2s)
-  expect tab.texts(role(:timer)) == ["0:45"] and tab.texts(css(".dial")) == ["41°"]
+  expect clock(tab) == "0:45" and tab.texts(css(".dial")) == ["41°"]
   expect hot_measures(tab) == 0 and not is_held(tab)
 }
 
@@ -80,19 +81,19 @@ test "a window that loses the focus pauses the day, even though it's still in vi
   // Moving the focus within the page does no harm.
   tab.focus("Pull the chain")
   wait(2s)
-  expect is_held(tab) and tab.texts(role(:timer)) == ["0:43"]
+  expect is_held(tab) and clock(tab) == "0:43"
 
   // That's the last control, so Tab goes on to the browser's own.
   tab.press("tab")
   wait(5s)
-  expect not is_held(tab) and tab.texts(role(:timer)) == ["0:43"]
+  expect not is_held(tab) and clock(tab) == "0:43"
 
   // It does so every time.
   tab.click("Carry on")
   wait(2s)
   tab.press_in("Pull the chain", "tab")
   wait(5s)
-  expect tab.is_visible("Carry on") and tab.texts(role(:timer)) == ["0:41"]
+  expect tab.is_visible("Carry on") and clock(tab) == "0:41"
 }
 
 test "a long frame plays one beat, and the day doesn't race to catch up afterward" {
@@ -100,10 +101,10 @@ test "a long frame plays one beat, and the day doesn't race to catch up afterwar
   start(tab)
   tab.set_frame_rate(1)
   wait(8s)
-  expect tab.texts(role(:timer)) == ["0:43"] and hot_measures(tab) == 5
+  expect clock(tab) == "0:43" and hot_measures(tab) == 5
   tab.set_frame_rate(8)
   wait(4s)
-  expect tab.texts(role(:timer)) == ["0:39"] and hot_measures(tab) == 13
+  expect clock(tab) == "0:39" and hot_measures(tab) == 13
 }
 
 test "the day goes at the same pace on a fast screen as on a slow one" {
@@ -111,29 +112,27 @@ test "the day goes at the same pace on a fast screen as on a slow one" {
   tab.set_frame_rate(each(5, 60, 144))
   start(tab)
   wait(4250ms)
-  expect tab.texts(role(:timer)) == ["0:41"] and hot_measures(tab) == 9
+  expect clock(tab) == "0:41" and hot_measures(tab) == 9
 }
 
 test "no key starts the day again behind a dialog" {
   tab = open_game()
-  start(tab)
-  tab.key_up("space")
+  start_cold(tab)
   wait(2s)
   tab.press(each("g", "?"))
   for key in ["p", "space", "enter", "r"] {
     tab.press(key)
     wait(2s)
-    expect tab.is_visible(role(:dialog)) and tab.texts(role(:timer)) == ["0:43"]
+    expect tab.is_visible(role(:dialog)) and clock(tab) == "0:43"
   }
 }
 
 test "a press that hasn't poured yet still counts after a pause" {
   tab = open_game()
-  start(tab)
-  tab.key_up("space")
+  start_cold(tab)
   for key in ["space", "p", "p"] { tab.press(key) }
   wait(3s)
-  expect tab.texts(role(:timer)) == ["0:42"] and hot_measures(tab) == 2
+  expect clock(tab) == "0:42" and hot_measures(tab) == 2
 }
 
 test "a button that's held all through a pause goes on pouring hot" {
@@ -155,9 +154,7 @@ test "however the player presses and pauses, the water is as if they hadn't paus
   start(tab)
   plain.play(:hold)
   for (touch, rest) in moves {
-    if touch == :hold and not plain.is_held { tab.key_down("space") }
-    if touch != :hold and plain.is_held { tab.key_up("space") }
-    if touch == :tap { tab.press("space") }
+    touch_space(tab, touch, plain.is_held)
 
     // A dialog or another tab lets go of the button, since the page might not hear the key go up.
     lets_go = touch == :hold and rest is :for_a_dialog | :for_another_tab
@@ -176,10 +173,7 @@ fn take_a_break(tab: BrowserTab, rest: Break) {
     :by_key => tab.press("p")
     :by_toolbar => tab.click("Pause")
     :for_a_dialog => for key in ["g", "escape"] { tab.press(key) }
-    :for_another_tab => {
-      tab.hide()
-      tab.show()
-    }
+    :for_another_tab => look_away(tab)
   }
 
   wait(1s)
@@ -188,15 +182,14 @@ fn take_a_break(tab: BrowserTab, rest: Break) {
 
 test "R starts again, G opens the book, and a key that's held acts once" {
   tab = open_game()
-  start(tab)
-  tab.key_up("space")
+  start_cold(tab)
   wait(2s)
   tab.key_down("p")
   tab.key_repeat("p")
   tab.key_up("p")
   expect tab.is_visible("Carry on")
   tab.press("r")
-  expect tab.texts(role(:timer)) == ["0:45"] and tab.is_visible("Your first press starts the day")
+  expect clock(tab) == "0:45" and tab.is_visible("Your first press starts the day")
   tab.press("g")
   expect tab.name_of(role(:dialog)) == "Guest book"
 }
@@ -206,20 +199,18 @@ test "only the player's press starts a day" {
   tab.press("p")
   tab.press("p")
   tab.right_click("Hot water")
-  tab.hide()
-  tab.show()
+  look_away(tab)
   wait(3s)
-  expect tab.texts(role(:timer)) == ["0:45"] and tab.is_visible("Your first press starts the day")
+  expect clock(tab) == "0:45" and tab.is_visible("Your first press starts the day")
 }
 
 test "P, R and looking away don't hand the attendant's half-won day to the player" {
   tab = open_tab("/")
   tab.set_frame_rate(4)
   for key in ["p", "p", "r"] { tab.press(key) }
-  tab.hide()
-  tab.show()
+  look_away(tab)
   wait(2s)
-  expect tab.is_visible("Take over on Monday") and tab.texts(role(:timer)) != ["1:03"]
+  expect tab.is_visible("Take over on Monday") and clock(tab) != "1:03"
 }
 
 test "for someone who asks for less motion, the demo stands still but their own day runs" {
@@ -228,11 +219,11 @@ test "for someone who asks for less motion, the demo stands still but their own 
   tab.reload()
   tab.set_frame_rate(8)
   wait(3s)
-  expect tab.texts(role(:timer)) == ["1:03"]
+  expect clock(tab) == "1:03"
   tab.click("Take over on Monday")
   start(tab)
   wait(2s)
-  expect tab.texts(role(:timer)) == ["0:43"]
+  expect clock(tab) == "0:43"
 }
 
 test "the valve shows hot just while the button is down" {
@@ -242,24 +233,15 @@ test "the valve shows hot just while the button is down" {
   expect tab.count(css(".valve.is-hot")) == 1
 }
 
-fn take_over_at(tab: BrowserTab, beat: Int) {
-  go_to(tab, beat)
-  tab.click("Take over from here")
-}
-
-fn big_button(tab: BrowserTab) -> Text { tab.texts(css(".big strong"))[0] }
-
 fn wait_for_the_loose_page(tab: BrowserTab, time: Duration) {
-  tab.set_frame_rate(4)
-  wait(time)
-  tab.set_frame_rate(8)
+  hurry(tab, time)
   expect tab.texts(css("dialog h2")) == ["Practice"]
 }
 
 test "the sample day can be practised from beat 40, tried again, and watched again" {
   set_time_limit(3m)
-  tab = open_replay([sample_page()])
-  saved = tab.stored(:unsent, "guest-book")
+  tab = open_replay(sample_page())
+  saved = saved_book(tab)
   take_over_at(tab, 40)
   expect tab.texts(css("h1")) == ["Practice Tuesday"] and tab.is_focused("Hot water")
   for number in ["3", "2", "1"] {
@@ -299,11 +281,11 @@ test "the sample day can be practised from beat 40, tried again, and watched aga
   expect tab.texts(css(".dial, .comfort"))[..2] == ["41°", "69%"]
   expect tab.texts(css(".source"))[0] == "Momo Cold, poured at 0:26"
   tab.reload()
-  expect tab.stored(:unsent, "guest-book") == saved and pages_saved(tab) == 1
+  expect saved_book(tab) == saved and pages_saved(tab) == 1
 }
 
 test "every beat can be taken over but the last" {
-  tab = open_replay([sample_page()])
+  tab = open_replay(sample_page())
   for beat in [0, 199, 200] {
     go_to(tab, beat)
     expect tab.is_disabled("Take over from here") == (beat == 200)
@@ -312,7 +294,7 @@ test "every beat can be taken over but the last" {
 
 // At beat 5 of this Monday, one hot measure has entered, and no water enters in the next beat.
 fn take_over_a_cold_monday() -> BrowserTab {
-  tab = open_replay([cold_monday_page()])
+  tab = open_replay(cold_monday_page())
   take_over_at(tab, 5)
   tab
 }
@@ -380,7 +362,7 @@ fn let_go(tab: BrowserTab, grip: Grip) {
 
 // Practises the cold Monday from beat 160, and stops as the button turns to Closing time.
 fn hold_until_closing_time(grip: Grip) -> BrowserTab {
-  tab = open_replay([cold_monday_page()])
+  tab = open_replay(cold_monday_page())
   take_over_at(tab, 160)
   take_hold(tab, grip)
   wait(7s)
@@ -426,7 +408,7 @@ test "whenever practice starts again, it pours hot just if the button is still h
   (grip, stage, deed) = (each(grips), each(Stage.all), each(Deed.all))
 
   // Two measures enter in these last four beats.
-  tab = open_replay([cold_monday_page()])
+  tab = open_replay(cold_monday_page())
   tab.resize(1920, 800)  // This leaves a margin beside the game.
   take_over_at(tab, 176)
   take_hold(tab, grip)
@@ -445,10 +427,7 @@ test "whenever practice starts again, it pours hot just if the button is still h
     for key in ["?", "escape"] { tab.press(key) }
   }
 
-  if deed == :look_away {
-    tab.hide()
-    tab.show()
-  }
+  if deed == :look_away { look_away(tab) }
 
   if grip == :key("space") { tab.click("Start again") } else { tab.press("r") }
   is_still_held = deed is :keep_hold | :slide_off or (deed == :press_anew and stage != :closing)

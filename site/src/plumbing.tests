@@ -18,8 +18,7 @@ fn picture(tab: BrowserTab, slots: Int, offset: Int) -> Text {
 
 // On Thursday, Pip's tap is at slot 5, and is open from the second second to the fourth.
 test "the pipe shows each measure where it is, as a tap takes a stretch from the middle" {
-  tab = open_game()
-  tab.click("Thursday, 0 of 3 ducks")
+  tab = open_game(day: :thursday)
   start(tab)
   wait(1s)
   tab.key_up("space")

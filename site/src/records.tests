@@ -1,7 +1,9 @@
 import json
 import random
 import test_tabs { BrowserTab, TabStorageArea, css, open_tab, role, wait }
-import ./helpers { clock, is_inside, lift, open_on, pages_saved, put_down }
+import ./helpers {
+  clock, is_inside, lift, number, open_on, pages_saved, play_cold, put_book, put_down, saved_book,
+}
 import ./week { Day }
 
 with test_tabs
@@ -47,11 +49,11 @@ fn book_text(
     + "]}"
 }
 
-// This version keeps its book in :unsent, and the earlier one kept it in :local. The tab has few
-// frames and no sound, so that a day passes quickly.
+// The first screen, on a visit that finds this text saved. The tab has few frames and no sound, so
+// that a day passes quickly.
 fn visit_with(text: Str, area: TabStorageArea = :unsent) -> BrowserTab {
   tab = open_tab("/")
-  tab.store(area, "guest-book", text, is_heard: false)
+  put_book(tab, text, area: area, is_heard: false)
   tab.reload()
   tab.set_frame_rate(4)
   tab.click("Sound")
@@ -60,8 +62,7 @@ fn visit_with(text: Str, area: TabStorageArea = :unsent) -> BrowserTab {
 
 fn finish_tuesday(tab: BrowserTab) {
   tab.click(css("nav button:nth-child(2)"))
-  tab.press("space")
-  wait(53s)
+  play_cold(tab)
 }
 
 // Turns back through the open book and shuts it. Gives each page's mark, and whether it said that
@@ -71,7 +72,7 @@ fn read_book(tab: BrowserTab) -> (List<Int>, Bool) {
   var marks = List<Int>()
   while tab.texts(css(".ledger")) is [account] {
     expect tab.is_visible(wet) == is_wet
-    marks.insert(0, account.words().list()[2].to_int() else panic("it's the count of hot measures"))
+    marks.insert(0, number(account.words().list()[2]))
     if not tab.is_visible("Previous page") or tab.is_disabled("Previous page") { break }
     tab.click("Previous page")
   }
@@ -80,7 +81,7 @@ fn read_book(tab: BrowserTab) -> (List<Int>, Bool) {
   (marks, is_wet)
 }
 
-fn open_book(tab: BrowserTab) -> (List<Int>, Bool) {
+fn open_and_read_book(tab: BrowserTab) -> (List<Int>, Bool) {
   tab.click("Guest book")
   read_book(tab)
 }
@@ -93,14 +94,14 @@ test "a page that can't be read costs nothing else, and the next day saves what 
   set_time_limit(2m)
   text = book_text(pages: [page(1), page(2, entries: entry(guest: "otter")), page(3)])
   tab = visit_with(text, area: each(TabStorageArea.unsent, TabStorageArea.local))
-  expect has_both_awards(tab) and open_book(tab) == ([1, 3], true)
+  expect has_both_awards(tab) and open_and_read_book(tab) == ([1, 3], true)
 
   // The day's one press pours one hot measure.
   finish_tuesday(tab)
   expect tab.texts(css("dialog h2")) == ["Tuesday"] and read_book(tab) == ([1, 3, 1], true)
-  expect open_book(tab) == ([1, 3, 1], true)
+  expect open_and_read_book(tab) == ([1, 3, 1], true)
   tab.reload()
-  expect has_both_awards(tab) and open_book(tab) == ([1, 3, 1], false)
+  expect has_both_awards(tab) and open_and_read_book(tab) == ([1, 3, 1], false)
 }
 
 test "a page with no signatures, or with a reading that no tub can have, is left out" {
@@ -112,12 +113,12 @@ test "a page with no signatures, or with a reading that no tub can have, is left
   )
 
   tab = visit_with(book_text(pages: [page(1), page(2), page(3, entries: entries)]))
-  expect has_both_awards(tab) and open_book(tab) == ([1, 2], true)
+  expect has_both_awards(tab) and open_and_read_book(tab) == ([1, 2], true)
 }
 
 test "a page with readings of 5 and 60 is sound" {
   tab = visit_with(book_text(pages: [page(1), page(2), page(3, entries: entry(readings: "5,60"))]))
-  expect has_both_awards(tab) and open_book(tab) == ([1, 2, 3], false)
+  expect has_both_awards(tab) and open_and_read_book(tab) == ([1, 2, 3], false)
 }
 
 test "a page that one guest has signed twice is sound, and shows both signatures" {
@@ -129,7 +130,7 @@ test "a page that one guest has signed twice is sound, and shows both signatures
 test "an award that can't be read costs nothing else" {
   tab = visit_with(book_text(awards: [award("monday", 3, false), award("friday", 7, true)]))
   expect tab.is_visible("Monday, 3 of 3 ducks") and tab.is_visible("Friday, 0 of 3 ducks")
-  expect open_book(tab) == ([1, 2, 3], true)
+  expect open_and_read_book(tab) == ([1, 2, 3], true)
 }
 
 test "a full book with an absurd count of torn-out pages takes another day" {
@@ -140,18 +141,18 @@ test "a full book with an absurd count of torn-out pages takes another day" {
   expect tab.texts(css("dialog h2")) == ["Tuesday"]
   expect read_book(tab) == (List.filled_by(49, i => 101 + i) + [1], true)
   expect has_both_awards(tab) and pages_saved(tab) == 50
-  expect (tab.stored(:unsent, "guest-book") else "").contains(`"torn_out":1,`)
+  expect (saved_book(tab) else "").contains(`"torn_out":1,`)
 }
 
 test "a book whose text is cut short is blank, and says that it got wet" {
   text = book_text()
   area = each(TabStorageArea.unsent, TabStorageArea.local)
   tab = visit_with(text[..text.size - 20], area: area)
-  expect tab.is_visible("Monday, 0 of 3 ducks") and open_book(tab) == ([], true)
+  expect tab.is_visible("Monday, 0 of 3 ducks") and open_and_read_book(tab) == ([], true)
 }
 
 test "on a first visit the book is blank, and dry" {
-  expect open_book(open_tab("/")) == ([], false)
+  expect open_and_read_book(open_tab("/")) == ([], false)
 }
 
 type PageState =
@@ -232,7 +233,8 @@ test "whatever is wrong with a book's parts, all that's sound shows, in order" (
   text = book_text(pages: pages, torn_out: torn_out, awards: awards)
   tab = visit_with(text, area: if kept.is_earlier { :local } else { :unsent })
   for i, day in Day.all { expect tab.is_visible("{day.title}, {ducks[i]} of 3 ducks") }
-  expect open_book(tab) == (sound, sound.size < pages.size or has_lost_award or not is_count_sound)
+  expect open_and_read_book(tab)
+    == (sound, sound.size < pages.size or has_lost_award or not is_count_sound)
 }
 
 test "damage to the whole list of pages or of awards costs only that list" {
@@ -246,7 +248,7 @@ test "damage to the whole list of pages or of awards costs only that list" {
   has_pages = not sound.contains("sheets")
   tab = visit_with(book_text().replace(sound, damaged))
   expect has_both_awards(tab) == not has_pages
-  expect open_book(tab) == (if has_pages { [1, 2, 3] } else { [] }, true)
+  expect open_and_read_book(tab) == (if has_pages { [1, 2, 3] } else { [] }, true)
 }
 
 test "a book with no list of awards keeps its page, gives the day no ducks, and is dry" {
@@ -264,7 +266,7 @@ test "a book with no list of pages is blank, keeps its award, and is dry" {
   tab = visit_with(`{"awards":[` + award("monday", 3, true) + "]}")
   expect tab.is_visible("Monday, 3 of 3 ducks, gold seal")
     and tab.is_visible("Take over on Tuesday")
-  expect open_book(tab) == ([], false)
+  expect open_and_read_book(tab) == ([], false)
 }
 
 test "once this version has a book, the earlier one's counts for nothing" {
@@ -274,16 +276,16 @@ test "once this version has a book, the earlier one's counts for nothing" {
   )
 
   tab = visit_with(older, area: :local)
-  tab.store(:unsent, "guest-book", own)
+  put_book(tab, own)
   tab.reload()
-  expect open_book(tab) == shown
+  expect open_and_read_book(tab) == shown
 }
 
 test "a book that's damaged during a day is rescued, whether or not the tab hears of it" {
   set_time_limit(2m)
   tab = visit_with(book_text())
   damaged = book_text(pages: [page(1), "null", page(3)])
-  tab.store(:unsent, "guest-book", damaged, is_heard: each(true, false))
+  put_book(tab, damaged, is_heard: each(true, false))
   finish_tuesday(tab)
   expect has_both_awards(tab) and read_book(tab) == ([1, 3, 1], true)
 }
@@ -340,7 +342,7 @@ test "a failed save lies over nothing in play, and the book tells of it" {
   tab.tap("On to Tuesday")
   expect_nothing_over_the_game(tab)
   expect tab.texts(css(".note h2")) == ["Tuesday"] and tab.bounding_box("Hot water") == big
-  expect open_book(tab) == ([19], false)
+  expect open_and_read_book(tab) == ([19], false)
 }
 
 type Deed = fill_or_free_storage | chalk | sound | finish_a_day | reload
@@ -354,7 +356,7 @@ test "whatever fails to be saved, just the book tells of it, and keeps the day's
   tab = open_on(:finger, width, height)
 
   // A wet book has a warning of its own.
-  if seed % 3 == 0 { tab.store(:unsent, "guest-book", "?") }
+  if seed % 3 == 0 { put_book(tab, "?") }
   var is_full = true, pages = 0, saved_pages = 0, has_unsaved_setting = false
   tab.set_storage_full(is_full)
   for _ in 0..8 {
@@ -370,8 +372,8 @@ test "whatever fails to be saved, just the book tells of it, and keeps the day's
       }
       :finish_a_day => {
         tab.click("Monday, 0 of 3 ducks")
-        tab.press("space")
-        wait(45500ms)
+        play_cold(tab, until: :zero)
+        wait(750ms)
         pages += 1
         if not is_full { saved_pages = pages }
       }

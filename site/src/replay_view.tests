@@ -1,7 +1,10 @@
 import json
 import test_tabs { BrowserTab, css, role, wait }
-import ./guest_book { Award, Book, Sheet }
-import ./helpers { clock, go_to, is_paused_at, open_game, open_replay, pages_saved, start }
+import ./guest_book { Award, Sheet }
+import ./helpers {
+  book_of, clock, go_to, is_paused_at, look_away, open_game, open_replay, pages_saved, put_book,
+  saved_book, start, start_cold,
+}
 import ./sample_days { page_after_holding, sample_page }
 
 with test_tabs
@@ -35,7 +38,7 @@ test "the sample day can be watched on a later visit" {
 fn sources(tab: BrowserTab) -> List<Text> { tab.texts(css(".source")) }
 
 test "each guest's latest measure says where it came from, and leads back to its pour" {
-  tab = open_replay([sample_page()])
+  tab = open_replay(sample_page())
   pips = css(".source[data-guest=penguin]")
   expect sources(tab) == ["Momo Nothing drawn yet", "Pip Nothing drawn yet"]
     and tab.is_disabled(pips)
@@ -65,7 +68,7 @@ fn bars(tab: BrowserTab, lane: Int, kind: Str) -> List<Text> {
 }
 
 test "the strip shows when hot water entered, and when each guest was too hot or too cold" {
-  tab = open_replay([sample_page()])
+  tab = open_replay(sample_page())
   expect [1, 2, 3].map(lane => tab.name_of(css(".lane:nth-of-type({lane})"))) == [
     "Hot water entered in beats 1 to 80",
     "Momo was too hot in beats 78 to 112, and too cold in beats 118 to 200",
@@ -79,8 +82,7 @@ test "the strip shows when hot water entered, and when each guest was too hot or
 test "a press in a beat when no water enters is traced to the beat that poured it" {
   set_time_limit(2m)
   tab = open_game()
-  start(tab)
-  tab.key_up("space")
+  start_cold(tab)
   wait(1s)
   tab.press("space")
   tab.set_frame_rate(4)
@@ -118,7 +120,7 @@ fn picture(tab: BrowserTab) -> List<Text> {
 
 test "a beat looks the same whether it's dragged to, played to or stepped back to" {
   set_time_limit(3m)
-  tab = open_replay([sample_page()])
+  tab = open_replay(sample_page())
   go_to(tab, 118)
   dragged = picture(tab)
   expect figures(tab)[..2] == ["41°", "69%"]
@@ -136,8 +138,8 @@ test "a beat looks the same whether it's dragged to, played to or stepped back t
 }
 
 test "a replay stops at its end, and leaves the book shut and as it was" {
-  tab = open_replay([sample_page()])
-  saved = tab.stored(:unsent, "guest-book")
+  tab = open_replay(sample_page())
+  saved = saved_book(tab)
   go_to(tab, 190)
   tab.press("space")
   wait(6s)
@@ -145,12 +147,12 @@ test "a replay stops at its end, and leaves the book shut and as it was" {
   for key in ["p", "space", "right", "?", "escape"] { tab.press(key) }
   wait(3s)
   expect is_paused_at(tab, 200) and clock(tab) == "0:00" and tab.count(role(:dialog)) == 0
-  expect tab.stored(:unsent, "guest-book") == saved and pages_saved(tab) == 1
+  expect saved_book(tab) == saved and pages_saved(tab) == 1
 }
 
 test "P and Space play and pause a replay at four beats a second, wherever the focus is" {
   key = each("p", "space")
-  tab = open_replay([sample_page()])
+  tab = open_replay(sample_page())
   tab.focus(each("Beat", "Guest book"))
   tab.key_down(key)
   tab.key_repeat(key)
@@ -161,7 +163,7 @@ test "P and Space play and pause a replay at four beats a second, wherever the f
 }
 
 test "each way of moving goes just so far, and pauses the replay" {
-  tab = open_replay([sample_page()])
+  tab = open_replay(sample_page())
   tab.click("Play")
   wait(2875ms)
   (move, beat) = each(
@@ -183,14 +185,11 @@ test "each way of moving goes just so far, and pauses the replay" {
 }
 
 test "whatever pauses a day pauses a replay" {
-  tab = open_replay([sample_page()])
+  tab = open_replay(sample_page())
   tab.press("p")
   wait(875ms)
   match each("g", "?", "hide") {
-    "hide" => {
-      tab.hide()
-      tab.show()
-    }
+    "hide" => look_away(tab)
     key => for it in [key, "escape"] { tab.press(it) }
   }
 
@@ -200,7 +199,7 @@ test "whatever pauses a day pauses a replay" {
 }
 
 test "watching abandons the day in play, and choosing a day leaves the replay" {
-  tab = open_replay([sample_page()])
+  tab = open_replay(sample_page())
   tab.click("Monday, 0 of 3 ducks")
   expect tab.texts(css("h1")) == ["The Long Bathhouse Pipe"] and tab.count(css(".replay")) == 0
   start(tab)
@@ -233,13 +232,13 @@ test "older pages and damaged pours can't be watched, and cost the book nothing"
   set_time_limit(2m)
   older = Sheet { ..page_after_holding(:monday, 9), pours: none }
   awards = [Award { day: :friday, ducks: 3, is_by_eye: true }]
-  before = json.encode(Book { sheets: List.filled(3, older), awards })
+  before = book_of(List.filled(3, older), awards: awards)
   expect not before.contains("pours")
   tab = open_game()
-  tab.store(:unsent, "guest-book", before)
+  put_book(tab, before)
   play_the_sample_day(tab)
   expect watchable(tab) == [false, false, false, true]
-  saved = tab.stored(:unsent, "guest-book") else ""
+  saved = saved_book(tab) else ""
   pours = sample_page().pours else ""
   for damaged in [
     `"nonsense"`,
@@ -249,7 +248,7 @@ test "older pages and damaged pours can't be watched, and cost the book nothing"
     json.quote(pours[1..]),
     json.quote("c{pours[1..]}"),
   ] {
-    tab.store(:unsent, "guest-book", saved.replace(json.quote(pours), damaged), is_heard: false)
+    put_book(tab, saved.replace(json.quote(pours), damaged), is_heard: false)
     tab.reload()
     expect tab.is_visible("Friday, 3 of 3 ducks, gold seal")
     tab.click("Guest book")
@@ -259,7 +258,7 @@ test "older pages and damaged pours can't be watched, and cost the book nothing"
 
 test "after a real drag, the slider still follows the keys and the replay" {
   set_time_limit(2m)
-  tab = open_replay([sample_page()])
+  tab = open_replay(sample_page())
   slider = tab.bounding_box("Beat")
   tab.point_at("Beat", 8.0, slider.height / 2.0)
   tab.pointer_down()
@@ -289,19 +288,19 @@ test "after a real drag, the slider still follows the keys and the replay" {
 
 test "nothing that's pressed at random from a replay breaks the page" {
   set_time_limit(2m)
-  tab = open_replay([page_after_holding(:sunday, 120)])
+  tab = open_replay(page_after_holding(:sunday, 120))
   go_to(tab, 310)
   if each(false, true) { tab.click("Take over from here") }
   tab.run_random_steps(40)
 }
 
 test "a replay has the day's pull, and until then looks like a day without one" {
-  tab = open_replay([page_after_holding(:tuesday, 20)])
+  tab = open_replay(page_after_holding(:tuesday, 20))
   go_to(tab, 36)
   unpulled = picture(tab)
   tab.close()
 
-  pulled = open_replay([page_after_holding(:tuesday, 20, pulled_at: 36)])
+  pulled = open_replay(page_after_holding(:tuesday, 20, pulled_at: 36))
   go_to(pulled, 200)
   expect pulled.texts(css(".comfort")) == ["20%", "100%"]
   go_to(pulled, 36)

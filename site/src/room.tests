@@ -24,7 +24,7 @@ test "the chain is down from the pull until its last measure has run, and then l
 }
 
 test "a replay shows the chain too, and closing time lets it up" {
-  tab = open_replay([page_after_holding(:tuesday, 20, pulled_at: 196)])
+  tab = open_replay(page_after_holding(:tuesday, 20, pulled_at: 196))
   for (beat, look) in [(200, "used"), (199, "down"), (197, "down"), (196, "ready")] {
     go_to(tab, beat)
     expect looks(tab, look)
@@ -33,7 +33,7 @@ test "a replay shows the chain too, and closing time lets it up" {
 
 test "however it hangs, the chain is clear of all else, and it's longest when it's down" {
   set_time_limit(2m)
-  tab = open_replay([page_after_holding(:sunday, 320, pulled_at: 160)])
+  tab = open_replay(page_after_holding(:sunday, 320, pulled_at: 160))
   tab.set_frame_rate(4)
   if each(false, true) { tab.resize(360, 640) }
   others = ".fern, .station, .tub-card, .rail .board, .casing, .spur, .leaving, button"

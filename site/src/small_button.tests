@@ -6,7 +6,7 @@ with test_tabs
 
 test "a small button's tip gives its name and its key" {
   (button, tip) = each(("Back a beat", "Back a beat ←"), ("Guest book", "Guest book G"))
-  tab = open_replay([cold_monday_page()])
+  tab = open_replay(cold_monday_page())
   tab.hover(button)
   wait(2s)
   expect tab.texts(role(:tooltip)) == [tip]

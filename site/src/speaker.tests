@@ -1,5 +1,5 @@
 import test_tabs { open_tab, wait }
-import ./helpers { go_to, open_game, open_replay, start }
+import ./helpers { go_to, open_game, open_replay, play_cold, start }
 import ./sample_days { sample_page }
 
 // A browser drops the notes that come before it has allowed sound, so those fail the test.
@@ -22,8 +22,7 @@ test "muted, a whole day makes no sound, and otherwise it drips, grumbles and ri
   tab.set_frame_rate(4)
   tab.click("Take over on Monday")
   if is_muted { tab.press("m") }
-  tab.press("space")
-  wait(47s)
+  play_cold(tab)
 
   // There are 80 drips, a grumble of two notes and a bell of three.
   expect Audio.play.calls.size == (if is_muted { 0 } else { 85 })
@@ -57,7 +56,7 @@ test "however the switch is worked, each beat of an open tap is heard just if it
 }
 
 test "a replay drips as it plays, but moving through it is silent" {
-  tab = open_replay([sample_page()])
+  tab = open_replay(sample_page())
   tab.press("m")
   for beat in [200, 60, 12] { go_to(tab, beat) }
   for key in ["right", "right", "left"] { tab.press(key) }

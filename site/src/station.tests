@@ -38,8 +38,7 @@ test "the tap runs with the water that was poured earlier, and not with what's p
 }
 
 test "only the tap that's open runs, and only its bather's dial changes" {
-  tab = open_game()
-  tab.click("Wednesday, 0 of 3 ducks")
+  tab = open_game(day: :wednesday)
   start(tab)
   wait(5s)
   expect tab.count(css(".stream")) == 1 and tab.count(css("[data-guest=capybara] .stream.hot")) == 1
@@ -78,8 +77,7 @@ test "a bather says which way the tub is wrong, and how badly" {
 }
 
 test "a hot tub steams, and a cold one has ice" {
-  tab = open_game()
-  tab.click("Sunday, 0 of 3 ducks")
+  tab = open_game(day: :sunday)
   for guest in ["monkey", "cat", "capybara", "penguin", "walrus"] {
     expect tab.count(css("[data-guest={guest}] .steam"))
       == Int(guest is "monkey" | "cat" | "capybara")

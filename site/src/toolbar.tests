@@ -1,5 +1,7 @@
 import test_tabs { BrowserTab, css, open_tab, wait }
-import ./helpers { clock, go_to, is_held, open_game, open_replay, start }
+import ./helpers {
+  clock, go_to, hurry, is_held, open_game, open_replay, saved_book, start, start_cold, take_over_at,
+}
 import ./sample_days { page_after_holding }
 
 with test_tabs
@@ -15,18 +17,10 @@ fn begin_the_short_pour(tab: BrowserTab) {
   tab.key_up("space")
 }
 
-fn open_tuesday() -> BrowserTab {
-  tab = open_game()
-  tab.click("Tuesday, 0 of 3 ducks")
-  tab
-}
-
 // Plays to closing time, and gives the page's figures: each guest's share, the hot and the cold
 // measures in, and those that went to the tubs and to the fern.
 fn closing_figures(tab: BrowserTab) -> List<Int> {
-  tab.set_frame_rate(4)
-  wait(53s)
-  tab.set_frame_rate(8)
+  hurry(tab, 53s)
   page = tab.texts(css(".signed, .ledger")).join(" ").replace("% ", " ")
   page.split(' ').list().filter_map(word => word.to_int())
 }
@@ -37,7 +31,7 @@ const pulled_at_36: List<Int> = [20, 100, 14, 154, 116, 52]
 
 test "a pull at beat 36 hurries the short pour past Pip, however it's made" {
   set_time_limit(2m)
-  tab = open_tuesday()
+  tab = open_game(day: :tuesday)
   begin_the_short_pour(tab)
   play_beats(16)
   expect clock(tab) == "0:41" and not tab.is_disabled(chain)
@@ -53,7 +47,7 @@ test "a pull at beat 36 hurries the short pour past Pip, however it's made" {
 
 test "there's one pull a day, and starting again gives it back" {
   set_time_limit(2m)
-  tab = open_tuesday()
+  tab = open_game(day: :tuesday)
   begin_the_short_pour(tab)
   tab.press("f")
   starts_again = each(false, true)
@@ -72,7 +66,7 @@ test "there's one pull a day, and starting again gives it back" {
 
 test "F starts no day, ends no pause and isn't remembered, and a pause stops a pull" {
   set_time_limit(2m)
-  tab = open_tuesday()
+  tab = open_game(day: :tuesday)
   tab.press("f")
   wait(2s)
   expect tab.is_disabled(chain) and tab.is_visible("Your first press starts the day")
@@ -95,7 +89,7 @@ test "F starts no day, ends no pause and isn't remembered, and a pause stops a p
 
 test "closing time ends a pull, and none of it is left for the next day" {
   set_time_limit(2m)
-  tab = open_tuesday()
+  tab = open_game(day: :tuesday)
   begin_the_short_pour(tab)
   play_beats(176)
   tab.press("f")
@@ -113,8 +107,7 @@ test "closing time ends a pull, and none of it is left for the next day" {
 test "during a pull, a quick press pours in a beat that would have been dry" {
   set_time_limit(2m)
   tab = open_game()
-  start(tab)
-  tab.key_up("space")
+  start_cold(tab)
   play_beats(19)
   tab.press("f")
   play_beats(1)
@@ -161,7 +154,7 @@ test "the chain can't be pulled in the demo" {
 
 test "the chain can't be pulled in a replay or a count" {
   set_time_limit(2m)
-  tab = open_replay([page_after_holding(:tuesday, 20)])
+  tab = open_replay(page_after_holding(:tuesday, 20))
   go_to(tab, 30)
   for button in ["Play", "Take over from here"] {
     tab.click(button)
@@ -176,9 +169,8 @@ test "the chain can't be pulled in a replay or a count" {
 test "practice has the original's pull just if that had begun to drain" {
   set_time_limit(2m)
   from = each(36, 37, 60)
-  tab = open_replay([page_after_holding(:tuesday, 20, pulled_at: 36)])
-  go_to(tab, from)
-  tab.click("Take over from here")
+  tab = open_replay(page_after_holding(:tuesday, 20, pulled_at: 36))
+  take_over_at(tab, from)
   wait(4s)
   expect tab.is_disabled(chain) == (from > 36)
   expect closing_figures(tab) == (if from > 36 { pulled_at_36 } else { unpulled })
@@ -186,14 +178,13 @@ test "practice has the original's pull just if that had begun to drain" {
 
 test "practice can pull at another moment, and R gives that pull back" {
   set_time_limit(2m)
-  tab = open_replay([page_after_holding(:tuesday, 20, pulled_at: 36)])
-  saved = tab.stored(:unsent, "guest-book")
-  go_to(tab, 20)
-  tab.click("Take over from here")
+  tab = open_replay(page_after_holding(:tuesday, 20, pulled_at: 36))
+  saved = saved_book(tab)
+  take_over_at(tab, 20)
   wait(5s)
   tab.click(chain)
   tab.press("r")
   wait(3s)
   tab.click(chain)
-  expect closing_figures(tab) == pulled_at_20 and tab.stored(:unsent, "guest-book") == saved
+  expect closing_figures(tab) == pulled_at_20 and saved_book(tab) == saved
 }
