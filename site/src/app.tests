@@ -1,4 +1,4 @@
-import test_tabs { BrowserTab, css, open_tab, wait }
+import test_tabs { BrowserTab, css, wait }
 import ./helpers { clock, hot_measures, is_held, open_game, start, touch_space }
 import ./plain_day { PlainDay, PlainTub, Touch }
 import ./week { Day }
@@ -49,56 +49,6 @@ test "a touch that's interrupted lets go of the button" {
   expect is_held(tab)
   tab.cancel_touch()
   expect not is_held(tab)
-}
-
-test "the whole game fits the window, however it's held" {
-  set_time_limit(2m)
-  (width, height) = each((390, 800), (360, 640), (844, 390), (768, 1024), (1024, 700), (1920, 1080))
-  tab = open_game()
-  tab.resize(width, height)
-  expect not tab.overflows_horizontally(css("html"))
-  stage = tab.bounding_box(css(".stage svg"))
-  expect (stage.height > stage.width) == (height > width)
-  for box in tab.bounding_boxes(css("button")) {
-    expect box.y >= 0.0 and box.y + box.height <= F64(height) and not box.overlaps(stage)
-  }
-}
-
-test "the first screen's button is all in view on a small phone that's on its side" {
-  tab = open_tab("/")
-  tab.resize(640, 360)
-  box = tab.bounding_box("Take over on Monday")
-  expect box.y + box.height <= 360.0
-}
-
-test "from the smallest phone up, no button or note is out of the window" {
-  set_time_limit(3m)
-  tab = open_tab("/")
-  tab.set_frame_rate(1)
-
-  // These two have the longest notes.
-  if each(false, true) { tab.click("Saturday, 0 of 3 ducks") }
-  for width in [320, 480, 568, 640, 740, 820, 1140] {
-    for height in [320, 375, 480, 560, 800] {
-      if max(width, height) < 480 { continue }
-      tab.resize(width, height)
-      for box in tab.bounding_boxes(css("button, .note")) {
-        expect box.x >= 0.0 and box.x + box.width <= F64(width)
-        expect box.y >= 0.0 and box.y + box.height <= F64(height)
-      }
-    }
-  }
-}
-
-test "turning the phone turns the pipe, and the day goes on" {
-  tab = open_game()
-  start(tab)
-  wait(1s)
-  expect tab.attribute(css(".stage svg"), "viewBox") == "0 0 1200 520"
-  tab.resize(390, 800)
-  wait(1s)
-  expect tab.attribute(css(".stage svg"), "viewBox") == "0 0 600 1250"
-  expect clock(tab) == "0:43" and hot_measures(tab) == 5
 }
 
 test "nothing that's pressed at random breaks the page" {

@@ -196,3 +196,12 @@ pub fn press_at(tab: BrowserTab, pointer: Pointer, place: BoundingBox) {
   put_down(tab, pointer, place)
   lift(tab, pointer)
 }
+
+pub fn expect_a_clear_picture(tab: BrowserTab, width: Int, height: Int) {
+  picture = tab.bounding_box(css(".stage svg"))
+  parts = tab.bounding_boxes(css("button, input, .lane, .clock, h1"))
+  for i, part in parts {
+    expect is_inside(part, window(width, height)) and not part.overlaps(picture)
+    expect not parts[..i].any(other => other.overlaps(part))
+  }
+}

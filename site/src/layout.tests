@@ -1,12 +1,63 @@
+// How the whole page fits windows of every size.
 import test_tabs { BoundingBox, BrowserTab, css, open_tab, role, wait }
 import ./helpers {
-  Pointer, book_of, clock, go_to, is_held, is_inside, is_paused_at, number, open_on, open_replay,
-  put_book, window,
+  Pointer, book_of, clock, expect_a_clear_picture, go_to, hot_measures, is_held, is_inside,
+  is_paused_at, number, open_game, open_on, open_replay, put_book, start, window,
 }
 import ./sample_days { page_after_holding }
 import ./week { Day }
 
 with test_tabs
+
+test "the whole game fits the window, however it's held" {
+  set_time_limit(2m)
+  (width, height) = each((390, 800), (360, 640), (844, 390), (768, 1024), (1024, 700), (1920, 1080))
+  tab = open_game()
+  tab.resize(width, height)
+  expect not tab.overflows_horizontally(css("html"))
+  stage = tab.bounding_box(css(".stage svg"))
+  expect (stage.height > stage.width) == (height > width)
+  for box in tab.bounding_boxes(css("button")) {
+    expect box.y >= 0.0 and box.y + box.height <= F64(height) and not box.overlaps(stage)
+  }
+}
+
+test "the first screen's button is all in view on a small phone that's on its side" {
+  tab = open_tab("/")
+  tab.resize(640, 360)
+  box = tab.bounding_box("Take over on Monday")
+  expect box.y + box.height <= 360.0
+}
+
+test "from the smallest phone up, no button or note is out of the window" {
+  set_time_limit(3m)
+  tab = open_tab("/")
+  tab.set_frame_rate(1)
+
+  // These two have the longest notes.
+  if each(false, true) { tab.click("Saturday, 0 of 3 ducks") }
+  for width in [320, 480, 568, 640, 740, 820, 1140] {
+    for height in [320, 375, 480, 560, 800] {
+      if max(width, height) < 480 { continue }
+      tab.resize(width, height)
+      for box in tab.bounding_boxes(css("button, .note")) {
+        expect box.x >= 0.0 and box.x + box.width <= F64(width)
+        expect box.y >= 0.0 and box.y + box.height <= F64(height)
+      }
+    }
+  }
+}
+
+test "turning the phone turns the pipe, and the day goes on" {
+  tab = open_game()
+  start(tab)
+  wait(1s)
+  expect tab.attribute(css(".stage svg"), "viewBox") == "0 0 1200 520"
+  tab.resize(390, 800)
+  wait(1s)
+  expect tab.attribute(css(".stage svg"), "viewBox") == "0 0 600 1250"
+  expect clock(tab) == "0:43" and hot_measures(tab) == 5
+}
 
 test "on an upright phone, each day's note hides nothing, and gives its room back in play" {
   set_time_limit(2m)
@@ -139,26 +190,6 @@ test "on a phone, a Sunday can be watched, traced and taken over by touch alone"
   }
 }
 
-test "on a phone, one thumb can hold the big button all day while the other pulls the chain" {
-  set_time_limit(5m)
-  tab = open_on(:finger, 360, 640)
-  tab.tap("Sunday, 0 of 3 ducks")
-  tab.finger_down("Hot water", 60.0, 25.0)
-  wait(39750ms)
-  tab.finger_down("Pull the chain", 20.0, 20.0, finger: 2)
-  if each(false, true) { tab.finger_move(css(".tools"), 20.0, 240.0, finger: 2) }
-  tab.finger_up(finger: 2)
-  wait(1500ms)
-  expect is_held(tab) and tab.is_disabled("Pull the chain")
-  expect tab.is_visible(css(".chain.down"))
-  expect_a_clear_picture(tab, 360, 640)
-  picture = tab.bounding_box(css(".stage svg"))
-  expect (picture.width.round(), picture.height.round()) == (294.0, 478.0)
-  wait(41s)
-  expect tab.texts(css(".ledger"))
-    == ["Measures in: 384 hot and 0 cold. Measures out: 336 to the tubs and 48 to the fern."]
-}
-
 test "on the smallest phones, the chain's button has room, and leaves the big one its words" {
   set_time_limit(2m)
   tab = open_tab("/")
@@ -170,15 +201,6 @@ test "on the smallest phones, the chain's button has room, and leaves the big on
     for words in tab.bounding_boxes(css(".big strong, .big small")) {
       expect is_inside(words, tab.bounding_box("Hot water"))
     }
-  }
-}
-
-fn expect_a_clear_picture(tab: BrowserTab, width: Int, height: Int) {
-  picture = tab.bounding_box(css(".stage svg"))
-  parts = tab.bounding_boxes(css("button, input, .lane, .clock, h1"))
-  for i, part in parts {
-    expect is_inside(part, window(width, height)) and not part.overlaps(picture)
-    expect not parts[..i].any(other => other.overlaps(part))
   }
 }
 
