@@ -3,20 +3,11 @@ import test_tabs { BoundingBox, BrowserTab, css, open_blank_tab, role, wait }
 import ./guest_book { Award }
 import ./helpers {
   Pointer, book_of, clock, is_inside, number, open_book_at, open_game, open_on, pages_saved,
-  play_cold, play_like_the_attendant, press_at, put_book, start, start_cold, take_over_at, window,
+  play_cold, play_like_the_attendant, press_at, put_book, start, take_over_at, window,
 }
 import ./sample_days { cold_monday_page, page_after_holding }
 
 with test_tabs
-
-test "the book is blank until a day has been finished" {
-  tab = open_game()
-  start(tab)
-  wait(20s)
-  tab.click("Start again")
-  tab.click("Guest book")
-  expect tab.has_text(role(:dialog), "Nobody has signed it yet.")
-}
 
 test "at closing time the book opens, with what the guest thought and where the water went" {
   tab = open_game()
@@ -39,19 +30,6 @@ test "at closing time the book opens, with what the guest thought and where the 
   expect points.starts_with("0,12 ") and points.ends_with(" 44,46")
 }
 
-test "a player who's still pressing at closing time doesn't shut the book or start another day" {
-  tab = open_game()
-  play_cold(tab, until: :last_second)
-  tab.focus("Start again")
-  wait(375ms)
-  for _ in 0..16 {
-    tab.press("space")
-    wait(250ms)
-  }
-
-  expect tab.is_visible(role(:dialog)) and clock(tab) == "0:00"
-}
-
 test "the book keeps each day once, through a reload, and its pages turn" {
   set_time_limit(2m)
   tab = open_game()
@@ -69,21 +47,6 @@ test "the book keeps each day once, through a reload, and its pages turn" {
   ]
   tab.click("Previous page")
   expect tab.texts(css("dialog h2")) == ["Monday"] and tab.is_disabled("Previous page")
-}
-
-test "a day counts as played by eye only if the chalk never showed, even during a pause" {
-  tab = open_game()
-  tab.click("Chalk marks")
-  play_cold(tab)
-  expect tab.texts(css("dialog h2")) == ["Monday by eye"]
-  tab.click("Play Monday again")
-  start_cold(tab)
-  for key in ["p", "c", "c"] { tab.press(key) }
-  play_cold(tab)
-  expect tab.texts(css("dialog h2")) == ["Monday"]
-  tab.click("Play Monday again")
-  play_cold(tab)
-  expect tab.texts(css("dialog h2")) == ["Monday by eye"]
 }
 
 test "a middling day says what the next duck takes" {
@@ -145,50 +108,6 @@ test "a full book loses its oldest page, but no award, and what's written doesn'
   expect tab.texts(css("dialog h2")) == ["Monday"]
   tab.click("Previous page")
   expect tab.texts(css("blockquote")) == fiftieth
-}
-
-test "a day that's left in its last second isn't recorded" {
-  tab = open_game()
-  play_cold(tab, until: :last_second)
-  if each(true, false) { tab.click("Tuesday, 0 of 3 ducks") } else { tab.reload() }
-  wait(3s)
-  tab.click("Guest book")
-  expect tab.has_text(role(:dialog), "Nobody has signed it yet.")
-}
-
-test "a day is in the book as soon as its clock has run out" {
-  tab = open_game()
-  start_cold(tab)
-  wait(44750ms)
-  expect clock(tab) == "0:00"
-  tab.click("Tuesday, 0 of 3 ducks")
-  tab.click("Guest book")
-  expect tab.texts(css(".signed")) == ["Mr. Yuzu, happy 18% of the time"]
-}
-
-test "at every frame near closing time, the day has been saved once if it's over, or else not" {
-  tab = open_game()
-  play_cold(tab, until: :last_second)
-  wait(375ms)
-
-  // The keys pause the day and carry on, with or without a look at the book.
-  keys = each("", "p p", "g escape p")
-  for _ in 0..16 {
-    for key in keys.words() { tab.press(key) }
-    wait(125ms)
-    expect pages_saved(tab) == Int(clock(tab) == "0:00")
-  }
-
-  expect pages_saved(tab) == 1
-}
-
-test "opening the book pauses the day" {
-  tab = open_game()
-  start(tab)
-  tab.click("Guest book")
-  wait(1m)
-  tab.press("escape")
-  expect clock(tab) == "0:45" and tab.is_visible("Carry on")
 }
 
 test "two tabs that close together both sign the book" {

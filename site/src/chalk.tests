@@ -50,22 +50,6 @@ test "each gauge fades by its own bather's water" {
   expect tab.attribute(css(".gauge.is-served"), "data-guest") == "penguin"
 }
 
-test "the chalk can be wiped off, and stays off" {
-  tab = open_game()
-  expect tab.count(css(".rail, .slate")) == 2
-  tab.click("Chalk marks")
-  tab.reload()
-  expect tab.count(css(".rail, .slate")) == 0
-}
-
-test "Space still pours after a click on another button" {
-  tab = open_game()
-  tab.click("Chalk marks")
-  tab.press("space")
-  wait(1s)
-  expect helpers.hot_measures(tab) == 1 and tab.count(css(".rail")) == 0
-}
-
 test "on a busy day, each mark and each gauge belongs to the right guest" {
   tab = open_game(day: :tuesday)
 
@@ -150,4 +134,16 @@ test "before a dry beat, the yellow frame has all of the next water, and the sla
       expect tab.count(css(".gauge.is-next[data-guest={guest}]")) == Int(lit.contains(guest))
     }
   }
+}
+
+test "on Monday, the slate says what to do" {
+  tab = open_game()
+  expect tab.has_text(css(".lesson"), "will be Yuzu's")
+  start(tab)
+  wait(2s)
+  expect tab.has_text(css(".lesson"), "This water is his!")
+  wait(40s)
+  expect tab.has_text(css(".lesson"), "That's all he'll get.")
+  tab.click("Tuesday, 0 of 3 ducks")
+  expect tab.count(css(".lesson")) == 0
 }

@@ -1,5 +1,5 @@
 import test_tabs { css, role, wait }
-import ./helpers { clock, open_game, start, start_cold }
+import ./helpers { clock, open_game, start_cold }
 
 with test_tabs
 
@@ -14,18 +14,6 @@ test "help pauses the day, and lists the regulars from coldest to hottest" {
   wait(10s)
   tab.click("Got it")
   expect tab.count(role(:dialog)) == 0 and clock(tab) == "0:45"
-}
-
-test "on Monday, the slate says what to do" {
-  tab = open_game()
-  expect tab.has_text(css(".lesson"), "will be Yuzu's")
-  start(tab)
-  wait(2s)
-  expect tab.has_text(css(".lesson"), "This water is his!")
-  wait(40s)
-  expect tab.has_text(css(".lesson"), "That's all he'll get.")
-  tab.click("Tuesday, 0 of 3 ducks")
-  expect tab.count(css(".lesson")) == 0
 }
 
 test "help explains watching and practising, and lists their keys" {

@@ -205,3 +205,25 @@ pub fn expect_a_clear_picture(tab: BrowserTab, width: Int, height: Int) {
     expect not parts[..i].any(other => other.overlaps(part))
   }
 }
+
+pub type Break = no_break | by_key | by_toolbar | for_a_dialog | for_another_tab
+
+pub fn take_a_break(tab: BrowserTab, rest: Break) {
+  match rest {
+    :no_break => return
+    :by_key => tab.press("p")
+    :by_toolbar => tab.click("Pause")
+    :for_a_dialog => for key in ["g", "escape"] { tab.press(key) }
+    :for_another_tab => look_away(tab)
+  }
+
+  wait(1s)
+  tab.press("p")
+}
+
+// Unlike `press_at`, this needs no layout, and so no Chromium.
+pub fn click_big_button(tab: BrowserTab) {
+  tab.hover(css(".big"))
+  tab.pointer_down()
+  tab.pointer_up()
+}

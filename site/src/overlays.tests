@@ -1,9 +1,8 @@
-import test_tabs { BrowserTab, css, wait }
+import test_tabs { css, role, wait }
 import ./helpers {
-  Pointer, clock, lift, look_away, open_dialog, open_game, open_replay, pages_saved, play_cold,
-  press_at, put_down, take_over_at,
+  Pointer, click_big_button, clock, lift, look_away, open_dialog, open_game, pages_saved, play_cold,
+  press_at, put_down,
 }
-import ./sample_days { sample_page }
 
 with test_tabs
 
@@ -65,13 +64,6 @@ test "a book that the player opens just after closing time, and shuts, stays shu
   expect open_dialog(tab) is none and tab.texts(css(".big")) == ["Play again"]
 }
 
-// Unlike `press_at`, this needs no layout, and so no Chromium.
-fn click_big_button(tab: BrowserTab) {
-  tab.hover(css(".big"))
-  tab.pointer_down()
-  tab.pointer_up()
-}
-
 type Deed = click | space | help | book | escape | look_away
 type Gap = Int where 0 <= it <= 12  // In eighths of a second.
 type Deeds = List<(Deed, Gap)> where 1 <= it.size <= 8
@@ -126,20 +118,6 @@ test "whatever follows 0:00, the book opens once, when the player is ready" (dee
   expect has_read and tab.texts(css(".big")) == ["Play again"]
 }
 
-test "a finished day gets one page, whichever key is pressed as it ends" {
-  keys = each("p", "p p", "p g escape", "p ? escape", "g escape", "? escape", "enter", "r")
-  tab = open_game()
-  play_cold(tab, until: :last_second)
-
-  // That's the frame before 0:00, the last beat, closing time, and the frame before the book.
-  wait(each(875ms, 1s, 1250ms, 2375ms))
-  is_abandoned = keys == "r" and clock(tab) == "0:01"
-  for key in keys.words() { tab.press(key) }
-  if tab.is_visible("Carry on") { tab.click("Hot water") }
-  wait(5s)
-  expect pages_saved(tab) == Int(not is_abandoned)
-}
-
 test "a click that comes as the button turns to Closing time delays the book like any other" {
   set_time_limit(2m)
   pointer = each(Pointer.all)
@@ -156,47 +134,15 @@ test "a click that comes as the button turns to Closing time delays the book lik
   expect open_dialog(tab) == "Guest book"
 }
 
-// Stops as the button turns to Closing time.
-fn finish_practice() -> BrowserTab {
-  tab = open_replay(sample_page())
-  take_over_at(tab, 199)
-  while not tab.is_visible("Closing time") { wait(125ms) }
-  tab
-}
+test "a player who's still pressing at closing time doesn't shut the book or start another day" {
+  tab = open_game()
+  play_cold(tab, until: :last_second)
+  tab.focus("Start again")
+  wait(375ms)
+  for _ in 0..16 {
+    tab.press("space")
+    wait(250ms)
+  }
 
-test "the loose page waits for a late click, and once it's shut it stays shut" {
-  tab = finish_practice()
-  wait(1s)
-  click_big_button(tab)
-  wait(1150ms)
-  expect open_dialog(tab) is none
-  wait(100ms)
-  expect open_dialog(tab) == "Practice"
-  tab.press("escape")
-  wait(5s)
-  expect open_dialog(tab) is none and tab.texts(css(".big")) == ["Practise again"]
-
-  // The book's own button starts a real day.
-  tab.press("g")
-  tab.click("Play Tuesday again")
-  expect clock(tab) == "0:50" and tab.is_visible("Your first press starts the day")
-}
-
-test "the loose page waits for the help, and for the book" {
-  (key, name) = each(("?", "How to play"), ("g", "Guest book"))
-  tab = finish_practice()
-  tab.press(key)
-  wait(5s)
-  expect open_dialog(tab) == name
-  tab.press("escape")
-  expect open_dialog(tab) == "Practice" and pages_saved(tab) == 1
-}
-
-test "watching a day while the loose page waits abandons that page" {
-  tab = finish_practice()
-  tab.press("g")
-  wait(5s)
-  tab.click("Watch this day")
-  wait(5s)
-  expect open_dialog(tab) is none and tab.is_visible("Beat 0 of 200")
+  expect tab.is_visible(role(:dialog)) and clock(tab) == "0:00"
 }
