@@ -1,11 +1,10 @@
 import random
-import test_tabs { BoundingBox, BrowserTab, css, open_blank_tab, role, wait }
-import ./guest_book { Award }
+import test_tabs { BoundingBox, BrowserTab, css, role, wait }
 import ./helpers {
-  Pointer, book_of, clock, is_inside, number, open_book_at, open_game, open_on, pages_saved,
-  play_cold, play_like_the_attendant, press_at, put_book, start, take_over_at, window,
+  Pointer, book_of, clock, is_inside, number, open_book_at, open_game, open_on, play_cold, press_at,
+  put_book, take_over_at, window,
 }
-import ./sample_days { cold_monday_page, page_after_holding }
+import ./sample_days { cold_monday_page, middling_sheet, page_after_holding }
 
 with test_tabs
 
@@ -30,42 +29,11 @@ test "at closing time the book opens, with what the guest thought and where the 
   expect points.starts_with("0,12 ") and points.ends_with(" 44,46")
 }
 
-test "the book keeps each day once, through a reload, and its pages turn" {
-  set_time_limit(2m)
-  tab = open_game()
-  play_cold(tab)
-  tab.click("On to Tuesday")
-  expect clock(tab) == "0:50" and tab.is_focused("Hot water")
-  play_like_the_attendant(tab, :tuesday)
-  tab.reload()
-  tab.click("Guest book")
-  expect tab.texts(css("dialog h2")) == ["Tuesday"]
-  expect tab.name_of(css("dialog .ducks")) == "3 of 3 ducks"
-  expect tab.texts(css("blockquote")) == [
-    "My knees feel sixty again. Have a sweet.",
-    "Just like home, with fewer seals. Mentioned in dispatches.",
-  ]
-  tab.click("Previous page")
-  expect tab.texts(css("dialog h2")) == ["Monday"] and tab.is_disabled("Previous page")
-}
-
 test "a middling day says what the next duck takes" {
   tab = open_book_at(middling_sheet)
   expect tab.name_of(css("dialog .ducks")) == "1 of 3 ducks"
   expect tab.texts(css(".advice")) == ["For another duck, keep every guest happy 80% of the time."]
   expect tab.texts(css("blockquote")) == ["Lukewarm on average is not the same as lukewarm."]
-}
-
-const middling_sheet = Sheet {
-  day: :wednesday,
-  is_by_eye: false,
-  entries: [
-    Entry {
-      opinion: Opinion { guest: :frog, pleasant: 7, too_cold: 2, too_hot: 2 },
-      readings: [27, 21, 33],
-    },
-  ],
-  ledger: Ledger { hot: 1, cold: 2, to_tubs: 2, to_fern: 1 },
 }
 
 test "each guest's face and chart in the book are their own" {
@@ -91,66 +59,6 @@ test "each guest's face and chart in the book are their own" {
   expect tab.count(css("dialog li:last-child .cheek.scalded")) == 2
   expect tab.attribute(css("li:last-child .chart .band"), "y") == "15.5"
   expect tab.attribute(css("li:last-child polyline"), "points") == "0,20 1,12 2,2"
-}
-
-test "a full book loses its oldest page, but no award, and what's written doesn't change" {
-  awards = [Award { day: :friday, ducks: 3, is_by_eye: true }]
-  tab = open_game()
-  put_book(tab, book_of(List.filled(50, middling_sheet), awards: awards))
-  tab.click("Guest book")
-  fiftieth = tab.texts(css("blockquote"))
-  tab.click("Close")
-  play_cold(tab)
-  tab.reload()
-  expect tab.is_visible("Friday, 3 of 3 ducks, gold seal")
-  expect pages_saved(tab) == 50
-  tab.click("Guest book")
-  expect tab.texts(css("dialog h2")) == ["Monday"]
-  tab.click("Previous page")
-  expect tab.texts(css("blockquote")) == fiftieth
-}
-
-test "two tabs that close together both sign the book" {
-  (first, second) = (open_game(), open_game())
-  start(first)
-  play_cold(second)
-  first.click("Previous page")
-  expect first.texts(css("blockquote")) == ["I arrived with a citrus and left with marmalade."]
-  expect second.texts(css("blockquote")) == ["I am not angry. I am never angry. But I am cold."]
-}
-
-test "the day's page shows even if the browser has no room to keep it" {
-  tab = open_game()
-  tab.set_storage_full(true)
-  play_cold(tab)
-  expect tab.texts(css(".signed")) == ["Mr. Yuzu, happy 18% of the time"]
-}
-
-test "a saved book that can't be read starts afresh" {
-  tab = open_game()
-  put_book(tab, `{"sheets": 7}`)
-  play_cold(tab)
-  expect tab.texts(css(".signed")) == ["Mr. Yuzu, happy 18% of the time"]
-}
-
-// Only :unsent outlasts a browser that's killed. A page test can't kill one.
-test "a finished day is saved where a crash can't take it" {
-  tab = open_game()
-  play_cold(tab)
-  expect pages_saved(tab) == 1
-}
-
-test "a book that an earlier version saved is carried on, and its own copy is left alone" {
-  awards = [Award { day: :friday, ducks: 3, is_by_eye: true }]
-  earlier = book_of([middling_sheet], awards: awards)
-  blank = open_blank_tab()
-  put_book(blank, earlier, area: :local)
-  tab = open_game()
-  expect tab.is_visible("Friday, 3 of 3 ducks, gold seal")
-  play_cold(tab)
-  tab.reload()
-  expect tab.is_visible("Friday, 3 of 3 ducks, gold seal") and pages_saved(tab) == 2
-  expect tab.stored(:local, "guest-book") == earlier
 }
 
 test "a guest who was both too hot and too cold has a face of their own" {

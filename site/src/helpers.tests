@@ -111,6 +111,28 @@ pub fn open_book_at(sheet: Sheet) -> BrowserTab {
   tab
 }
 
+// Turns back through the open book and shuts it. Gives each page's count of hot measures, and
+// whether it said that it got wet, which it has to on every page or none.
+pub fn read_book(tab: BrowserTab) -> (List<Int>, Bool) {
+  wet = "Part of this book got wet, and couldn't be read."
+  is_wet = tab.is_visible(wet)
+  var counts = List<Int>()
+  while tab.texts(css(".ledger")) is [ledger] {
+    expect tab.is_visible(wet) == is_wet
+    counts.insert(0, number(ledger.words().list()[2]))
+    if not tab.is_visible("Previous page") or tab.is_disabled("Previous page") { break }
+    tab.click("Previous page")
+  }
+
+  tab.click("Close")
+  (counts, is_wet)
+}
+
+pub fn open_and_read_book(tab: BrowserTab) -> (List<Int>, Bool) {
+  tab.click("Guest book")
+  read_book(tab)
+}
+
 // A tab that's at the start of this page's replay.
 pub fn open_replay(sheet: Sheet) -> BrowserTab {
   tab = open_book_at(sheet)
@@ -145,6 +167,21 @@ pub fn open_dialog(tab: BrowserTab) -> Text? {
 pub fn look_away(tab: BrowserTab) {
   tab.hide()
   tab.show()
+}
+
+pub type Break = no_break | by_key | by_toolbar | for_a_dialog | for_another_tab
+
+pub fn take_a_break(tab: BrowserTab, rest: Break) {
+  match rest {
+    :no_break => return
+    :by_key => tab.press("p")
+    :by_toolbar => tab.click("Pause")
+    :for_a_dialog => for key in ["g", "escape"] { tab.press(key) }
+    :for_another_tab => look_away(tab)
+  }
+
+  wait(1s)
+  tab.press("p")
 }
 
 // Waits with as few frames as a day can keep time with.
@@ -204,21 +241,6 @@ pub fn expect_a_clear_picture(tab: BrowserTab, width: Int, height: Int) {
     expect is_inside(part, window(width, height)) and not part.overlaps(picture)
     expect not parts[..i].any(other => other.overlaps(part))
   }
-}
-
-pub type Break = no_break | by_key | by_toolbar | for_a_dialog | for_another_tab
-
-pub fn take_a_break(tab: BrowserTab, rest: Break) {
-  match rest {
-    :no_break => return
-    :by_key => tab.press("p")
-    :by_toolbar => tab.click("Pause")
-    :for_a_dialog => for key in ["g", "escape"] { tab.press(key) }
-    :for_another_tab => look_away(tab)
-  }
-
-  wait(1s)
-  tab.press("p")
 }
 
 // Unlike `press_at`, this needs no layout, and so no Chromium.

@@ -1,7 +1,8 @@
 // Days that are played without the page, for tests to watch, to practise or to check.
 import ./button { Button }
 import ./game { Game }
-import ./guest_book { Sheet }
+import ./guest_book { Entry, Ledger, Sheet }
+import ./opinion { Opinion }
 import ./plain_day { PlainDay, Touch, Tugs }
 import ./replay
 import ./week { Day }
@@ -52,4 +53,16 @@ pub fn play_habits(
   }
 
   (game, plain)
+}
+
+pub const middling_sheet = Sheet {
+  day: :wednesday,
+  is_by_eye: false,
+  entries: [
+    Entry {
+      opinion: Opinion { guest: :frog, pleasant: 7, too_cold: 2, too_hot: 2 },
+      readings: [27, 21, 33],
+    },
+  ],
+  ledger: Ledger { hot: 1, cold: 2, to_tubs: 2, to_fern: 1 },
 }
