@@ -28,7 +28,7 @@ pub fn choose(now: Shift, route: Route, closing: Int, last_feed: Heat) -> Heat {
 // How far from their favorites the tubs would be heading, if this beat's water were `feed`.
 fn upset(now: Shift, route: Route, closing: Int, feed: Heat) -> Int {
   var heading = forecast.outlook(now, closing)
-  for taker in route.next_takers(now) { heading[taker] = tub.mixed(heading[taker], feed) }
+  for taker in route.next_beats_takers(now) { heading[taker] = tub.mixed(heading[taker], feed) }
 
   var total = 0
   for i, bather in now.bathers {

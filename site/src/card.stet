@@ -34,7 +34,7 @@ view Timetable(routine: Routine) {
   <g class="timetable" class.is-open={@is_open} transform="translate(12 78)">
     <text class="status">{status(routine, @beat, @closing, @is_open)}</text>
     <rect class="track" y="10" width={track_width} height="18" rx="3"/>
-    for opening in @openings key opening.start {
+    for opening in @openings {
       (left, right) =
         (track_x(opening.start, stage.time), track_x(min(opening.end, @closing), stage.time))
       <rect

@@ -1,7 +1,7 @@
 // The attendant's chalk marks: who will get each measure, and where each tub is heading.
 import ./forecast
 import ./guests { Guest }
-import ./layout { Layout, along, slot_size }
+import ./layout { along, slot_size }
 import ./pipe
 import ./portraits { Portrait }
 import ./stage
@@ -31,7 +31,7 @@ pub view Rail(turn: Int) {
         <Tag guest={@game.guest_for(move.serial)} turn={turn}/>
       </g>
     }
-    <Gate measures={if @game.is_over() { 1 } else { @game.next_inflow() }}/>
+    <Gate measures={if @game.is_over() { 1 } else { forecast.size_of_next_water(@game.shift) }}/>
   </g>
 }
 
@@ -57,7 +57,7 @@ view Tag(guest: Guest?, turn: Int) {
 pub view Slate() {
   live game = stage.game
   live heading = forecast.outlook(@game.shift, @game.day.beats())
-  live next_takers = @game.route.next_takers(@game.shift)
+  live next_takers = @game.route.next_beats_takers(@game.shift)
   live rows = if @game.day == :monday { 4 } else { @heading.size }
 
   <g class="slate">

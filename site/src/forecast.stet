@@ -31,10 +31,16 @@ pub fn Route.has_more_for(self, bather: Int, from: Int) -> Bool {
   @takers.any((serial, taker) => taker == bather and serial >= from)
 }
 
-// The bathers who get the measures that enter next.
-pub fn Route.next_takers(self, now: Shift) -> List<Int> {
-  entering = List.filled_by(max(now.inflow(now.beat), 1), i => now.pipe.entered + i)
-  entering.filter_map(serial => @taker(serial))
+// How many measures the next water to enter has. This looks past a dry beat, and sizes the yellow
+// frame.
+pub fn size_of_next_water(now: Shift) -> Int { now.inflow(now.beat + Int(now.is_dry(now.beat))) }
+
+// The bathers who get the next beat's water, whom the slate lights and the attendant pours for. If
+// that beat is dry, this takes just the first measure of the water after it. So the slate can light
+// a second guest one beat after the yellow frame does.
+pub fn Route.next_beats_takers(self, now: Shift) -> List<Int> {
+  measures = if now.is_dry(now.beat) { 1 } else { now.inflow(now.beat) }
+  List.filled_by(measures, i => now.pipe.entered + i).filter_map(serial => @taker(serial))
 }
 
 // Where each tub is heading: its temperature once it has had all that's already in the pipe for it,

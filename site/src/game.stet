@@ -144,7 +144,13 @@ pub fn Game.step(edit self, edit button: Button) {
   if @is_over() { return }
 
   // A press isn't used up by a beat in which no water enters.
-  @pour(if @is_flowing() { button.take_feed() } else { :cold })
+  if @shift.is_dry(@shift.beat) {
+    @pour(:cold)
+    prove @shift.pipe.entered == old @shift.pipe.entered
+    prove @shift.follows(old @shift, :hot)
+  } else {
+    @pour(button.take_feed())
+  }
 }
 
 // Pulls the fern's chain, unless it has been pulled already or the day is over.
@@ -163,13 +169,10 @@ pub fn Game.pull(edit self) {
 
 pub fn Game.has_pull_left(self) -> Bool { @shift.pulled_at is none and not @is_over() }
 
-// Whether any water enters in the next beat.
-fn Game.is_flowing(self) -> Bool { @shift.open_taps() > 0 or @shift.is_draining() }
-
 fn Game.pour(edit self, feed: Heat) {
   proved require not @is_over()
 
-  if @is_flowing() {
+  if not @shift.is_dry(@shift.beat) {
     @earlier = copy @shift.pipe
     @moved_in = @shift.beat
   }
@@ -184,9 +187,6 @@ pub fn Game.guest_for(self, serial: Int) -> Guest? {
   @route.taker(serial).map(taker => @shift.bathers[taker].booking.guest)
 }
 
-// How many measures the next water to enter has. After a dry beat, some always does.
-pub fn Game.next_inflow(self) -> Int { @shift.inflow(@shift.beat + Int(not @is_flowing())) }
-
 // The chain stays down while the picture shows the pull's last beat.
 pub fn Game.chain_look(self) -> ChainLook {
   start = @shift.pulled_at else return :ready
@@ -199,7 +199,7 @@ pub fn Game.leaving(self) -> List<Draw> { @shift.pipe.draws[@earlier.draws.size.
 // How far through that move the picture should be, from 0 to 1, at a `time` that's counted in
 // beats. A move that's followed by a dry beat takes that one too.
 pub fn Game.glide(self, time: F64) -> F64 {
-  beats = if @shift.inflow(@moved_in + 1) == 0 { 2.0 } else { 1.0 }
+  beats = if @shift.is_dry(@moved_in + 1) { 2.0 } else { 1.0 }
   ((time - F64(@moved_in)) / beats).clamp(0.0, 1.0)
 }
 

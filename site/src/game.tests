@@ -72,8 +72,8 @@ test "from the moment of a pull, the chalk shows who will get each measure" (day
     first = before.shift.pipe.entered
     entering = List.filled_by(game.shift.pipe.entered - first, i => first + i)
     if entering.is_empty() { continue }
-    expect before.next_inflow() == entering.size
-    expect before.route.next_takers(before.shift)
+    expect forecast.size_of_next_water(before.shift) == entering.size
+    expect before.route.next_beats_takers(before.shift)
       == entering.filter_map(it => marked.route.taker(it))
   }
 

@@ -2,7 +2,7 @@
 import ./game { Game }
 import ./guests { reading }
 import ./pipe
-import ./routine { Beat }
+import ./routine { Beat, Stretch }
 import ./shift { Bather, Shift }
 import ./water { Heat }
 
@@ -26,14 +26,11 @@ fn entry_beat(now: Shift, serial: Int) -> Beat {
   panic("it hasn't been poured yet")
 }
 
-// The beats from `start` up to, but not including, `end`.
-pub data Stretch { key start: Int, end: Int }
-
 spec fn covers(found: [Stretch], beat: Int) -> Bool { found.any(it => it.start <= beat < it.end) }
 
 // Creeping water enters only in every other beat, and the beats between don't break a stretch.
 pub fn hot_pours(game: Game) -> List<Stretch> {
-  is_dry = List.filled_by(game.feeds.size, beat => game.shift.inflow(beat) == 0)
+  is_dry = List.filled_by(game.feeds.size, beat => game.shift.is_dry(beat))
   is_hot = List.filled_by(game.feeds.size, beat => game.feeds[beat] == :hot and not is_dry[beat])
   stretches(List.filled_by(is_hot.size, beat => {
     is_hot[beat] or (is_dry[beat] and is_hot.get(beat - 1) == true and is_hot.get(beat + 1) == true)

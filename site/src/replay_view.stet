@@ -1,10 +1,10 @@
 // The controls of a replay.
 import icons { Icon }
 import ./game { Game }
-import ./hindsight { Source, Stretch }
+import ./hindsight { Source }
 import ./play
 import ./replay { Replay }
-import ./routine { clock_time }
+import ./routine { Stretch, clock_time }
 import ./shift { Bather }
 import ./stage
 import ./week { Day }

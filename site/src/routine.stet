@@ -11,12 +11,12 @@ pub fn clock_time(seconds: Int) -> Text { "{seconds / 60}:{(seconds % 60).zero_p
 pub data Routine { first: Seconds, open: Seconds, shut: Seconds }
 
 // The beats from `start` up to, but not including, `end`.
-pub data Opening { start: Int, end: Int }
+pub data Stretch { key start: Int, end: Int }
 
 pub fn Routine.period(self) -> Int { (@open + @shut) * beats_per_second }
 
 // The opening that's under way in this beat, or else the next one.
-pub fn Routine.opening(self, beat: Beat) -> Opening {
+pub fn Routine.opening(self, beat: Beat) -> Stretch {
   // What the bather's card and hand announce is what the tap does.
   claim beat < result.end and is_turn(self, result)
   claim every later: Beat {
@@ -26,7 +26,7 @@ pub fn Routine.opening(self, beat: Beat) -> Opening {
   first_end = (@first + @open) * beats_per_second
   finished = if beat < first_end { 0 } else { (beat - first_end) / @period() + 1 }
   end = first_end + finished * @period()
-  Opening { start: end - @open * beats_per_second, end }
+  Stretch { start: end - @open * beats_per_second, end }
 }
 
 pub fn Routine.is_open(self, beat: Beat) -> Bool {
@@ -39,12 +39,12 @@ pub fn Routine.is_open(self, beat: Beat) -> Bool {
 }
 
 // The openings that have any beat from `from` up to `to`.
-pub fn Routine.openings(self, from: Beat, to: Int) -> List<Opening> {
+pub fn Routine.openings(self, from: Beat, to: Int) -> List<Stretch> {
   claim every beat in from..to {
     result.any(opening => opening.start <= beat < opening.end) == @is_open(beat)
   }
 
-  var found = List<Opening>(), next = @opening(from)
+  var found = List<Stretch>(), next = @opening(from)
   while next.start < to {
     invariant is_turn(self, next) and from < next.end
     invariant every opening in found { opening.end <= next.start }
@@ -55,14 +55,14 @@ pub fn Routine.openings(self, from: Beat, to: Int) -> List<Opening> {
     }
 
     found.push(next)
-    next = Opening { start: next.start + @period(), end: next.end + @period() }
+    next = Stretch { start: next.start + @period(), end: next.end + @period() }
   }
 
   found
 }
 
 // Whether this is one of the routine's openings, from its first beat to its last.
-spec fn is_turn(routine: Routine, opening: Opening) -> Bool {
+spec fn is_turn(routine: Routine, opening: Stretch) -> Bool {
   since_first = opening.start - routine.first * beats_per_second
   since_first >= 0
     and since_first % routine.period() == 0

@@ -1,10 +1,10 @@
 const sample = Routine { first: 5, open: 2, shut: 3 }
 
 test "a tap waits, and then opens and shuts by turns" {
-  expect sample.opening(0) == Opening { start: 20, end: 28 }
-  expect sample.opening(27) == Opening { start: 20, end: 28 }
-  expect sample.opening(28) == Opening { start: 40, end: 48 }
-  expect sample.openings(27, 60) == [Opening { start: 20, end: 28 }, Opening { start: 40, end: 48 }]
+  expect sample.opening(0) == Stretch { start: 20, end: 28 }
+  expect sample.opening(27) == Stretch { start: 20, end: 28 }
+  expect sample.opening(28) == Stretch { start: 40, end: 48 }
+  expect sample.openings(27, 60) == [Stretch { start: 20, end: 28 }, Stretch { start: 40, end: 48 }]
 }
 
 type Few = Int where 1 <= it <= 12

@@ -67,11 +67,15 @@ pub fn Shift.new(bookings: [Booking]) -> Shift {
   Shift { pipe: Pipe(), bathers, beat: 0 }
 }
 
+fn Shift.taps_open_in(self, beat: Beat) -> Int {
+  @bathers.count(bather => bather.booking.routine.is_open(beat))
+}
+
 pub fn Shift.open_taps(self) -> Int {
   claim never panics
   claim result == tapped(@bathers, @pipe, @beat).size
 
-  @bathers.count(bather => bather.booking.routine.is_open(@beat))
+  @taps_open_in(@beat)
 }
 
 // Only a day's first pull does anything.
@@ -82,28 +86,32 @@ pub fn Shift.pull(edit self) {
   if @pulled_at is none { @pulled_at = @beat }
 }
 
-fn Shift.is_pulled_open(self, beat: Beat) -> Bool {
-  @pulled_at is some(start) and 0 <= beat - start < pull_beats
-}
-
 // While every tap is shut, the drain keeps the water creeping at half of one tap's speed. During a
 // pull, it draws in every beat.
+fn Shift.drain_runs(self, beat: Beat, open_taps: Int) -> Bool {
+  is_pulled = @pulled_at is some(start) and 0 <= beat - start < pull_beats
+  is_pulled or (open_taps == 0 and beat % 2 == 0)
+}
+
 pub fn Shift.is_draining(self) -> Bool {
   claim never panics
   spec all_shut = every bather in @bathers { not bather.booking.routine.is_open(@beat) }
   spec is_pulled = @pulled_at is some(start) and start <= @beat < start + 12
   claim result == (is_pulled or (all_shut and @beat % 2 == 0))
 
-  @is_pulled_open(@beat) or (@open_taps() == 0 and @beat % 2 == 0)
+  @drain_runs(@beat, @open_taps())
 }
 
 // How many measures enter in a beat, past or to come. The routines and the chain settle that.
 pub fn Shift.inflow(self, beat: Beat) -> Int {
   claim if beat == @beat { result == @open_taps() + Int(@is_draining()) }
 
-  open = @bathers.count(bather => bather.booking.routine.is_open(beat))
-  open + Int(@is_pulled_open(beat) or (open == 0 and beat % 2 == 0))
+  open = @taps_open_in(beat)
+  open + Int(@drain_runs(beat, open))
 }
+
+// No water enters in a dry beat, and some always does in the one after.
+pub fn Shift.is_dry(self, beat: Beat) -> Bool { @inflow(beat) == 0 }
 
 // A beat whose inflow the chain changes gets just one measure more, and a day's first and last such
 // beats are among twelve in a row.
