@@ -1,5 +1,5 @@
-// A day played against the clock. The shift jumps a whole beat at a time, and this works out where
-// to draw the water in between.
+// A day played from opening to closing time: the water that the button feeds it, and its one pull
+// of the chain. It keeps both, so that the day can be played again.
 import ./button { Button }
 import ./forecast { Route }
 import ./guests { Guest }
@@ -9,6 +9,8 @@ import ./shift { Shift }
 import ./water { Heat, Measure }
 import ./week { Day }
 
+part motion, rerun
+
 pub type Game {
   pub readonly day: Day,
   pub readonly route: Route,
@@ -17,7 +19,7 @@ pub type Game {
   pub readonly feeds: List<Heat>,
   // A day that's been played again, in whole or in part, earns nothing.
   pub readonly is_rerun: Bool = false,
-  // The pipe as it was before the water last moved, and the beat in which it did.
+  // The pipe as it was before the water last moved, and the beat in which it did, for motion.stet.
   earlier: Pipe,
   moved_in: Beat,
   // The shift at opening, and after each beat since.
@@ -37,18 +39,6 @@ pub type Game {
     stepped(was, feed) returns _ and identical(@past[beat + 1], stepped(was, feed))
   }
 
-// The feeds and the pull alone settle the pipe and every tub.
-pub proof fn go_alike(one: Game, other: Game, beats: Beat) {
-  require one.day == other.day and one.feeds == other.feeds and beats <= one.feeds.size
-  require every beat in 0..beats {
-    (one.shift.pulled_at == beat) == (other.shift.pulled_at == beat)
-  }
-
-  claim identical(one.past[beats], other.past[beats])
-
-  if beats > 0 { go_alike(one, other, beats - 1) }
-}
-
 fn pulled_if(take now: Shift, is_pulled: Bool) -> Shift {
   if is_pulled { now.pull() }
   now
@@ -61,13 +51,6 @@ fn stepped(take now: Shift, feed: Heat) -> Shift {
   now.step(feed)
   now
 }
-
-pub type ChainLook = ready | down | used
-
-// A measure on its way from one slot to another. Slots below 0 are before the pipe's mouth.
-pub data Move { key serial: Int, from: Int, to: Int }
-
-pub fn Move.place(self, glide: F64) -> F64 { F64(@from) + F64(@to - @from) * glide }
 
 pub fn Game.new(day: Day) -> Game {
   claim result.day == day and result.shift == day.shift() and not result.is_rerun
@@ -83,29 +66,6 @@ pub fn Game.new(day: Day) -> Game {
   }
 }
 
-// The day as it stands after a beat of each of these kinds of water. The pull is made only if it
-// drains in one of those beats.
-pub fn Game.rerun(day: Day, feeds: [Heat], pulled_at: Beat? = none) -> Game {
-  require feeds.size <= day.beats()
-  claim result.day == day and result.feeds == feeds and result.is_rerun
-  claim result.shift.pulled_at == pull_before(pulled_at, feeds.size)
-
-  var game = Game { ..Game(day), is_rerun: true }
-  for beat, feed in feeds {
-    invariant game.day == day and game.feeds == feeds[..beat] and game.is_rerun
-    invariant game.shift.pulled_at == pull_before(pulled_at, beat)
-
-    if pulled_at == beat { game.pull() }
-    game.pour(feed)
-  }
-
-  game
-}
-
-pub spec fn pull_before(pulled_at: Beat?, beat: Int) -> Beat? {
-  if pulled_at is some(start) and start < beat { pulled_at } else { none }
-}
-
 pub fn Game.is_over(self) -> Bool {
   claim result == (@shift.beat == @day.seconds * 4)
 
@@ -113,9 +73,6 @@ pub fn Game.is_over(self) -> Bool {
 }
 
 pub fn Game.seconds_left(self) -> Int { @day.seconds_left(@shift.beat) }
-
-// The beat that the picture is showing, which is the last that was played.
-pub fn Game.shown_beat(self) -> Beat { max(@shift.beat - 1, 0) }
 
 pub fn Game.step(edit self, edit button: Button) {
   spec is_hot = old button.is_down() or old button.has_unused_press
@@ -185,30 +142,4 @@ fn Game.pour(edit self, feed: Heat) {
 // Who will get a measure, if anyone will.
 pub fn Game.guest_for(self, serial: Int) -> Guest? {
   @route.taker(serial).map(taker => @shift.bathers[taker].booking.guest)
-}
-
-// The chain stays down while the picture shows the pull's last beat.
-pub fn Game.chain_look(self) -> ChainLook {
-  start = @shift.pulled_at else return :ready
-  if @shown_beat() - start < shift.pull_beats and not @is_over() { :down } else { :used }
-}
-
-// The measures that left the pipe when the water last moved.
-pub fn Game.leaving(self) -> List<Draw> { @shift.pipe.draws[@earlier.draws.size..] }
-
-// How far through that move the picture should be, from 0 to 1, at a `time` that's counted in
-// beats. A move that's followed by a dry beat takes that one too.
-pub fn Game.glide(self, time: F64) -> F64 {
-  beats = if @shift.is_dry(@moved_in + 1) { 2.0 } else { 1.0 }
-  ((time - F64(@moved_in)) / beats).clamp(0.0, 1.0)
-}
-
-// The last move of a measure that's in the pipe, or is still to be poured.
-pub fn Game.move(self, serial: Int) -> Move {
-  Move { serial, from: slot_of(serial, @earlier), to: slot_of(serial, @shift.pipe) }
-}
-
-fn slot_of(serial: Int, water: Pipe) -> Int {
-  if serial >= water.entered { return water.entered - 1 - serial }
-  water.measures.find_where(measure => measure.serial == serial) else panic("it has been drawn")
 }

@@ -1,49 +1,20 @@
 import ./guest_book { Ledger, Sheet }
 import ./plain_day { Tugs }
-import ./sample_days { Habits, play_habits }
-
-fn played(day: Day, beats: Int) -> Game {
-  var game = Game(day), button = Button()
-  for _ in 0..beats { game.step(edit button) }
-  game
-}
+import ./sample_days { Habits, play_habits, untouched_game }
 
 test "a tap of the button waits for the next measure, while the water is creeping" {
-  var game = played(:monday, 1), button = Button()
+  var game = untouched_game(:monday, 1), button = Button()
   button.press(:pointer(1))
   button.release(:pointer(1))
   for _ in 0..4 { game.step(edit button) }
   expect game.shift.pipe.measures[..3].map(measure => measure.heat) == [:cold, :hot, :cold]
 }
 
-test "creeping water takes two beats to move a slot" {
-  expect played(:monday, 3).glide(2.5) == 0.25
-  expect played(:monday, 4).glide(3.5) == 0.75
-  expect played(:monday, 4).move(41) == Move { serial: 41, from: -1, to: 0 }
-}
-
-test "when a tap draws, the water behind it moves in one beat, and the water beyond it doesn't" {
-  game = played(:monday, 33)
-  expect game.glide(32.5) == 0.5
-  expect game.leaving().map(draw => (draw.slot, draw.measure.serial)) == [(13, 42)]
-  expect game.move(43) == Move { serial: 43, from: 12, to: 13 }
-  expect game.move(41) == Move { serial: 41, from: 14, to: 14 }
-  expect game.move(58) == Move { serial: 58, from: -3, to: -2 }
-}
-
 test "nothing happens after closing time" {
-  var game = played(:monday, 500)
+  var game = untouched_game(:monday, 500)
   expect game.is_over() and game.shift.beat == 180 and game.seconds_left() == 0
   game.pull()
   expect game.shift.pulled_at is none
-}
-
-test "during a pull, the water finishes each move within its beat" {
-  beat = each(20, 21, 33)
-  var game = played(:monday, beat), button = Button()
-  game.pull()
-  game.step(edit button)
-  expect game.glide(F64(beat) + 0.5) == 0.5
 }
 
 test "on Thursday, a pull at beat 52 lets in three measures a beat, and then two" {
@@ -63,7 +34,7 @@ test "on Thursday, a pull at beat 52 lets in three measures a beat, and then two
 }
 
 test "from the moment of a pull, the chalk shows who will get each measure" (day: Day, stop: u16) {
-  var game = played(day, stop % day.beats()), button = Button()
+  var game = untouched_game(day, stop % day.beats()), button = Button()
   game.pull()
   marked = copy game
   while not game.is_over() {

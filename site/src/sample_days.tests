@@ -24,6 +24,13 @@ pub fn sample_page() -> Sheet { page_after_holding(:tuesday, 80) }
 
 pub fn cold_monday_page() -> Sheet { page_after_holding(:monday, 1) }
 
+// A game in which the button is never touched, after this many beats.
+pub fn untouched_game(day: Day, beats: Int) -> Game {
+  var game = Game(day), button = Button()
+  for _ in 0..beats { game.step(edit button) }
+  game
+}
+
 pub type Beats = Int where 1 <= it <= 12
 
 // The player does each thing for some beats, and then starts over from the first.
