@@ -9,7 +9,9 @@
 
   --night: #14303a;
   --ink: #33261f;
+  --faint-ink: #75665a;
   --paper: #fff8e9;
+  --ruling: #e2d5ba;
   --faded: #b5cbcb;
   --hot: #ee5a36;
   --cold: #3d9be0;

@@ -28,7 +28,7 @@
   justify-content: space-between;
   gap: 0;
   padding: 0.4rem max(0.5rem, 50% - 13rem);
-  border-top: 1px solid #e2d5ba;
+  border-top: 1px solid var(--ruling);
   touch-action: manipulation;
 }
 
@@ -38,52 +38,16 @@ header { display: flex; align-items: end; justify-content: space-between; gap: 1
 h2 { margin: 0; font: 700 2rem/1.1 var(--font-heading) }
 p { margin: 0 }
 .eyebrow { color: #8c3b2c; font-size: 0.75rem; font-weight: 700; letter-spacing: 0.14em; text-transform: uppercase }
-.by-eye { color: #75665a; font-size: 1.1rem; font-style: italic; font-weight: 400 }
+.by-eye { color: var(--faint-ink); font-size: 1.1rem; font-style: italic; font-weight: 400 }
 .score { font-size: 2.8rem }
 .advice { margin: 0.4rem 0 0.9rem }
+.unwatchable { margin-top: 0.2rem; color: var(--faint-ink); font-size: 0.85rem }
 .blank { margin-top: 1rem; font: italic 1.15rem var(--font-heading) }
 
 /* The margin keeps a warning clear of the Close button. */
 .wet, .unsaved { margin: 0 var(--control-height) 0.75rem 0; padding: 0.5rem 0.75rem; border-radius: 6px }
 .wet { background: #d9ebf7; color: #22355e }
 .unsaved { background: #fbdccf; color: #6b2417 }
-
-ul { margin: 0; padding: 0; border-top: 1px solid #e2d5ba; list-style: none }
-
-li {
-  display: grid;
-  grid-template-columns: 3.8rem 1fr 11.5rem;
-  align-items: center;
-  gap: 0.4rem 1rem;
-  margin: 0;
-  padding: 0.5rem 0;
-  border-bottom: 1px solid #e2d5ba;
-}
-
-blockquote { margin: 0; padding: 0; border: 0; color: #22355e; font: italic 1.2rem/1.25 var(--font-heading) }
-.signed, .ledger, .unwatchable { margin-top: 0.2rem; color: #75665a; font-size: 0.85rem }
-.ledger { margin-top: 0.75rem }
-
-.figure { display: grid; grid-template-columns: 2em minmax(0, 1fr); gap: 0.2em; color: #75665a; font-size: 0.7rem; line-height: 1 }
-.scale { position: relative }
-.times { grid-column: 2; display: flex; justify-content: space-between }
-
-/* Each label is level with its end of the band, unless the band is too thin for both. */
-.band-ends {
-  position: absolute;
-  right: 0;
-  display: grid;
-  align-content: space-between;
-  justify-items: end;
-  min-height: 2em;
-  color: #22703f;
-  translate: 0 -50%;
-}
-
-.chart { width: 100%; height: 3.2rem; border-radius: 6px; background: #d9ebf7 }
-.hot { fill: #fbdccf }
-.band { fill: #b4e2bf }
-polyline { fill: none; stroke: var(--ink); stroke-width: 1.6; stroke-linejoin: round; vector-effect: non-scaling-stroke }
 
 footer { display: flex; flex-wrap: wrap; align-items: center; gap: 0.75rem; margin-top: 1rem }
 footer:empty { display: none }
@@ -93,7 +57,4 @@ footer:empty { display: none }
   .leaf { padding: 1.1rem 1rem }
   h2 { font-size: 1.5rem }
   .score { font-size: 1.8rem }
-  li { grid-template-columns: 2.6rem 1fr 5.8rem; gap: 0.6rem }
-  blockquote { font-size: 1rem }
-  .signed, .ledger { font-size: 0.75rem }
 }

@@ -3,18 +3,16 @@ import icons { Icon }
 import extra/data_table/pagination
 import widgets/dialog
 import ./ducks { DuckRow }
-import ./guest_book { Entry, Ledger, Sheet }
-import ./guests { Guest }
-import ./opinion { Opinion, Percent, Verdict }
+import ./guest_book { Sheet }
+import ./opinion { Opinion }
 import ./play
-import ./portraits { Cameo }
 import ./records
 import ./remarks
 import ./replay { Replay }
 import ./routine { Beat, clock_time }
 import ./settings
+import ./signatures { Signatures }
 import ./stage
-import ./week { Day }
 
 pub view GuestBook(on.close) {
   // It's none until the reader turns back from the latest page.
@@ -85,6 +83,7 @@ view Warnings() {
 pub view LoosePage(original: Replay, from: Beat, on.close) {
   live day = stage.game.day
   live sheet = Sheet.of(@day, stage.game.shift, false)
+  live originally = original.whole.shift.bathers.map(bather => Opinion.of(bather).comfort())
 
   <dialog.Dialog class="book is-loose" aria-label="Practice" on.close={on.close()}>
     <div class="leaf" tabindex="-1" autofocus>
@@ -93,17 +92,8 @@ pub view LoosePage(original: Replay, from: Beat, on.close) {
       <p class="advice">
         "All of {@day.title}, taken over at {clock_time(@day.seconds_left(from))}. This page isn't kept, and earns no ducks."
       </p>
-      <ul>
-        for i, entry in @sheet.entries key i {
-          <Signature
-            day={@day}
-            entry={entry}
-            page_number={1}
-            originally={Opinion.of(original.whole.shift.bathers[i]).comfort()}
-          />
-        }
-      </ul>
-      <p class="ledger">{account(@sheet.ledger)}</p>
+      // It has no number of its own, so it's worded like a book's first sheet.
+      <Signatures sheet={@sheet} wording={:first} originally={@originally}/>
       <footer>
         <div class="row end">
           <button
@@ -189,12 +179,7 @@ view Writing(sheet: Sheet, page_number: Int) {
     <div class="score"><DuckRow count={sheet.ducks()}/></div>
   </header>
   <p class="advice">{advice(sheet)}</p>
-  <ul>
-    for i, entry in sheet.entries key i {
-      <Signature day={sheet.day} entry={entry} page_number={page_number}/>
-    }
-  </ul>
-  <p class="ledger">{account(sheet.ledger)}</p>
+  <Signatures sheet={sheet} wording={remarks.wording_on(page_number)}/>
 }
 
 fn advice(sheet: Sheet) -> Text {
@@ -207,73 +192,4 @@ fn advice(sheet: Sheet) -> Text {
   }
 
   "Every duck! For a gold seal, do it again with the chalk wiped off."
-}
-
-fn account(ledger: Ledger) -> Text {
-  "Measures in: {ledger.hot} hot and {ledger.cold} cold. Measures out: {ledger.to_tubs} to the tubs and {ledger.to_fern} to the fern."
-}
-
-view Face(guest: Guest, verdict: Verdict) {
-  match verdict {
-    :delighted | :content => <Cameo guest={guest}/>
-    :chilled => <Cameo guest={guest} feeling={:freezing}/>
-    :cooked => <Cameo guest={guest} feeling={:scalded}/>
-    :seesawed => <Cameo guest={guest} is_dizzy={true}/>
-  }
-}
-
-view Signature(day: Day, entry: Entry, page_number: Int, originally: Percent? = none) {
-  guest = entry.opinion.guest
-
-  <li>
-    <Face guest={guest} verdict={entry.opinion.verdict()}/>
-    <div>
-      <blockquote>{remarks.remark(entry.opinion, page_number)}</blockquote>
-      <p class="signed">
-        "{guest.title}, happy {entry.opinion.comfort()}% of the time"
-        if originally is some(share) { " " <b>"(originally {share}%)"</b> }
-      </p>
-    </div>
-    if not entry.readings.is_empty() {
-      <Chart day={day} guest={guest} readings={entry.readings}/>
-    }
-  </li>
-}
-
-// The tub's temperature through the day, over the band that its guest likes.
-view Chart(day: Day, guest: Guest, readings: [Int]) {
-  (low, high) = (readings.min() else guest.favorite, readings.max() else guest.favorite)
-  (bottom, top) = (min(low, guest.favorite - 10) - 2, max(high, guest.favorite + 10) + 2)
-  points = List.filled_by(readings.size, second => "{second},{top - readings[second]}")
-  percent_per_degree = 100.0 / F64(top - bottom)
-
-  <div class="figure">
-    <div class="scale">
-      <div
-        class="band-ends"
-        style.top="{F64(top - guest.favorite) * percent_per_degree}%"
-        style.height="calc({F64(2 * guest.leeway) * percent_per_degree}% + 1em)"
-      >
-        <span>"{guest.highest()}°"</span>
-        <span>"{guest.lowest()}°"</span>
-      </div>
-    </div>
-    <svg
-      class="chart"
-      viewBox="0 0 {readings.size - 1} {top - bottom}"
-      preserveAspectRatio="none"
-      role="img"
-      aria-label="Read once a second, the tub ranged from {low}° to {high}°"
-    >
-      <rect class="hot" width="100%" height={top - guest.favorite}/>
-      <rect
-        class="band"
-        y={F64(top - guest.highest()) - 0.5}
-        width="100%"
-        height={2 * guest.leeway + 1}
-      />
-      <polyline points={points.join(" ")}/>
-    </svg>
-    <div class="times"><span>{clock_time(day.seconds)}</span><span>{clock_time(0)}</span></div>
-  </div>
 }

@@ -5,6 +5,7 @@ import ./helpers {
   put_book, take_over_at, window,
 }
 import ./sample_days { cold_monday_page, middling_sheet, page_after_holding }
+import ./week { Day }
 
 with test_tabs
 
@@ -34,59 +35,6 @@ test "a middling day says what the next duck takes" {
   expect tab.name_of(css("dialog .ducks")) == "1 of 3 ducks"
   expect tab.texts(css(".advice")) == ["For another duck, keep every guest happy 80% of the time."]
   expect tab.texts(css("blockquote")) == ["Lukewarm on average is not the same as lukewarm."]
-}
-
-test "each guest's face and chart in the book are their own" {
-  shivered = Entry {
-    opinion: Opinion { guest: :cat, pleasant: 1, too_cold: 2, too_hot: 0 },
-    readings: [35, 30, 20],
-  }
-
-  boiled = Entry {
-    opinion: Opinion { guest: :penguin, pleasant: 1, too_cold: 0, too_hot: 2 },
-    readings: [12, 20, 30],
-  }
-
-  tab = open_book_at(Sheet { ..middling_sheet, entries: [shivered, boiled] })
-
-  // The Duchess's chart runs from 47 degrees at the top, and she likes 32 to 38.
-  expect tab.count(css("dialog li:first-child .cheek.freezing")) == 2
-  expect tab.attribute(css("li:first-child .chart .band"), "y") == "8.5"
-  expect tab.attribute(css("li:first-child .chart .band"), "height") == "7"
-  expect tab.attribute(css("li:first-child polyline"), "points") == "0,12 1,17 2,27"
-
-  // Pip's runs from 32, and he likes 8 to 16.
-  expect tab.count(css("dialog li:last-child .cheek.scalded")) == 2
-  expect tab.attribute(css("li:last-child .chart .band"), "y") == "15.5"
-  expect tab.attribute(css("li:last-child polyline"), "points") == "0,20 1,12 2,2"
-}
-
-test "a guest who was both too hot and too cold has a face of their own" {
-  tab = open_book_at(page_after_holding(:monday, 80))
-  expect tab.texts(css(".signed")) == ["Mr. Yuzu, happy 34% of the time"]
-  expect tab.count(css("dialog .dizzy")) == 1
-  expect tab.count(css("dialog .cheek")) == 2
-  expect tab.count(css("dialog .cheek.frozen")) == 1
-    and tab.count(css("dialog .cheek.flushed")) == 1
-}
-
-test "a chart is labelled with its band's degrees, and the times at both ends" {
-  (day, labels) = each(
-    (Day.monday, "45° 37° 0:45 0:00"),
-    (Day.saturday, "45° 37° 1:15 0:00 16° 8° 1:15 0:00 38° 32° 1:15 0:00 22° 14° 1:15 0:00"),
-  )
-
-  tab = open_book_at(page_after_holding(day, 80))
-  expect tab.texts(css(".figure span")).join(" ") == labels
-
-  // The degrees are on either side of their band's middle, and clear of each other.
-  tab.resize(360, 640)
-  degrees = tab.bounding_boxes(css(".band-ends span"))
-  for i, band in tab.bounding_boxes(css(".chart .band")) {
-    (high, low, middle) = (degrees[2 * i], degrees[2 * i + 1], band.y + band.height / 2.0)
-    expect (high.y + high.height / 2.0 + low.y + low.height / 2.0 - 2.0 * middle).abs() < 1.0
-    expect high.y + high.height <= low.y + 0.1
-  }
 }
 
 fn press_and_read_page_number(tab: BrowserTab, pointer: Pointer, place: BoundingBox) -> Int {

@@ -1,10 +1,10 @@
 .paper { fill: var(--paper); stroke: var(--ink); stroke-width: 1.5 }
-.rule { stroke: #e2d5ba }
+.rule { stroke: var(--ruling) }
 
 text { fill: var(--ink); font-size: 15px }
 .name { font: 700 17px var(--font-heading) }
 .comfort { font-size: 18px; font-weight: 700; text-anchor: end }
-.caption { font-size: 13px; text-anchor: end; fill: #75665a }
+.caption { font-size: 13px; text-anchor: end; fill: var(--faint-ink) }
 
 /* On a small upright phone, these come to just over 10 pixels, and only just fit. */
 @media (orientation: portrait) {

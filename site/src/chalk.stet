@@ -107,7 +107,7 @@ view Gauge(guest: Guest, heading: Temperature) {
 
   <rect class="highlight" x="5" y="-15" width="156" height="30" rx="6"/>
   <g transform="translate(21 2) scale(0.31)">
-    <Portrait guest={guest} feeling={guest.feeling(heading)}/>
+    <Portrait guest={guest} expression={:showing(guest.feeling(heading))}/>
   </g>
   <g transform="translate(82 0)">
     <rect class="too-cold" x="-43" y="-4" width="43" height="8" rx="4"/>

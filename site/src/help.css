@@ -9,7 +9,7 @@ ul {
   grid-template-columns: repeat(6, 1fr);
   margin: 0;
   padding: 0.75rem 0;
-  border-block: 1px solid #e2d5ba;
+  border-block: 1px solid var(--ruling);
   font-size: clamp(0.62rem, 2.8vw, 0.8rem);
   list-style: none;
 }

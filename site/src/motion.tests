@@ -1,5 +1,4 @@
 import ./button { Button }
-import ./game { Move }
 import ./sample_days { untouched_game }
 
 test "creeping water takes two beats to move a slot" {

@@ -18,8 +18,10 @@ table eye(guest: Guest) -> (Int, Int) {
   else      => (12, -4)
 }
 
-// A guest who's dizzy from both heat and cold shows that in place of a feeling.
-pub view Portrait(guest: Guest, feeling: Feeling = Feeling.pleasant, is_dizzy: Bool = false) {
+// A guest is dizzy after a day of both heat and cold.
+pub type Expression = showing(Feeling) | dizzy
+
+pub view Portrait(guest: Guest, expression: Expression = Expression.showing(:pleasant)) {
   <g class="portrait" fill={fur(guest)}>
     match guest {
       :capybara => <Capybara/>
@@ -29,22 +31,21 @@ pub view Portrait(guest: Guest, feeling: Feeling = Feeling.pleasant, is_dizzy: B
       :walrus => <Walrus/>
       :cat => <Cat/>
     }
-    if is_dizzy {
-      <Dizziness guest={guest}/>
-    } else {
-      <Expression guest={guest} feeling={feeling}/>
+    match expression {
+      :showing(feeling) => <Features guest={guest} feeling={feeling}/>
+      :dizzy => <Dizziness guest={guest}/>
     }
   </g>
 }
 
 // A portrait that stands by itself, outside the scene.
-pub view Cameo(guest: Guest, feeling: Feeling = Feeling.pleasant, is_dizzy: Bool = false) {
+pub view Cameo(guest: Guest, expression: Expression = Expression.showing(:pleasant)) {
   <svg class="cameo" viewBox="-46 -54 92 96" aria-hidden="true">
-    <Portrait guest={guest} feeling={feeling} is_dizzy={is_dizzy}/>
+    <Portrait guest={guest} expression={expression}/>
   </svg>
 }
 
-view Expression(guest: Guest, feeling: Feeling) {
+view Features(guest: Guest, feeling: Feeling) {
   (x, y) = eye(guest)
 
   for side in [-1, 1] {

@@ -2,12 +2,17 @@
 import ./guests { Guest }
 import ./opinion { Opinion, Verdict }
 
-// Each guest has two ways to say everything, and uses them on alternate pages.
-pub fn remark(opinion: Opinion, page_number: Int) -> Text {
-  if page_number % 2 == 1 {
-    first(opinion.guest, opinion.verdict())
-  } else {
-    second(opinion.guest, opinion.verdict())
+// Each guest has two ways to say everything, and uses them on alternate sheets.
+pub type Wording = first | second
+
+pub fn wording_on(sheet_number: Int) -> Wording {
+  if sheet_number % 2 == 1 { :first } else { :second }
+}
+
+pub fn remark(opinion: Opinion, wording: Wording) -> Text {
+  match wording {
+    :first => first(opinion.guest, opinion.verdict())
+    :second => second(opinion.guest, opinion.verdict())
   }
 }
 

@@ -23,7 +23,9 @@ pub view Station(bather: Bather, has_headroom: Bool) {
         d="M-124 80c0 -44 72 -44 72 0q-36 9 -72 0"
         fill={portraits.fur(@guest)}
       />
-      <g transform="translate(-88 25)"><Portrait guest={@guest} feeling={@feeling}/></g>
+      <g transform="translate(-88 25)">
+        <Portrait guest={@guest} expression={:showing(@feeling)}/>
+      </g>
     </g>
     if @is_running and @drawn is some(draw) {
       <path class="stream {draw.measure.heat.name}" d="M0 26v52"/>
