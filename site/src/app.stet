@@ -1,10 +1,13 @@
 // The Long Bathhouse Pipe. This is the frame of the page.
 import widgets/tooltips
+import ./book_view { GuestBook }
 import ./calendar { Calendar }
 import ./commands
 import ./controls { Controls }
+import ./help { Help }
 import ./layout
-import ./overlays { Overlays }
+import ./loose_page { LoosePage }
+import ./overlays
 import ./play
 import ./replay_view { ReplayControls }
 import ./scene { Scene }
@@ -40,7 +43,7 @@ view Page() {
     <div class="stage" class.makes-room={play.phase == :ready}><Scene plan={@plan}/></div>
     if play.mode is :watching(watched) { <ReplayControls replay={watched.replay}/> }
     <Controls/>
-    <Overlays/>
+    <Dialogs/>
     <tooltips.Tooltips/>
   </main>
 }
@@ -57,4 +60,15 @@ view Title() {
       " {stage.game.day.title}"
     }
   </h1>
+}
+
+view Dialogs() {
+  match overlays.shown {
+    none => {}
+    some(:guest_book) => <GuestBook/>
+    some(:loose_page) => if play.mode is :practising(practice) {
+      <LoosePage original={practice.original} from={practice.from}/>
+    }
+    some(:help) => <Help on.close={overlays.close()}/>
+  }
 }

@@ -1,11 +1,9 @@
-// The dialogs. The day stands still while one is open.
-import ./book_view { GuestBook, LoosePage }
-import ./help { Help }
+// Which dialog is open. The day stands still while one is open.
 import ./play
 
 pub type Overlay = guest_book | loose_page | help
 
-var shown: Overlay? = none
+pub var shown: Overlay? = none
 var clicks = 0
 
 // What the guests sign at closing time.
@@ -19,6 +17,8 @@ pub fn show(overlay: Overlay) {
   if overlay == @signed and play.phase == :closing { play.lock_up() }
 }
 
+pub fn close() { @shown = none }
+
 // A player who's still clicking the big button would shut the book unread, so it waits for them.
 pub fn notice_click() { @clicks += 1 }
 
@@ -30,12 +30,4 @@ task sign_the_book {
   await sleep(1200ms)
   await until @shown is none
   show(@signed)
-}
-
-pub view Overlays() {
-  if @shown == :guest_book { <GuestBook on.close={@shown = none}/> }
-  if @shown == :loose_page and play.mode is :practising(practice) {
-    <LoosePage original={practice.original} from={practice.from} on.close={@shown = none}/>
-  }
-  if @shown == :help { <Help on.close={@shown = none}/> }
 }
