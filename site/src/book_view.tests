@@ -4,7 +4,7 @@ import ./helpers {
   Pointer, book_of, clock, is_inside, number, open_book_at, open_game, open_on, play_cold, press_at,
   put_book, take_over_at, window,
 }
-import ./sample_days { cold_monday_page, middling_sheet, page_after_holding }
+import ./sample_days { cold_monday_sheet, middling_sheet, sheet_after_holding }
 import ./week { Day }
 
 with test_tabs
@@ -70,7 +70,7 @@ test "a full book can be leafed through from two places, and its longest page ca
   set_time_limit(10m)
   (pointer, width, height) =
     each((Pointer.mouse, 1280, 800), (Pointer.finger, 360, 640), (Pointer.finger, 800, 390))
-  week = Day.all.map(day => page_after_holding(day, 80))
+  week = Day.all.map(day => sheet_after_holding(day, 80))
   var sheets = List.filled_by(50, i => week[(i + 6) % 7])
   sheets[20].pours = none
   tab = open_on(pointer, width, height)
@@ -106,9 +106,9 @@ test "in any book and any window, the arrows are in view and never move" {
     else => (360 + rng.below(1640), 640 + rng.below(760))
   }
 
-  monday = cold_monday_page()
+  monday = cold_monday_sheet()
   written = List.filled_by(rng.below(10), _ => {
-    sheet = page_after_holding(Day.all[rng.below(7)], 80)
+    sheet = sheet_after_holding(Day.all[rng.below(7)], 80)
     match rng.below(5) {
       0 => Sheet { ..sheet, pours: none }
       1 => Sheet { ..sheet, entries: [] }  // This makes the book wet.
@@ -116,7 +116,7 @@ test "in any book and any window, the arrows are in view and never move" {
     }
   })
 
-  sheets = [page_after_holding(:sunday, 1)] + written + [monday]
+  sheets = [sheet_after_holding(:sunday, 1)] + written + [monday]
   tab = open_on(pointer, width, height)
   put_book(tab, book_of(sheets))
   tab.click("Guest book")

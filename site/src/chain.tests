@@ -4,7 +4,7 @@ import ./helpers {
   clock, expect_a_clear_picture, go_to, hurry, is_held, open_game, open_on, open_replay, saved_book,
   start, start_cold, take_over_at,
 }
-import ./sample_days { page_after_holding }
+import ./sample_days { sheet_after_holding }
 
 with test_tabs
 
@@ -156,7 +156,7 @@ test "the chain can't be pulled in the demo" {
 
 test "the chain can't be pulled in a replay or a count" {
   set_time_limit(2m)
-  tab = open_replay(page_after_holding(:tuesday, 20))
+  tab = open_replay(sheet_after_holding(:tuesday, 20))
   go_to(tab, 30)
   for button in ["Play", "Take over from here"] {
     tab.click(button)
@@ -171,7 +171,7 @@ test "the chain can't be pulled in a replay or a count" {
 test "practice has the original's pull just if that had begun to drain" {
   set_time_limit(2m)
   from = each(36, 37, 60)
-  tab = open_replay(page_after_holding(:tuesday, 20, pulled_at: 36))
+  tab = open_replay(sheet_after_holding(:tuesday, 20, pulled_at: 36))
   take_over_at(tab, from)
   wait(4s)
   expect tab.is_disabled(chain_button) == (from > 36)
@@ -180,7 +180,7 @@ test "practice has the original's pull just if that had begun to drain" {
 
 test "practice can pull at another moment, and R gives that pull back" {
   set_time_limit(2m)
-  tab = open_replay(page_after_holding(:tuesday, 20, pulled_at: 36))
+  tab = open_replay(sheet_after_holding(:tuesday, 20, pulled_at: 36))
   saved = saved_book(tab)
   take_over_at(tab, 20)
   wait(5s)
@@ -211,7 +211,7 @@ test "the chain is down from the pull until its last measure has run, and then l
 }
 
 test "a replay shows the chain too, and closing time lets it up" {
-  tab = open_replay(page_after_holding(:tuesday, 20, pulled_at: 196))
+  tab = open_replay(sheet_after_holding(:tuesday, 20, pulled_at: 196))
   for (beat, look) in [(200, "used"), (199, "down"), (197, "down"), (196, "ready")] {
     go_to(tab, beat)
     expect looks(tab, look)
@@ -220,7 +220,7 @@ test "a replay shows the chain too, and closing time lets it up" {
 
 test "however it hangs, the chain is clear of all else, and it's longest when it's down" {
   set_time_limit(2m)
-  tab = open_replay(page_after_holding(:sunday, 320, pulled_at: 160))
+  tab = open_replay(sheet_after_holding(:sunday, 320, pulled_at: 160))
   tab.set_frame_rate(4)
   if each(false, true) { tab.resize(360, 640) }
   others = ".fern, .station, .tub-card, .rail .board, .casing, .spur, .leaving, button"

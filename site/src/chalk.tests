@@ -1,6 +1,6 @@
 import test_tabs { BrowserTab, css, wait }
 import ./helpers { go_to, open_game, open_replay, start }
-import ./sample_days { page_after_holding }
+import ./sample_days { sheet_after_holding }
 
 with test_tabs
 
@@ -93,7 +93,7 @@ fn framed(tab: BrowserTab) -> List<Text> {
 
 test "the yellow frame holds both faces when two measures will enter together, and otherwise one" {
   set_time_limit(2m)
-  tab = open_replay(page_after_holding(:thursday, 30))
+  tab = open_replay(sheet_after_holding(:thursday, 30))
   if each(false, true) { tab.resize(360, 640) }
   go_to(tab, 52)
   expect framed(tab) == ["penguin", "frog"]
@@ -118,7 +118,7 @@ test "a pull redraws the rail and the slate at once" {
 }
 
 test "during a pull, the yellow frame has room for the extra measure" {
-  tab = open_replay(page_after_holding(:thursday, 64, pulled_at: 52))
+  tab = open_replay(sheet_after_holding(:thursday, 64, pulled_at: 52))
   for (beat, measures) in [(53, 3), (59, 3), (60, 2), (63, 2), (64, 1)] {
     go_to(tab, beat)
     expect (tab.attribute(css(".gate"), "d") else "").contains("h{measures * 24 + 6}V")
@@ -126,7 +126,7 @@ test "during a pull, the yellow frame has room for the extra measure" {
 }
 
 test "before a dry beat, the yellow frame has all of the next water, and the slate just its first" {
-  tab = open_replay(page_after_holding(:thursday, 30))
+  tab = open_replay(sheet_after_holding(:thursday, 30))
   for (beat, measures, lit) in [(50, 1, "frog"), (51, 2, "penguin"), (52, 2, "penguin frog")] {
     go_to(tab, beat)
     expect (tab.attribute(css(".gate"), "d") else "").contains("h{measures * 24 + 6}V")

@@ -1,6 +1,6 @@
 import test_tabs { css }
 import ./helpers { open_book_at }
-import ./sample_days { page_after_holding }
+import ./sample_days { sheet_after_holding }
 
 with test_tabs
 
@@ -10,7 +10,7 @@ test "a chart is labelled with its band's degrees, and the times at both ends" {
     (Day.saturday, "45° 37° 1:15 0:00 16° 8° 1:15 0:00 38° 32° 1:15 0:00 22° 14° 1:15 0:00"),
   )
 
-  tab = open_book_at(page_after_holding(day, 80))
+  tab = open_book_at(sheet_after_holding(day, 80))
   expect tab.texts(css(".figure span")).join(" ") == labels
 
   // The degrees are on either side of their band's middle, and clear of each other.

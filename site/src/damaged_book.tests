@@ -2,7 +2,7 @@
 import json
 import test_tabs { BrowserTab, TabStorageArea, css, open_tab }
 import ./helpers {
-  open_and_read_book, open_game, pages_saved, play_cold, put_book, read_book, saved_book,
+  open_and_read_book, open_game, play_cold, put_book, read_book, saved_book, sheets_saved,
 }
 import ./week { Day }
 
@@ -17,8 +17,8 @@ fn entry(guest: Str = "capybara", readings: Str = "41,40") -> Text {
     + "]}"
 }
 
-// A page can be told by its count of hot measures, which is its `mark`.
-fn page(mark: Int, entries: Str = entry()) -> Text {
+// A sheet can be told by its count of hot measures, which is its `mark`.
+fn sheet_text(mark: Int, entries: Str = entry()) -> Text {
   `{"day":"monday","is_by_eye":false,"entries":[`
     + entries
     + `],"ledger":{"hot":`
@@ -30,16 +30,16 @@ fn award(day: Str, ducks: Int, is_by_eye: Bool) -> Text {
   `{"day":"` + day + `","ducks":` + "{ducks}" + `,"is_by_eye":` + "{is_by_eye}}"
 }
 
-const sample_pages: List<Text> = [page(1), page(2), page(3)]
+const sample_sheets: List<Text> = [sheet_text(1), sheet_text(2), sheet_text(3)]
 const sample_awards: List<Text> = [award("monday", 3, false), award("friday", 3, true)]
 
 fn book_text(
-  pages: [Text] = sample_pages,
+  sheets: [Text] = sample_sheets,
   torn_out: Str = "0",
   awards: [Text] = sample_awards,
 ) -> Text {
   `{"sheets":[`
-    + pages.join(",")
+    + sheets.join(",")
     + `],"torn_out":`
     + torn_out
     + `,"awards":[`
@@ -69,7 +69,8 @@ fn has_both_awards(tab: BrowserTab) -> Bool {
 
 test "a page that can't be read costs nothing else, and the next day saves what was rescued" {
   set_time_limit(2m)
-  text = book_text(pages: [page(1), page(2, entries: entry(guest: "otter")), page(3)])
+  text =
+    book_text(sheets: [sheet_text(1), sheet_text(2, entries: entry(guest: "otter")), sheet_text(3)])
   tab = visit_with(text, area: each(TabStorageArea.unsent, TabStorageArea.local))
   expect has_both_awards(tab) and open_and_read_book(tab) == ([1, 3], true)
 
@@ -89,17 +90,25 @@ test "a page with no signatures, or with a reading that no tub can have, is left
     "",
   )
 
-  tab = visit_with(book_text(pages: [page(1), page(2), page(3, entries: entries)]))
+  tab = visit_with(book_text(sheets: [
+    sheet_text(1),
+    sheet_text(2),
+    sheet_text(3, entries: entries),
+  ]))
   expect has_both_awards(tab) and open_and_read_book(tab) == ([1, 2], true)
 }
 
 test "a page with readings of 5 and 60 is sound" {
-  tab = visit_with(book_text(pages: [page(1), page(2), page(3, entries: entry(readings: "5,60"))]))
+  tab = visit_with(book_text(sheets: [
+    sheet_text(1),
+    sheet_text(2),
+    sheet_text(3, entries: entry(readings: "5,60")),
+  ]))
   expect has_both_awards(tab) and open_and_read_book(tab) == ([1, 2, 3], false)
 }
 
 test "a page that one guest has signed twice is sound, and shows both signatures" {
-  tab = visit_with(book_text(pages: [page(1, entries: "{entry()},{entry()}")]))
+  tab = visit_with(book_text(sheets: [sheet_text(1, entries: "{entry()},{entry()}")]))
   tab.click("Guest book")
   expect tab.count(css(".signed")) == 2 and read_book(tab) == ([1], false)
 }
@@ -112,12 +121,12 @@ test "an award that can't be read costs nothing else" {
 
 test "a full book with an absurd count of torn-out pages takes another day" {
   set_time_limit(2m)
-  pages = List.filled_by(50, i => page(100 + i))
-  tab = visit_with(book_text(pages: pages, torn_out: "72057594037927936"))
+  sheets = List.filled_by(50, i => sheet_text(100 + i))
+  tab = visit_with(book_text(sheets: sheets, torn_out: "72057594037927936"))
   finish_tuesday(tab)
   expect tab.texts(css("dialog h2")) == ["Tuesday"]
   expect read_book(tab) == (List.filled_by(49, i => 101 + i) + [1], true)
-  expect has_both_awards(tab) and pages_saved(tab) == 50
+  expect has_both_awards(tab) and sheets_saved(tab) == 50
   expect (saved_book(tab) else "").contains(`"torn_out":1,`)
 }
 
@@ -132,7 +141,7 @@ test "on a first visit the book is blank, and dry" {
   expect open_and_read_book(open_tab("/")) == ([], false)
 }
 
-type PageState =
+type SheetState =
   | as_written
   | with_reading(Int)
   | with_extreme_figures
@@ -144,44 +153,45 @@ type PageState =
   | nested_too_deep
   | replaced_by(json.Sample)
 
-// A page's text in this state, and whether it's sound.
-fn page_in(state: PageState, mark: Int) -> (Text, Bool) {
+// A sheet's text in this state, and whether it's sound.
+fn sheet_in(state: SheetState, mark: Int) -> (Text, Bool) {
   match state {
-    :as_written => (page(mark), true)
+    :as_written => (sheet_text(mark), true)
     :with_reading(degrees) => {
       second = entry(guest: "cat", readings: "41,{degrees}")
-      (page(mark, entries: "{entry()},{second}"), 5 <= degrees <= 60)
+      (sheet_text(mark, entries: "{entry()},{second}"), 5 <= degrees <= 60)
     }
     :with_extreme_figures => {
       most = ":72057594037927936"
-      (page(mark, entries: entry(readings: "").replace(":0", most).replace(":1", most)), true)
+      (sheet_text(mark, entries: entry(readings: "").replace(":0", most).replace(":1", most)), true)
     }
-    :with_a_new_field => (page(mark).replace(`"day"`, `"weather":"fine","day"`), true)
-    :signed_twice => (page(mark, entries: "{entry()},{entry()}"), true)
-    :unsigned => (page(mark, entries: ""), false)
-    :with_one_strange_guest => (page(mark, entries: "{entry()},{entry(guest: "otter")}"), false)
-    :with_a_name_repeated => (page(mark).replace(`"day"`, `"day":"friday","day"`), false)
-    :nested_too_deep => (page(mark, entries: "[".repeat(20_000) + "]".repeat(20_000)), false)
+    :with_a_new_field => (sheet_text(mark).replace(`"day"`, `"weather":"fine","day"`), true)
+    :signed_twice => (sheet_text(mark, entries: "{entry()},{entry()}"), true)
+    :unsigned => (sheet_text(mark, entries: ""), false)
+    :with_one_strange_guest =>
+      (sheet_text(mark, entries: "{entry()},{entry(guest: "otter")}"), false)
+    :with_a_name_repeated => (sheet_text(mark).replace(`"day"`, `"day":"friday","day"`), false)
+    :nested_too_deep => (sheet_text(mark, entries: "[".repeat(20_000) + "]".repeat(20_000)), false)
     :replaced_by(other) => (other.tree().json(), false)
   }
 }
 
 type AwardState = of_ducks(Int) | replaced_by(json.Sample)
-type CountState = of_pages(Int) | a_billion | just_over_a_billion | in_words
+type CountState = of_sheets(Int) | a_billion | just_over_a_billion | in_words
 
 type Saved {
-  pages: List<PageState>,
+  sheets: List<SheetState>,
   awards: List<AwardState>,
   torn_out: CountState,
   is_earlier: Bool,
-} where pages.size <= 6 and awards.size <= 7
+} where sheets.size <= 6 and awards.size <= 7
 
 test "whatever is wrong with a book's parts, all that's sound shows, in order" (kept: Saved) {
   set_time_limit(2m)
-  var pages = List<Text>(), sound = List<Int>()
-  for mark, state in kept.pages {
-    (text, is_sound) = page_in(state, mark)
-    pages.push(text)
+  var sheets = List<Text>(), sound = List<Int>()
+  for mark, state in kept.sheets {
+    (text, is_sound) = sheet_in(state, mark)
+    sheets.push(text)
     if is_sound { sound.push(mark) }
   }
 
@@ -201,17 +211,17 @@ test "whatever is wrong with a book's parts, all that's sound shows, in order" (
   }
 
   (torn_out, is_count_sound) = match kept.torn_out {
-    :of_pages(count) => ("{count}", 0 <= count <= 1_000_000_000)
+    :of_sheets(count) => ("{count}", 0 <= count <= 1_000_000_000)
     :a_billion => ("1000000000", true)
     :just_over_a_billion => ("1000000001", false)
     :in_words => (json.quote("three"), false)
   }
 
-  text = book_text(pages: pages, torn_out: torn_out, awards: awards)
+  text = book_text(sheets: sheets, torn_out: torn_out, awards: awards)
   tab = visit_with(text, area: if kept.is_earlier { :local } else { :unsent })
   for i, day in Day.all { expect tab.is_visible("{day.title}, {ducks[i]} of 3 ducks") }
   expect open_and_read_book(tab)
-    == (sound, sound.size < pages.size or has_lost_award or not is_count_sound)
+    == (sound, sound.size < sheets.size or has_lost_award or not is_count_sound)
 }
 
 test "damage to the whole list of pages or of awards costs only that list" {
@@ -222,14 +232,14 @@ test "damage to the whole list of pages or of awards costs only that list" {
     (`"awards":`, `"awards":null,"spare":`),
   )
 
-  has_pages = not sound.contains("sheets")
+  has_sheets = not sound.contains("sheets")
   tab = visit_with(book_text().replace(sound, damaged))
-  expect has_both_awards(tab) == not has_pages
-  expect open_and_read_book(tab) == (if has_pages { [1, 2, 3] } else { [] }, true)
+  expect has_both_awards(tab) == not has_sheets
+  expect open_and_read_book(tab) == (if has_sheets { [1, 2, 3] } else { [] }, true)
 }
 
 test "a book with no list of awards keeps its page, gives the day no ducks, and is dry" {
-  perfect = page(1).replace(`"pleasant":1`, `"pleasant":180`).replace("false", "true")
+  perfect = sheet_text(1).replace(`"pleasant":1`, `"pleasant":180`).replace("false", "true")
   tab = visit_with(`{"sheets":[` + perfect + "]}")
   expect tab.is_visible("Monday, 0 of 3 ducks")
   tab.click("Guest book")
@@ -261,7 +271,7 @@ test "once this version has a book, the earlier one's counts for nothing" {
 test "a book that's damaged during a day is rescued, whether or not the tab hears of it" {
   set_time_limit(2m)
   tab = visit_with(book_text())
-  damaged = book_text(pages: [page(1), "null", page(3)])
+  damaged = book_text(sheets: [sheet_text(1), "null", sheet_text(3)])
   put_book(tab, damaged, is_heard: each(true, false))
   finish_tuesday(tab)
   expect has_both_awards(tab) and read_book(tab) == ([1, 3, 1], true)
@@ -269,7 +279,7 @@ test "a book that's damaged during a day is rescued, whether or not the tab hear
 
 test "two tabs that rescue a book together both sign it, and both say that it got wet" {
   set_time_limit(2m)
-  first = visit_with(book_text(pages: [page(2), "null"]))
+  first = visit_with(book_text(sheets: [sheet_text(2), "null"]))
   second = open_tab("/")
   second.set_frame_rate(4)
   first.click(css("nav button:nth-child(2)"))
@@ -280,7 +290,7 @@ test "two tabs that rescue a book together both sign it, and both say that it go
 
 test "when a rescued book is saved, the browser keeps a copy of the damaged text" {
   set_time_limit(2m)
-  text = each("?", book_text(pages: [page(2), "null"]))
+  text = each("?", book_text(sheets: [sheet_text(2), "null"]))
   tab = visit_with(text)
   finish_tuesday(tab)
   expect tab.stored(:unsent, "guest-book.replaced") == text

@@ -1,4 +1,4 @@
-// The guest book: a page for each day that's been played to its end, and the ducks that were
+// The guest book: a sheet for each day that's been played to its end, and the ducks that were
 // earned.
 import json { Json }
 import ./guests
@@ -9,8 +9,8 @@ import ./shift { Bather, Shift }
 import ./water { Heat, coldest, degree, hottest }
 import ./week { Day }
 
-// Older pages are dropped, since a browser has only so much room.
-pub const max_pages = 50
+// Older sheets are dropped, since a browser has only so much room.
+pub const max_sheets = 50
 
 // `readings` has what the tub's thermometer showed at the end of each second.
 pub data Entry { opinion: Opinion, readings: List<Int> }
@@ -18,8 +18,10 @@ pub data Entry { opinion: Opinion, readings: List<Int> }
 // The measures that the player poured, and those that came out.
 pub data Ledger { hot: Int, cold: Int, to_tubs: Int, to_fern: Int }
 
+// The player knows this as a page of the book. The code goes by the name that it's saved under.
+//
 // A day is played by eye if the chalk marks never showed once it had begun. `pours` is for
-// replay.stet, and an older page has none.
+// replay.stet, and an older sheet has none.
 pub data Sheet {
   day: Day,
   is_by_eye: Bool,
@@ -53,10 +55,10 @@ pub fn Sheet.of(day: Day, finished: Shift, is_by_eye: Bool) -> Sheet {
   claim result.entries.size == finished.bathers.size
   claim every i, bather in finished.bathers { is_signed_by(result.entries[i], bather) }
 
-  // A page that the game wrote is never taken for a damaged one.
+  // A sheet that the game wrote is never taken for a damaged one.
   claim if not finished.bathers.is_empty() { result.is_sound() }
 
-  // The account balances, and each of its figures counts what it says.
+  // The ledger balances, and each of its figures counts what it says.
   spec ledger = result.ledger
   claim ledger.hot + ledger.cold == ledger.to_tubs + ledger.to_fern
   claim ledger.hot == finished.pipe.poured(:hot) and ledger.cold == finished.pipe.poured(:cold)
@@ -130,7 +132,7 @@ pub fn Sheet.ducks(self) -> Ducks {
 pub fn Book.add(edit self, sheet: Sheet) {
   spec earned = Award { day: sheet.day, ducks: sheet.ducks(), is_by_eye: sheet.is_by_eye }
 
-  // The new page goes last. Only a full book loses one, which is its oldest, and no page's number
+  // The new sheet goes last. Only a full book loses one, which is its oldest, and no sheet's number
   // changes.
   spec lost = Int(old @sheets.size >= 50)
   claim @sheets == (old @sheets)[lost..] + [sheet]
@@ -143,7 +145,7 @@ pub fn Book.add(edit self, sheet: Sheet) {
 
   award = Award { day: sheet.day, ducks: sheet.ducks(), is_by_eye: sheet.is_by_eye }
   if not @awards.has(award) { @awards.push(award) }
-  if @sheets.size >= max_pages {
+  if @sheets.size >= max_sheets {
     _ = @sheets.remove(0)
     @torn_out += 1
   }

@@ -31,7 +31,7 @@ test "Monday's ledger accounts for every measure" {
 test "the best result stands, even after its page has been torn out" {
   var book = Book {}
   book.add(sheet(:tuesday, 85))
-  for _ in 0..max_pages { book.add(sheet(:tuesday, 10)) }
+  for _ in 0..max_sheets { book.add(sheet(:tuesday, 10)) }
   expect book.sheets.size == 50 and book.torn_out == 1
   expect book.sheets.all(it => it.ducks() == 0)
   expect book.best(:tuesday) == 2 and book.best(:monday) is none

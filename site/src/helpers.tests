@@ -99,7 +99,7 @@ pub fn put_book(tab: BrowserTab, text: Str, area: TabStorageArea = :unsent, is_h
 
 pub fn saved_book(tab: BrowserTab) -> Text? { tab.stored(:unsent, "guest-book") }
 
-pub fn pages_saved(tab: BrowserTab) -> Int {
+pub fn sheets_saved(tab: BrowserTab) -> Int {
   json.decode<Book>(saved_book(tab) else return 0).sheets.size
 }
 

@@ -4,7 +4,7 @@ import ./helpers {
   Pointer, book_of, clock, expect_a_clear_picture, go_to, hot_measures, is_held, is_inside,
   is_paused_at, number, open_game, open_on, open_replay, put_book, start, window,
 }
-import ./sample_days { page_after_holding }
+import ./sample_days { sheet_after_holding }
 import ./week { Day }
 
 with test_tabs
@@ -157,7 +157,7 @@ test "on a phone, a Sunday can be watched, traced and taken over by touch alone"
   set_time_limit(3m)
   (width, height) = each((360, 640), (390, 800))
   tab = open_on(:finger, width, height)
-  put_book(tab, book_of([page_after_holding(:sunday, 120)]))
+  put_book(tab, book_of([sheet_after_holding(:sunday, 120)]))
   tab.tap("Sunday, 0 of 3 ducks")
   tab.tap("Hot water")
   ordinary = tab.bounding_box(css(".stage svg"))
@@ -206,7 +206,7 @@ test "on the smallest phones, the chain's button has room, and leaves the big on
 
 test "in any window from a phone's up, a replay covers nothing, and practice has the whole picture" {
   set_time_limit(3m)
-  tab = open_replay(page_after_holding(:sunday, 120))
+  tab = open_replay(sheet_after_holding(:sunday, 120))
   tab.set_frame_rate(1)
   sizes = [
     (360, 560), (360, 600), (360, 640), (640, 360), (844, 390), (768, 1024), (1024, 700),

@@ -23,6 +23,6 @@ pub fn OrdinaryDay.next_beat(edit self) {
 
   // The last beat's water is still moving, but the clock says 0:00 and the player may leave.
   game = stage.game
-  if game.is_over() and not game.is_rerun { records.write(game, not @has_seen_chalk) }
+  if game.is_over() and not game.is_rerun { records.write(game, is_by_eye: not @has_seen_chalk) }
   speaker.sound(tune.notes(game))
 }

@@ -1,6 +1,6 @@
 import test_tabs { css, open_tab, role, wait }
 import ./helpers {
-  clock, hot_measures, is_held, look_away, open_game, pages_saved, play_cold, start, start_cold,
+  clock, hot_measures, is_held, look_away, open_game, play_cold, sheets_saved, start, start_cold,
 }
 
 with test_tabs
@@ -74,10 +74,10 @@ test "at every frame near closing time, the day has been saved once if it's over
   for _ in 0..16 {
     for key in keys.words() { tab.press(key) }
     wait(125ms)
-    expect pages_saved(tab) == Int(clock(tab) == "0:00")
+    expect sheets_saved(tab) == Int(clock(tab) == "0:00")
   }
 
-  expect pages_saved(tab) == 1
+  expect sheets_saved(tab) == 1
 }
 
 test "a finished day gets one page, whichever key is pressed as it ends" {
@@ -91,7 +91,7 @@ test "a finished day gets one page, whichever key is pressed as it ends" {
   for key in keys.words() { tab.press(key) }
   if tab.is_visible("Carry on") { tab.click("Hot water") }
   wait(5s)
-  expect pages_saved(tab) == Int(not is_abandoned)
+  expect sheets_saved(tab) == Int(not is_abandoned)
 }
 
 test "R at Closing time keeps the day's page, and a key that's still down starts nothing" {

@@ -1,7 +1,7 @@
 import test_tabs { css, role, wait }
 import ./helpers {
-  Pointer, click_big_button, clock, lift, look_away, open_dialog, open_game, pages_saved, play_cold,
-  press_at, put_down,
+  Pointer, click_big_button, clock, lift, look_away, open_dialog, open_game, play_cold, press_at,
+  put_down, sheets_saved,
 }
 
 with test_tabs
@@ -111,7 +111,7 @@ test "whatever follows 0:00, the book opens once, when the player is ready" (dee
       }
 
       expect open_dialog(tab) == showing
-      expect clock(tab) == "0:00" and pages_saved(tab) == 1
+      expect clock(tab) == "0:00" and sheets_saved(tab) == 1
     }
   }
 

@@ -2,10 +2,10 @@ import test_tabs { BrowserTab, css, role, wait }
 import ./game { Game }
 import ./helpers {
   Break, Pointer, big_button, click_big_button, clock, go_to, hot_measures, hurry, is_held,
-  is_paused_at, lift, look_away, open_dialog, open_game, open_replay, pages_saved, play_cold,
-  play_like_the_attendant, put_down, saved_book, start, take_a_break, take_over_at,
+  is_paused_at, lift, look_away, open_dialog, open_game, open_replay, play_cold,
+  play_like_the_attendant, put_down, saved_book, sheets_saved, start, take_a_break, take_over_at,
 }
-import ./sample_days { cold_monday_page, sample_page }
+import ./sample_days { cold_monday_sheet, sample_sheet }
 import ./water { Heat }
 
 with test_tabs
@@ -17,7 +17,7 @@ fn wait_for_the_loose_page(tab: BrowserTab, time: Duration) {
 
 test "the sample day can be practised from beat 40, tried again, and watched again" {
   set_time_limit(3m)
-  tab = open_replay(sample_page())
+  tab = open_replay(sample_sheet())
   saved = saved_book(tab)
   take_over_at(tab, 40)
   expect tab.texts(css("h1")) == ["Practice Tuesday"] and tab.is_focused("Hot water")
@@ -58,11 +58,11 @@ test "the sample day can be practised from beat 40, tried again, and watched aga
   expect tab.texts(css(".dial, .comfort"))[..2] == ["41°", "69%"]
   expect tab.texts(css(".source"))[0] == "Momo Cold, poured at 0:26"
   tab.reload()
-  expect saved_book(tab) == saved and pages_saved(tab) == 1
+  expect saved_book(tab) == saved and sheets_saved(tab) == 1
 }
 
 test "every beat can be taken over but the last" {
-  tab = open_replay(sample_page())
+  tab = open_replay(sample_sheet())
   for beat in [0, 199, 200] {
     go_to(tab, beat)
     expect tab.is_disabled("Take over from here") == (beat == 200)
@@ -71,7 +71,7 @@ test "every beat can be taken over but the last" {
 
 // At beat 5 of this Monday, one hot measure has entered, and no water enters in the next beat.
 fn take_over_a_cold_monday() -> BrowserTab {
-  tab = open_replay(cold_monday_page())
+  tab = open_replay(cold_monday_sheet())
   take_over_at(tab, 5)
   tab
 }
@@ -139,7 +139,7 @@ fn let_go(tab: BrowserTab, grip: Grip) {
 
 // Practises the cold Monday from beat 160, and stops as the button turns to Closing time.
 fn hold_until_closing_time(grip: Grip) -> BrowserTab {
-  tab = open_replay(cold_monday_page())
+  tab = open_replay(cold_monday_sheet())
   take_over_at(tab, 160)
   take_hold(tab, grip)
   wait(7s)
@@ -149,7 +149,7 @@ fn hold_until_closing_time(grip: Grip) -> BrowserTab {
 
 fn expect_measures_in(tab: BrowserTab, figures: Str) {
   wait_for_the_loose_page(tab, 11s)
-  expect tab.has_text(css(".ledger"), "Measures in: {figures}.") and pages_saved(tab) == 1
+  expect tab.has_text(css(".ledger"), "Measures in: {figures}.") and sheets_saved(tab) == 1
 }
 
 test "R at Closing time keeps a button that's still held" {
@@ -185,7 +185,7 @@ test "whenever practice starts again, it pours hot just if the button is still h
   (grip, stage, deed) = (each(grips), each(Stage.all), each(Deed.all))
 
   // Two measures enter in these last four beats.
-  tab = open_replay(cold_monday_page())
+  tab = open_replay(cold_monday_sheet())
   tab.resize(1920, 800)  // This leaves a margin beside the game.
   take_over_at(tab, 176)
   take_hold(tab, grip)
@@ -228,7 +228,7 @@ fn slide_off(tab: BrowserTab, grip: Grip) {
 }
 
 test "a hold that began in the replay pours nothing" {
-  tab = open_replay(cold_monday_page())
+  tab = open_replay(cold_monday_sheet())
   go_to(tab, 160)
   tab.key_down("space")
   tab.click("Take over from here")
@@ -243,7 +243,7 @@ test "a hold that began in the replay pours nothing" {
 
 // Stops as the button turns to Closing time.
 fn finish_practice() -> BrowserTab {
-  tab = open_replay(sample_page())
+  tab = open_replay(sample_sheet())
   take_over_at(tab, 199)
   while not tab.is_visible("Closing time") { wait(125ms) }
   tab
@@ -274,7 +274,7 @@ test "the loose page waits for the help, and for the book" {
   wait(5s)
   expect open_dialog(tab) == name
   tab.press("escape")
-  expect open_dialog(tab) == "Practice" and pages_saved(tab) == 1
+  expect open_dialog(tab) == "Practice" and sheets_saved(tab) == 1
 }
 
 test "watching a day while the loose page waits abandons that page" {
@@ -326,7 +326,7 @@ test "practice with the chalk wiped earns no seal for a day that was won with it
 test "a perfect practice of a whole day earns no ducks" {
   set_time_limit(2m)
   two_presses = List.filled_by(180, beat => if beat is 0 | 6 { Heat.hot } else { Heat.cold })
-  tab = open_replay(replay.page_for(Game.rerun(:monday, two_presses), false))
+  tab = open_replay(replay.sheet_for(Game.rerun(:monday, two_presses), false))
   saved = saved_book(tab)
   tab.click("Take over from here")
   wait(3s)

@@ -38,7 +38,7 @@ pub fn write(finished: Game, is_by_eye: Bool) {
   proved require finished.shift.beat == finished.day.seconds * 4
   proved require not finished.is_rerun
 
-  sheet = replay.page_for(finished, is_by_eye)
+  sheet = replay.sheet_for(finished, is_by_eye)
 
   // The change reads the text afresh, and so may be the first to find it damaged.
   was_wet = @saved.change(it => {

@@ -2,8 +2,8 @@ import random
 import test_tabs { BrowserTab, css, open_blank_tab, role, wait }
 import ./guest_book { Award }
 import ./helpers {
-  book_of, clock, is_inside, lift, open_and_read_book, open_game, open_on, pages_saved, play_cold,
-  play_like_the_attendant, put_book, put_down, read_book, start,
+  book_of, clock, is_inside, lift, open_and_read_book, open_game, open_on, play_cold,
+  play_like_the_attendant, put_book, put_down, read_book, sheets_saved, start,
 }
 import ./sample_days { middling_sheet }
 
@@ -32,7 +32,7 @@ test "the book keeps each day once, through a reload, and its pages turn" {
 test "a finished day is saved where a crash can't take it" {
   tab = open_game()
   play_cold(tab)
-  expect pages_saved(tab) == 1
+  expect sheets_saved(tab) == 1
 }
 
 test "two tabs that close together both sign the book" {
@@ -54,7 +54,7 @@ test "a full book loses its oldest page, but no award, and what's written doesn'
   play_cold(tab)
   tab.reload()
   expect tab.is_visible("Friday, 3 of 3 ducks, gold seal")
-  expect pages_saved(tab) == 50
+  expect sheets_saved(tab) == 50
   tab.click("Guest book")
   expect tab.texts(css("dialog h2")) == ["Monday"]
   tab.click("Previous page")
@@ -70,7 +70,7 @@ test "a book that an earlier version saved is carried on, and its own copy is le
   expect tab.is_visible("Friday, 3 of 3 ducks, gold seal")
   play_cold(tab)
   tab.reload()
-  expect tab.is_visible("Friday, 3 of 3 ducks, gold seal") and pages_saved(tab) == 2
+  expect tab.is_visible("Friday, 3 of 3 ducks, gold seal") and sheets_saved(tab) == 2
   expect tab.stored(:local, "guest-book") == earlier_text
 }
 

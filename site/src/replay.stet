@@ -1,5 +1,5 @@
-// Playing a day over again from its page. The routines never change, so all that a page has to keep
-// is the kind of water that was fed in each beat, and when the chain was pulled.
+// Playing a day over again from its sheet. The routines never change, so all that a sheet has to
+// keep is the kind of water that was fed in each beat, and when the chain was pulled.
 import ./game { Game }
 import ./guest_book { Sheet }
 import ./routine { Beat }
@@ -8,10 +8,10 @@ import ./water { Heat }
 pub type Replay { pub readonly whole: Game }
   claim @whole.is_over()
 
-// The page for a finished day, with a letter for each beat's water. A pull's first beat has a
+// The sheet for a finished day, with a letter for each beat's water. A pull's first beat has a
 // capital.
-pub fn page_for(finished: Game, is_by_eye: Bool) -> Sheet {
-  claim is_page_of(result, finished) and result.is_by_eye == is_by_eye
+pub fn sheet_for(finished: Game, is_by_eye: Bool) -> Sheet {
+  claim is_sheet_of(result, finished) and result.is_by_eye == is_by_eye
 
   var pours = ""
   for beat, feed in finished.feeds {
@@ -34,8 +34,8 @@ fn feeds_in(letters: [u8]) -> List<Heat> {
 
 fn pull_in(letters: [u8]) -> Beat? { letters.find_where(letter => letter is 'H' | 'C') }
 
-// Whether the page has just this day's figures and its pours.
-spec fn is_page_of(sheet: Sheet, played: Game) -> Bool {
+// Whether the sheet has just this day's figures and its pours.
+spec fn is_sheet_of(sheet: Sheet, played: Game) -> Bool {
   sheet.day == played.day
     and Sheet.of(played.day, played.shift, sheet.is_by_eye) returns _
     and Sheet.of(played.day, played.shift, sheet.is_by_eye) == Sheet { ..sheet, pours: none }
@@ -46,20 +46,20 @@ spec fn is_page_of(sheet: Sheet, played: Game) -> Bool {
     }
 }
 
-// It's none unless the page's pours, played again, write that very page.
+// It's none unless the sheet's pours, played again, write that very sheet.
 pub fn Replay.of(sheet: Sheet) -> Replay? {
-  claim if result is some(found) { is_page_of(sheet, found.whole) }
+  claim if result is some(found) { is_sheet_of(sheet, found.whole) }
 
   pours = try sheet.pours
   if pours.size != sheet.day.beats() { return none }
   whole = Game.rerun(sheet.day, feeds_in(pours), pulled_at: pull_in(pours))
 
-  if page_for(whole, sheet.is_by_eye) == sheet { Replay { whole } } else { none }
+  if sheet_for(whole, sheet.is_by_eye) == sheet { Replay { whole } } else { none }
 }
 
-// No page that the game wrote is refused, or taken for another day's.
+// No sheet that the game wrote is refused, or taken for another day's.
 pub proof fn is_never_refused(sheet: Sheet, played: Game) {
-  require played.is_over() and is_page_of(sheet, played)
+  require played.is_over() and is_sheet_of(sheet, played)
   claim Replay.of(sheet) is some(found)
     and found.whole.day == played.day
     and found.whole.feeds == played.feeds
@@ -89,16 +89,16 @@ pub fn Replay.at(self, beat: Beat) -> Game {
   Game.rerun(@whole.day, @whole.feeds[..beat], pulled_at: @whole.shift.pulled_at)
 }
 
-// Every finished day can be watched from its page, and at any earlier moment of that day, the
+// Every finished day can be watched from its sheet, and at any earlier moment of that day, the
 // replay has just the pipe and the tubs that the player saw.
 pub proof fn shows_what_was_played(moment: Game, finished: Game, is_by_eye: Bool) {
   require finished.is_over() and moment.day == finished.day
   require moment.feeds == finished.feeds[..moment.shift.beat]
   require moment.shift.pulled_at == game.pull_before(finished.shift.pulled_at, moment.shift.beat)
-  claim Replay.of(page_for(finished, is_by_eye)) is some(found)
+  claim Replay.of(sheet_for(finished, is_by_eye)) is some(found)
     and identical(found.at(moment.shift.beat).shift, moment.shift)
 
-  is_never_refused(page_for(finished, is_by_eye), finished)
+  is_never_refused(sheet_for(finished, is_by_eye), finished)
   again = Game.rerun(moment.day, moment.feeds, pulled_at: finished.shift.pulled_at)
   game.go_alike(again, moment, moment.shift.beat)
 }

@@ -2,11 +2,11 @@ import json
 import ./guest_book { Book, Ledger }
 import ./plain_day { Tugs }
 import ./rescue
-import ./sample_days { Habits, page_after_holding, play_habits, sample_page }
+import ./sample_days { Habits, play_habits, sample_sheet, sheet_after_holding }
 import ./week { Day }
 
 test "the sample day's page has its figures, and its pours" {
-  sheet = sample_page()
+  sheet = sample_sheet()
   expect sheet.entries.map(entry => entry.opinion.comfort()) == [41, 29]
   expect sheet.ledger == Ledger { hot: 62, cold: 96, to_tubs: 116, to_fern: 42 }
 
@@ -16,13 +16,13 @@ test "the sample day's page has its figures, and its pours" {
 }
 
 test "a pull is saved as a capital, in the first beat that it drains" {
-  pours = page_after_holding(:monday, 4, pulled_at: 3).pours else ""
+  pours = sheet_after_holding(:monday, 4, pulled_at: 3).pours else ""
   expect pours == "hchH" + "c".repeat(176)
-  expect page_after_holding(:monday, 1, pulled_at: 179).pours == "h" + "c".repeat(178) + "C"
+  expect sheet_after_holding(:monday, 1, pulled_at: 179).pours == "h" + "c".repeat(178) + "C"
 }
 
 test "a page can't be watched if its pull is lost, moved or made twice" {
-  sheet = page_after_holding(:tuesday, 20, pulled_at: 36)
+  sheet = sheet_after_holding(:tuesday, 20, pulled_at: 36)
   pours = sheet.pours else ""
   expect Replay.of(sheet) is not none
   damaged = pours.replace("Cc", each("cc", "cC", "CC"))
@@ -38,7 +38,7 @@ test "any day that's saved and read back replays as it was played" (
   var played: List<Game> = [Game(day)]
   _ = play_habits(day, habits, tugs, (now, _) => played.push(now))
   last = played.size - 1
-  book = rescue.read(json.encode(Book { sheets: [page_for(played[last], false)] }))
+  book = rescue.read(json.encode(Book { sheets: [sheet_for(played[last], false)] }))
   replay = Replay.of(book.sheets[0]) else panic("it can't be watched")
   expect replay.last_beat() == last
   pull = played[last].shift.pulled_at else 0
@@ -50,7 +50,7 @@ test "any day that's saved and read back replays as it was played" (
 }
 
 test "a page can't be watched if any one beat that poured hot is made cold" {
-  sheet = sample_page()
+  sheet = sample_sheet()
   pours = sheet.pours else ""
   expect Replay.of(sheet) is not none
   for beat in 0..pours.size {
@@ -60,7 +60,7 @@ test "a page can't be watched if any one beat that poured hot is made cold" {
 }
 
 test "a page can't be watched if its pours are missing, too few, too many or nonsense" {
-  sheet = sample_page()
+  sheet = sample_sheet()
   pours = sheet.pours else ""
   expect Replay.of(Sheet { ..sheet, pours: none }) is none
   damaged = each("", pours[..199], "{pours}c", "{pours[..199]}x", "{pours[..198]}é")
@@ -68,13 +68,13 @@ test "a page can't be watched if its pours are missing, too few, too many or non
 }
 
 test "a page can't be watched if any of its figures isn't what its pours lead to" {
-  var sheet = sample_page()
+  var sheet = sample_sheet()
   match each(0..5) {
     0 => sheet.ledger.to_fern += 1
     1 => sheet.entries[1].opinion.too_hot += 1
     2 => sheet.entries[0].readings[20] += 1
     3 => _ = sheet.entries.pop()
-    else => sheet.pours = page_after_holding(:tuesday, 40).pours
+    else => sheet.pours = sheet_after_holding(:tuesday, 40).pours
   }
 
   expect Replay.of(sheet) is none

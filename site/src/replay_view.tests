@@ -1,13 +1,13 @@
 import test_tabs { BrowserTab, css, wait }
 import ./helpers { clock, go_to, is_paused_at, open_game, open_replay, start_cold }
-import ./sample_days { sample_page }
+import ./sample_days { sample_sheet }
 
 with test_tabs
 
 fn sources(tab: BrowserTab) -> List<Text> { tab.texts(css(".source")) }
 
 test "each guest's latest measure says where it came from, and leads back to its pour" {
-  tab = open_replay(sample_page())
+  tab = open_replay(sample_sheet())
   pips = css(".source[data-guest=penguin]")
   expect sources(tab) == ["Momo Nothing drawn yet", "Pip Nothing drawn yet"]
     and tab.is_disabled(pips)
@@ -37,7 +37,7 @@ fn bars(tab: BrowserTab, lane: Int, kind: Str) -> List<Text> {
 }
 
 test "the strip shows when hot water entered, and when each guest was too hot or too cold" {
-  tab = open_replay(sample_page())
+  tab = open_replay(sample_sheet())
   expect [1, 2, 3].map(lane => tab.name_of(css(".lane:nth-of-type({lane})"))) == [
     "Hot water entered in beats 1 to 80",
     "Momo was too hot in beats 78 to 112, and too cold in beats 118 to 200",
@@ -72,7 +72,7 @@ test "a press in a beat when no water enters is traced to the beat that poured i
 
 test "after a real drag, the slider still follows the keys and the replay" {
   set_time_limit(2m)
-  tab = open_replay(sample_page())
+  tab = open_replay(sample_sheet())
   slider = tab.bounding_box("Beat")
   tab.point_at("Beat", 8.0, slider.height / 2.0)
   tab.pointer_down()

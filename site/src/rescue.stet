@@ -24,7 +24,7 @@ pub fn read(text: Str) -> Book {
 }
 
 fn salvage(found: Remains) -> Book {
-  // Each sound page and each award that could be read is kept, in order, and nothing else is.
+  // Each sound sheet and each award that could be read is kept, in order, and nothing else is.
   claim result.sheets == found.sheets.filter_map(it => it).filter(sheet => sheet.is_sound())
   claim result.awards == found.awards.filter_map(it => it)
   claim result.torn_out
@@ -72,16 +72,16 @@ fn award_of(item: json.Node) -> Award? {
   some(item.decode<Award>()) catch _ { none }
 }
 
-// Pours that can't be read cost the page only its replay.
+// Pours that can't be read cost the sheet only its replay.
 fn sheet_of(item: json.Node) -> Sheet? {
   some(item.decode<Sheet>()) catch _ {
     json.try_decode<Sheet>(without_pours(item) catch _ { return none })
   }
 }
 
-fn without_pours(page: json.Node) -> Text {
+fn without_pours(sheet: json.Node) -> Text {
   var kept = List<Text>()
-  for member in page.entries() {
+  for member in sheet.entries() {
     if member.name != "pours" { kept.push("{json.quote(member.name)}:{member.value.json()}") }
   }
 

@@ -1,14 +1,14 @@
-// Days that are played without the page, for tests to watch, to practise or to check.
+// Days that are played without a browser, for tests to watch, to practise or to check.
 import ./button { Button }
 import ./game { Game }
 import ./guest_book { Entry, Ledger, Sheet }
 import ./opinion { Opinion }
 import ./plain_day { PlainDay, Touch, Tugs }
-import ./replay
 import ./week { Day }
+import ./replay
 
-// The page of a day on which the button is held for this many beats, and never after.
-pub fn page_after_holding(day: Day, beats: Int, pulled_at: Int? = none) -> Sheet {
+// The sheet of a day on which the button is held for this many beats, and never after.
+pub fn sheet_after_holding(day: Day, beats: Int, pulled_at: Int? = none) -> Sheet {
   var game = Game(day), button = Button()
   button.press(:pointer(1))
   while not game.is_over() {
@@ -17,12 +17,12 @@ pub fn page_after_holding(day: Day, beats: Int, pulled_at: Int? = none) -> Sheet
     game.step(edit button)
   }
 
-  replay.page_for(game, false)
+  replay.sheet_for(game, false)
 }
 
-pub fn sample_page() -> Sheet { page_after_holding(:tuesday, 80) }
+pub fn sample_sheet() -> Sheet { sheet_after_holding(:tuesday, 80) }
 
-pub fn cold_monday_page() -> Sheet { page_after_holding(:monday, 1) }
+pub fn cold_monday_sheet() -> Sheet { sheet_after_holding(:monday, 1) }
 
 // A game in which the button is never touched, after this many beats.
 pub fn untouched_game(day: Day, beats: Int) -> Game {

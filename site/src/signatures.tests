@@ -1,7 +1,7 @@
 import test_tabs { css }
 import ./helpers { open_book_at }
 import ./opinion { Opinion }
-import ./sample_days { middling_sheet, page_after_holding }
+import ./sample_days { middling_sheet, sheet_after_holding }
 
 with test_tabs
 
@@ -31,7 +31,7 @@ test "each guest's face and chart in the book are their own" {
 }
 
 test "a guest who was both too hot and too cold has a face of their own" {
-  tab = open_book_at(page_after_holding(:monday, 80))
+  tab = open_book_at(sheet_after_holding(:monday, 80))
   expect tab.texts(css(".signed")) == ["Mr. Yuzu, happy 34% of the time"]
   expect tab.count(css("dialog .dizzy")) == 1
   expect tab.count(css("dialog .cheek")) == 2

@@ -1,6 +1,6 @@
 import test_tabs { open_tab, wait }
 import ./helpers { go_to, open_game, open_replay, play_cold, start }
-import ./sample_days { sample_page }
+import ./sample_days { sample_sheet }
 
 // A browser drops the notes that come before it has allowed sound, so those fail the test.
 shared type Ear { is_allowed: Bool = false }
@@ -56,7 +56,7 @@ test "however the switch is worked, each beat of an open tap is heard just if it
 }
 
 test "a replay drips as it plays, but moving through it is silent" {
-  tab = open_replay(sample_page())
+  tab = open_replay(sample_sheet())
   tab.press("m")
   for beat in [200, 60, 12] { go_to(tab, beat) }
   for key in ["right", "right", "left"] { tab.press(key) }

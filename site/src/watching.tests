@@ -2,10 +2,10 @@ import json
 import test_tabs { BrowserTab, css, role, wait }
 import ./guest_book { Award, Sheet }
 import ./helpers {
-  book_of, clock, go_to, is_paused_at, look_away, open_game, open_replay, pages_saved, put_book,
-  saved_book, start,
+  book_of, clock, go_to, is_paused_at, look_away, open_game, open_replay, put_book, saved_book,
+  sheets_saved, start,
 }
-import ./sample_days { cold_monday_page, page_after_holding, sample_page }
+import ./sample_days { cold_monday_sheet, sample_sheet, sheet_after_holding }
 
 with test_tabs
 
@@ -54,7 +54,7 @@ fn picture(tab: BrowserTab) -> List<Text> {
 
 test "a beat looks the same whether it's dragged to, played to or stepped back to" {
   set_time_limit(3m)
-  tab = open_replay(sample_page())
+  tab = open_replay(sample_sheet())
   go_to(tab, 118)
   dragged = picture(tab)
   expect figures(tab)[..2] == ["41°", "69%"]
@@ -72,12 +72,12 @@ test "a beat looks the same whether it's dragged to, played to or stepped back t
 }
 
 test "a replay has the day's pull, and until then looks like a day without one" {
-  tab = open_replay(page_after_holding(:tuesday, 20))
+  tab = open_replay(sheet_after_holding(:tuesday, 20))
   go_to(tab, 36)
   unpulled = picture(tab)
   tab.close()
 
-  pulled = open_replay(page_after_holding(:tuesday, 20, pulled_at: 36))
+  pulled = open_replay(sheet_after_holding(:tuesday, 20, pulled_at: 36))
   go_to(pulled, 200)
   expect pulled.texts(css(".comfort")) == ["20%", "100%"]
   go_to(pulled, 36)
@@ -85,7 +85,7 @@ test "a replay has the day's pull, and until then looks like a day without one" 
 }
 
 test "in a replay, the valve shows the last water to enter" {
-  tab = open_replay(cold_monday_page())
+  tab = open_replay(cold_monday_sheet())
   for beat in 0..=4 {
     go_to(tab, beat)
     expect tab.count(css(".valve.is-hot")) == Int(beat is 1 | 2)
@@ -93,7 +93,7 @@ test "in a replay, the valve shows the last water to enter" {
 }
 
 test "a replay stops at its end, and leaves the book shut and as it was" {
-  tab = open_replay(sample_page())
+  tab = open_replay(sample_sheet())
   saved = saved_book(tab)
   go_to(tab, 190)
   tab.press("space")
@@ -102,12 +102,12 @@ test "a replay stops at its end, and leaves the book shut and as it was" {
   for key in ["p", "space", "right", "?", "escape"] { tab.press(key) }
   wait(3s)
   expect is_paused_at(tab, 200) and clock(tab) == "0:00" and tab.count(role(:dialog)) == 0
-  expect saved_book(tab) == saved and pages_saved(tab) == 1
+  expect saved_book(tab) == saved and sheets_saved(tab) == 1
 }
 
 test "P and Space play and pause a replay at four beats a second, wherever the focus is" {
   key = each("p", "space")
-  tab = open_replay(sample_page())
+  tab = open_replay(sample_sheet())
   tab.focus(each("Beat", "Guest book"))
   tab.key_down(key)
   tab.key_repeat(key)
@@ -118,7 +118,7 @@ test "P and Space play and pause a replay at four beats a second, wherever the f
 }
 
 test "each way of moving goes just so far, and pauses the replay" {
-  tab = open_replay(sample_page())
+  tab = open_replay(sample_sheet())
   tab.click("Play")
   wait(2875ms)
   (move, beat) = each(
@@ -140,7 +140,7 @@ test "each way of moving goes just so far, and pauses the replay" {
 }
 
 test "whatever pauses a day pauses a replay" {
-  tab = open_replay(sample_page())
+  tab = open_replay(sample_sheet())
   tab.press("p")
   wait(875ms)
   match each("g", "?", "hide") {
@@ -154,7 +154,7 @@ test "whatever pauses a day pauses a replay" {
 }
 
 test "watching abandons the day in play, and choosing a day leaves the replay" {
-  tab = open_replay(sample_page())
+  tab = open_replay(sample_sheet())
   tab.click("Monday, 0 of 3 ducks")
   expect tab.texts(css("h1")) == ["The Long Bathhouse Pipe"] and tab.count(css(".replay")) == 0
   start(tab)
@@ -166,7 +166,7 @@ test "watching abandons the day in play, and choosing a day leaves the replay" {
   expect is_paused_at(tab, 0) and tab.texts(css(".name")) == ["Momo", "Pip"]
   expect tab.count(css(".rail, .slate")) == 2
   tab.press("c")
-  expect tab.count(css(".rail, .slate")) == 0 and pages_saved(tab) == 1
+  expect tab.count(css(".rail, .slate")) == 0 and sheets_saved(tab) == 1
 }
 
 const refusal = "This day can't be watched."
@@ -185,7 +185,7 @@ fn watchable(tab: BrowserTab) -> List<Bool> {
 
 test "older pages and damaged pours can't be watched, and cost the book nothing" {
   set_time_limit(2m)
-  older = Sheet { ..page_after_holding(:monday, 9), pours: none }
+  older = Sheet { ..sheet_after_holding(:monday, 9), pours: none }
   awards = [Award { day: :friday, ducks: 3, is_by_eye: true }]
   before = book_of(List.filled(3, older), awards: awards)
   expect not before.contains("pours")
@@ -194,7 +194,7 @@ test "older pages and damaged pours can't be watched, and cost the book nothing"
   play_the_sample_day(tab)
   expect watchable(tab) == [false, false, false, true]
   saved = saved_book(tab) else ""
-  pours = sample_page().pours else ""
+  pours = sample_sheet().pours else ""
   for damaged in [
     `"nonsense"`,
     "7",
@@ -213,7 +213,7 @@ test "older pages and damaged pours can't be watched, and cost the book nothing"
 
 test "nothing that's pressed at random from a replay breaks the page" {
   set_time_limit(2m)
-  tab = open_replay(page_after_holding(:sunday, 120))
+  tab = open_replay(sheet_after_holding(:sunday, 120))
   go_to(tab, 310)
   if each(false, true) { tab.click("Take over from here") }
   tab.run_random_steps(40)
