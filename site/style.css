@@ -20,6 +20,10 @@
   --copper: #b8703f;
   --dark-copper: #7a4526;
   --slate: #26393c;
+  --pale: #ffffff10;
+  --pale-chosen: #ffffff22;
+  --pale-hovered: #ffffff2a;
+  --pale-edge: #ffffff2e;
 }
 
 body {
@@ -29,6 +33,17 @@ body {
 svg text {
   font-variant-numeric: tabular-nums;
 }
+
+/* A button that lies on the dark background. With :where, any file's own rule outranks these. */
+:where(.pale) {
+  border: 1px solid var(--pale-edge);
+  background: var(--pale);
+  box-shadow: none;
+  color: var(--paper);
+}
+
+:where(.pale:hover) { background: var(--pale-hovered) }
+:where(.pale:focus-visible) { outline-color: var(--paper) }
 
 /* A high-contrast theme picks every button's colors. It leaves alone one that's on or chosen, so
    this has to outrank each file's own colors. */

@@ -9,17 +9,12 @@ button {
   height: auto;
   min-width: 0;
   padding: 0.45rem 0.7rem;
-  border: 1px solid transparent;
-  background: #ffffff10;
-  box-shadow: none;
-  color: var(--paper);
+  border-color: transparent;
   font-size: 0.9rem;
   line-height: 1;
 }
 
-button:hover { background: #ffffff2a }
-button:focus-visible { outline-color: var(--paper) }
-button[aria-current="step"] { border-color: var(--brass); background: #ffffff22 }
+button[aria-current="step"] { border-color: var(--brass); background: var(--pale-chosen) }
 
 .is-mastered::after {
   content: "★";

@@ -17,6 +17,7 @@ view DayButton(day: Day) {
   live best = records.book.best(day) else 0
 
   <button
+    class="pale"
     class.is-mastered={@is_mastered}
     aria-label="{day.title}, {@best} of 3 ducks{if @is_mastered { ", gold seal" } else { "" }}"
     aria-current={if @is_current { "step" } else { "false" }}

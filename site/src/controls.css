@@ -59,11 +59,13 @@ p { margin: 0 }
   .big { border: 2px solid }
 }
 
+/* A narrower button and a smaller clock leave room for the note and the row of small buttons. */
 @media (orientation: landscape) and (max-width: 70rem) {
   .controls { grid-template-columns: 1fr minmax(13rem, 17rem) auto; gap: 1rem }
   .clock { font-size: 1.5rem }
 }
 
+/* On a phone that's on its side, this row is kept low, to leave the picture the height. */
 @media (orientation: landscape) and (max-height: 32rem) {
   .controls { min-height: 0; font-size: 0.75rem }
   h2 { display: none }
@@ -71,20 +73,23 @@ p { margin: 0 }
   .big small { font-size: 0.7rem }
 }
 
-/* Beside the button, the note would get a word on each line. */
+/* Beside the button, the note would get a word on each line, so it has a row of its own. A replay
+   needs that row for its controls. */
 @media (orientation: landscape) and (max-width: 50rem) {
   .controls { grid-template-columns: minmax(0, 1fr) auto; gap: 0.4rem 0.75rem }
   .note { grid-column: 1 / -1 }
-  .note.is-spare { display: none }
+  .note.in-replay { display: none }
   .side { gap: 0.5rem }
 }
 
+/* The small buttons leave the big one so little width that its words have to shrink. */
 @media (orientation: landscape) and (max-width: 36rem) {
   .big { padding-inline: 0.25rem; font-size: 0.85rem }
   .big small { font-size: 0.6rem }
 }
 
-/* There's no room for the note, so it goes when the day begins. The first screen's lies over the picture. */
+/* The picture needs the note's room, so the note goes when the day begins. The first screen's lies
+   over the picture. */
 @media (orientation: portrait) {
   .controls { display: contents }
   .side { grid-area: side; flex-direction: column; justify-content: start }
@@ -102,6 +107,6 @@ p { margin: 0 }
     pointer-events: none;
   }
 
-  .note.is-read { display: none }
+  .note.day-has-begun { display: none }
   h2 { font-size: 1.15rem }
 }

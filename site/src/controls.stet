@@ -10,7 +10,7 @@ import ./toolbar { Toolbar }
 
 pub view Controls() {
   <section class="controls">
-    <div class="note" class.is-spare={play.is_watching} class.is-read={play.has_begun}>
+    <div class="note" class.in-replay={play.is_watching} class.day-has-begun={play.has_begun}>
       if play.is_demo {
         <h2>"One pipe. One button."</h2>
         <p>

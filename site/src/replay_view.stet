@@ -6,6 +6,7 @@ import ./play
 import ./replay { Replay }
 import ./routine { Stretch, clock_time }
 import ./shift { Bather }
+import ./small_button { SmallButton }
 import ./stage
 import ./week { Day }
 
@@ -33,7 +34,7 @@ view LatestMeasure(bather: Bather) {
   }
 
   <button
-    class="source"
+    class="source pale"
     class.is-hot={@source is :poured(:hot, _)}
     class.is-cold={@source is :poured(:cold, _)}
     data-guest={bather.booking.guest.name}
@@ -59,9 +60,9 @@ view Timeline(replay: Replay) {
   live beat: Int = stage.game.shift.beat
 
   <div class="timeline">
-    <Step label="Back a beat" keys="←" on.click={play.move_by(-1)}>
+    <SmallButton class="step" label="Back a beat" keys="←" on.click={play.move_by(-1)}>
       <Icon name={icons.chevron_left}/>
-    </Step>
+    </SmallButton>
     <input
       id="beat"
       type="range"
@@ -71,9 +72,9 @@ view Timeline(replay: Replay) {
       value={@beat}
       on.input={play.move_to(value)}
     />
-    <Step label="Forward a beat" keys="→" on.click={play.move_by(1)}>
+    <SmallButton class="step" label="Forward a beat" keys="→" on.click={play.move_by(1)}>
       <Icon name={icons.chevron_right}/>
-    </Step>
+    </SmallButton>
     <Strip whole={replay.whole}/>
   </div>
 }
@@ -133,10 +134,4 @@ fn when(stretches: [Stretch]) -> Text {
       "in beats {it.start + 1} to {it.end}"
     })
     .join(", ")
-}
-
-view Step(label: Str, keys: Str, children: view(), ...button) {
-  <button class="step" aria-label={label} data-tip={label} data-tip-keys={keys} ...>
-    children()
-  </button>
 }

@@ -3,11 +3,12 @@ import icons { Icon }
 import ./overlays
 import ./play
 import ./settings
+import ./small_button { SmallButton }
 import ./speaker
 
 pub view Toolbar() {
   <div class="tools">
-    <Tool
+    <SmallButton
       label={
         if not play.is_paused { "Pause" } else if play.is_watching { "Play" } else { "Carry on" }
       }
@@ -16,33 +17,43 @@ pub view Toolbar() {
       on.click={play.toggle_pause()}
     >
       <Icon name={if play.is_paused { icons.play } else { icons.pause }}/>
-    </Tool>
-    <Tool label="Start again" keys="R" disabled={not play.has_begun} on.click={play.restart()}>
+    </SmallButton>
+    <SmallButton
+      label="Start again"
+      keys="R"
+      disabled={not play.has_begun}
+      on.click={play.restart()}
+    >
       <Icon name={icons.rotate_ccw}/>
-    </Tool>
-    <Tool
+    </SmallButton>
+    <SmallButton
       label="Chalk marks"
       keys="C"
       aria-pressed={settings.shows_chalk}
       on.click={settings.toggle_chalk()}
     >
       <Icon name={if settings.shows_chalk { icons.pencil } else { icons.pencil_off }}/>
-    </Tool>
-    <Tool label="Sound" keys="M" aria-pressed={settings.has_sound} on.click={speaker.toggle()}>
+    </SmallButton>
+    <SmallButton
+      label="Sound"
+      keys="M"
+      aria-pressed={settings.has_sound}
+      on.click={speaker.toggle()}
+    >
       <Icon name={if settings.has_sound { icons.volume_2 } else { icons.volume_x }}/>
-    </Tool>
-    <Tool label="Guest book" keys="G" on.click={overlays.show(:guest_book)}>
+    </SmallButton>
+    <SmallButton label="Guest book" keys="G" on.click={overlays.show(:guest_book)}>
       <Icon name={icons.book_open}/>
-    </Tool>
-    <Tool label="How to play" keys="?" on.click={overlays.show(:help)}>
+    </SmallButton>
+    <SmallButton label="How to play" keys="?" on.click={overlays.show(:help)}>
       <Icon name={icons.circle_question_mark}/>
-    </Tool>
+    </SmallButton>
     <ChainButton/>
   </div>
 }
 
 view ChainButton() {
-  <Tool
+  <SmallButton
     class="pull"
     label="Pull the chain"
     keys="F"
@@ -52,9 +63,5 @@ view ChainButton() {
     on.pointerdown.prevent={if event.button == 0 { play.pull() }}
   >
     <Icon name={icons.link}/>
-  </Tool>
-}
-
-pub view Tool(label: Str, keys: Str, children: view(), ...button) {
-  <button aria-label={label} data-tip={label} data-tip-keys={keys} ...>children()</button>
+  </SmallButton>
 }
