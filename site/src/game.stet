@@ -6,7 +6,7 @@ import ./guests { Guest }
 import ./pipe { Draw, Pipe }
 import ./routine { Beat }
 import ./shift { Shift }
-import ./water { Heat, Measure }
+import ./water { Heat }
 import ./week { Day }
 
 part motion, rerun

@@ -21,7 +21,8 @@ pub fn OrdinaryDay.next_beat(edit self) {
   if stage.game.is_over() { return @attempt.close() }
   @attempt.pour()
 
-  // The last beat's water is still moving, but the clock says 0:00 and the player may leave.
+  // The last beat's water is still moving, but the clock says 0:00 and the player may leave. An
+  // ordinary day is never a rerun, but `write` asks for proof of that.
   game = stage.game
   if game.is_over() and not game.is_rerun { records.write(game, is_by_eye: not @has_seen_chalk) }
   speaker.sound(tune.notes(game))

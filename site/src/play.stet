@@ -47,6 +47,24 @@ pub live is_pouring_hot = match @mode {
   :practising(practice) => practice.attempt.is_pouring_hot()
 }
 
+live is_running = match @mode {
+  :demo(_) => true
+  :watching(watched) => watched.is_playing
+  :ordinary(_) | :practising(_) => @phase == :playing
+}
+
+pub live is_paused = @phase == :paused or (@is_watching and not @is_running)
+
+pub live can_toggle_pause = match @mode {
+  :demo(_) => false
+  :ordinary(day) => day.attempt.is_under_way()
+  :watching(watched) => watched.can_toggle_pause()
+  :practising(practice) => practice.attempt.is_under_way()
+}
+
+// The clock has to be running, and the big button the player's.
+pub live can_pull = @phase == :playing and @count == 0 and stage.game.has_pull_left()
+
 pub fn choose_day(day: Day) { @mode = :ordinary(OrdinaryDay.set_up(day)) }
 
 pub fn watch(replay: Replay, beat: Beat = 0) { @mode = :watching(Watching.set_up(replay, beat)) }
@@ -83,30 +101,8 @@ pub fn release(holder: Holder) {
   if holder is :pointer(_) { speaker.wake() }
 }
 
-// The clock has to be running, and the big button the player's.
-pub live can_pull = @phase == :playing and @count == 0 and stage.game.has_pull_left()
-
 pub fn pull() {
   if @can_pull { stage.pull() }
-}
-
-pub fn lock_up() {
-  if edit @mode.attempt() is some(attempt) { attempt.lock_up() }
-}
-
-live is_running = match @mode {
-  :demo(_) => true
-  :watching(watched) => watched.is_playing
-  :ordinary(_) | :practising(_) => @phase == :playing
-}
-
-pub live is_paused = @phase == :paused or (@is_watching and not @is_running)
-
-pub live can_toggle_pause = match @mode {
-  :demo(_) => false
-  :ordinary(day) => day.attempt.is_under_way()
-  :watching(watched) => watched.can_toggle_pause()
-  :practising(practice) => practice.attempt.is_under_way()
 }
 
 pub fn toggle_pause() {
@@ -128,6 +124,10 @@ pub fn step_away() {
   }
 }
 
+pub fn lock_up() {
+  if edit @mode.attempt() is some(attempt) { attempt.lock_up() }
+}
+
 // Nobody should come back to a scalded penguin.
 task pause_when_away {
   // A phone can hide the page without taking its focus, which no page test can do.
@@ -139,6 +139,7 @@ task pause_when_away {
   }
 }
 
+// Chalk that shows after the first press costs an ordinary day its mark of "by eye".
 task notice_chalk {
   run while settings.shows_chalk and @phase is some(:playing | :paused)
 
