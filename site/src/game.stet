@@ -104,6 +104,8 @@ pub fn Game.step(edit self, edit button: Button) {
   if @shift.is_dry(@shift.beat) {
     @pour(:cold)
     prove @shift.pipe.entered == old @shift.pipe.entered
+
+    // Nothing entered, so a hot feed would have done just the same.
     prove @shift.follows(old @shift, :hot)
   } else {
     @pour(button.take_feed())
