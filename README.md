@@ -123,12 +123,13 @@ There are four beats a second, and "beat N" is the moment when N beats have been
 
 ### The big button and the clock
 
-- The button is held until its last key or finger lets go, or until the player steps away, by opening
-  a dialog, hiding the window or taking the focus from it. P, the Pause button and the chain don't let
-  go of it, and nor does R in practice, even at "Closing time".
+- The player steps away when a dialog opens, or the window is hidden or loses the focus. That pauses
+  the day, and whatever pauses a day also pauses a pull, a count or a replay.
+- The button is held until its last key or finger lets go, the player steps away, or an ordinary day is
+  set up. P, the Pause button and the chain don't let go of it. Nor does R in practice, even at "Closing
+  time", until the loose page opens.
 - A press that's over before any water enters still counts, and no pause loses it. But a press pours
-  nothing if it ends before a count does, or begins at "Closing time".
-- Stepping away pauses the day. Whatever pauses a day also pauses a pull, a count or a replay.
+  nothing if it ends before a count does, or begins at "Closing time", even if it's held into a new attempt.
 - However long a frame takes, it plays at most one beat, and the day doesn't race to catch up.
 
 ### The chain
